@@ -1,0 +1,82 @@
+fn with_rows(rows: [Str]) -> FlightLog { read("time_s,pressure_pa\n{rows.join("\n")}") }
+
+fn at_times(times: [Int]) -> FlightLog {
+  read("time_s,pressure_pa\n{times.map(time => "{time},90000").join("\n")}")
+}
+
+fn FlightLog.whole_seconds(self) -> List<Int> { @samples.map(sample => sample.time.to_int(:down)) }
+
+test "columns are found by name, in a file as Windows writes it" {
+  log = read(
+    "\u{feff}# a \"comment\r\n\r\ntemp, Pressure_Pa ,\"TIME_S\"\r\n21,101325,-0.05\r\n21, 1.013e5 ,0.30000000000000004\r\n"
+  )
+  expect log.samples
+    == [Sample { time: -0.05, pressure: 101_325 }, Sample { time: 0.3, pressure: 101_300 }]
+  expect log.skipped.is_empty()
+}
+
+test "a bad row is skipped, and costs only its own line" {
+  (row, reason) = each(
+    ("1,high", SkipReason.unreadable),
+    ("1", :unreadable),
+    ("1,90000,5", :unreadable),
+    ("1,NaN", :unreadable),
+    ("1,\"90000", :unreadable),
+    ("1,0", :out_of_range),
+    ("1,120000.001", :out_of_range),
+    ("1e300,90000", :out_of_range),
+    ("0,80000", :out_of_order),
+    ("0.0000001,80000", :out_of_order),
+    ("-1,90000", :out_of_order),
+    ("9999,90000", :out_of_order),
+  )
+  log = with_rows(["-1,90000", "0,90000", row, "2,90000", "3,90000"])
+  expect log.whole_seconds() == [-1, 0, 2, 3]
+  expect log.samples.all(sample => sample.pressure == 90_000)
+  expect log.skipped == [Skipped { line: 4, reason }]
+}
+
+test "bytes that aren't text are skipped" {
+  log = read(concat(["time_s,pressure_pa\n0,90000\n1,", [0xff, 0], "\n2,90000"]))
+  expect log.whole_seconds() == [0, 2] and log.skipped.size == 1
+}
+
+test "a clock that restarts doesn't mix two flights" {
+  expect at_times([1, 3, 5, 7, 0, 2, 4]).whole_seconds() == [1, 3, 5, 7]
+}
+
+test "a corrupt first time doesn't cost the flight" {
+  expect at_times([500, 1, 2]).whole_seconds() == [1, 2]
+}
+
+test "times since 1970 keep their microseconds" {
+  log = with_rows(["1799307300.000001,90000", "1799307300.000002,90000"])
+  expect log.samples[1].time - log.samples[0].time == 0.000001
+}
+
+test "a file that isn't a log is refused" {
+  expect read(each("", "0,90000\n1,90000", "time,pressure\n0,90000\n1,90000")) fails :no_header
+  expect with_rows(["0,90000", "0,90000", "junk"]) fails :too_few_samples
+}
+
+test "skipped rows count toward the limit" {
+  file = "time_s,pressure_pa\n0,90000\njunk\n1,90000\n"
+  expect read(file, row_limit: 3).samples.size == 2
+  expect read(file, row_limit: 2) fails :too_many_rows
+}
+
+test "a log that's in order loses nothing" (steps: List<u8>) {
+  var times: List<Int> = [-1, 0]
+  for step in steps { times.push(times[times.size - 1] + 1 + step) }
+  expect at_times(times).whole_seconds() == times
+}
+
+test "each row is accepted or skipped, whatever it holds" (rows: List<List<u8>>) {
+  var file = copy "time_s,pressure_pa\n-2,90000\n-1,90000".bytes
+  for row in rows {
+    file.append(concat(["\n0", row.filter(byte => byte != '\n')]))
+  }
+
+  log = read(file)
+  expect log.samples.size + log.skipped.size == rows.size + 2
+}
