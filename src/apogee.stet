@@ -1,0 +1,75 @@
+// Declares apogee. It goes by the rounded numbers that the spreadsheet shows, so that a contest
+// judge can check the result from that alone.
+import ./flight_log { Seconds }
+
+pub type Meters = Decimal(2)
+pub type MetersPerSecond = Decimal(2)
+
+// What's known of the rocket at one sample. Altitudes are above the pad.
+pub data Point {
+  time: Seconds,
+  raw_altitude: Meters,
+  altitude: Meters,
+  velocity: MetersPerSecond,
+  in_spike: Bool,
+}
+
+// The spec's N.
+pub type DescentSamples = Int where 1 <= it <= 100_000
+
+// Both are indexes of points. `confirmed` is the last of the N that were descending.
+pub data Apogee { peak: Size, confirmed: Size }
+
+// Whether the `needed` points that end at `last` are all descending, outside any spike, and after
+// the rocket has left the pad.
+pub spec fn confirms_descent(points: [Point], last: Int, needed: Int, launch: Meters) -> Bool {
+  1 <= needed <= last < points.size
+    and every i in last - needed + 1..last + 1 { points[i].velocity < 0 and not points[i].in_spike }
+    and any i in 0..last - needed + 1 { points[i].altitude >= launch }
+}
+
+pub fn find(points: [Point], needed: DescentSamples, launch: Meters) -> Apogee? {
+  // Apogee is declared at the first confirmed descent, and only then.
+  claim if result is some(apogee) { confirms_descent(points, apogee.confirmed, needed, launch) }
+  claim every last in 0..points.size {
+    if confirms_descent(points, last, needed, launch) {
+      result is some(apogee) and apogee.confirmed <= last
+    }
+  }
+
+  // It's the highest point before the confirmation, and the earliest if several tie.
+  claim if result is some(Apogee { peak, confirmed }) {
+    peak < confirmed
+      and every point in points[..confirmed] { point.altitude <= points[peak].altitude }
+      and every point in points[..peak] { point.altitude < points[peak].altitude }
+  }
+
+  // A rocket that's still on the pad never gets an apogee.
+  claim if result is some(apogee) { points[apogee.peak].altitude >= launch }
+
+  confirmed = try first_confirmation(points, needed, launch)
+  var peak = 0
+  for i in 1..confirmed {
+    if points[i].altitude > points[peak].altitude { peak = i }
+  }
+
+  Apogee { peak, confirmed }
+}
+
+fn first_confirmation(points: [Point], needed: DescentSamples, launch: Meters) -> Size? {
+  launched = try points.find_where(point => point.altitude >= launch)
+  var count = 0
+  for i in launched + 1..points.size {
+    invariant 0 <= count < needed and count < i - launched
+    invariant every j in i - count..i { points[j].velocity < 0 and not points[j].in_spike }
+    invariant i - count - 1 == launched
+      or points[i - count - 1].velocity >= 0
+      or points[i - count - 1].in_spike
+    invariant every last in 0..i { not confirms_descent(points, last, needed, launch) }
+
+    count = if points[i].velocity < 0 and not points[i].in_spike { count + 1 } else { 0 }
+    if count == needed { return i }
+  }
+
+  none
+}

@@ -1,0 +1,43 @@
+// `motion` has a character for each altitude: + for climbing, 0 for level, - for descending, and !
+// for descending inside a spike.
+fn find_in(altitudes: [Int], motion: Str, needed: DescentSamples = 3) -> Apogee? {
+  points = List.filled_by(altitudes.size, i => Point {
+    time: Seconds(i),
+    raw_altitude: 9_999,
+    altitude: Meters(altitudes[i]),
+    velocity: match motion[i] {
+      '+' => 0.01
+      '0' => 0
+      else => -0.01
+    },
+    in_spike: motion[i] == '!',
+  })
+
+  find(points, needed, 10)
+}
+
+test "the Nth descending sample confirms the highest point before it" {
+  expect find_in([0, 50, 90, 80, 70], "+++--") is none
+  expect find_in([0, 50, 90, 80, 70, 60], "+++---") == Apogee { peak: 2, confirmed: 5 }
+  expect find_in([0, 50, 90, 80], "+++-", needed: 1) == Apogee { peak: 2, confirmed: 3 }
+}
+
+test "a climbing, level or spiking sample ends the count" {
+  motion = "+--{each("+", "0", "!")}---"
+  expect find_in([50, 49, 48, 60, 59, 58, 57], motion) == Apogee { peak: 3, confirmed: 6 }
+}
+
+test "a spike can't start a count, however long it is" {
+  expect find_in([50, 40, 30, 20, 19, 18], "+!!!--") is none
+}
+
+test "noise on the pad isn't a descent" {
+  expect find_in([1, 0, 0, -1, 9, 8, 7, 6], "----+---") is none
+  expect find_in([1, 0, 0, -1, 10, 8, 7, 6], "----+---") == Apogee { peak: 4, confirmed: 7 }
+}
+
+test "the first of equal heights is the apogee, and nothing from the confirmation on counts" {
+  expect find_in([50, 90, 90, 80, 95, 200], "++---+") == Apogee { peak: 1, confirmed: 4 }
+}
+
+test "no points have no apogee" { expect find_in([], "") is none }
