@@ -12,6 +12,7 @@ pub data Point {
   altitude: Meters,
   velocity: MetersPerSecond,
   in_spike: Bool,
+  in_lockout: Bool,
 }
 
 // The spec's N.
@@ -20,11 +21,14 @@ pub type DescentSamples = Int where 1 <= it <= 100_000
 // Both are indexes of points. `confirmed` is the last of the N that were descending.
 pub data Apogee { peak: Size, confirmed: Size }
 
-// Whether the `needed` points that end at `last` are all descending, outside any spike, and after
-// the rocket has left the pad.
+spec fn counts_as_descent(point: Point) -> Bool {
+  point.velocity < 0 and not point.in_spike and not point.in_lockout
+}
+
+// Whether the `needed` points that end at `last` all count, and come after the rocket left the pad.
 pub spec fn confirms_descent(points: [Point], last: Int, needed: Int, launch: Meters) -> Bool {
   1 <= needed <= last < points.size
-    and every i in last - needed + 1..last + 1 { points[i].velocity < 0 and not points[i].in_spike }
+    and every i in last - needed + 1..last + 1 { counts_as_descent(points[i]) }
     and any i in 0..last - needed + 1 { points[i].altitude >= launch }
 }
 
@@ -61,13 +65,12 @@ fn first_confirmation(points: [Point], needed: DescentSamples, launch: Meters) -
   var count = 0
   for i in launched + 1..points.size {
     invariant 0 <= count < needed and count < i - launched
-    invariant every j in i - count..i { points[j].velocity < 0 and not points[j].in_spike }
-    invariant i - count - 1 == launched
-      or points[i - count - 1].velocity >= 0
-      or points[i - count - 1].in_spike
+    invariant every j in i - count..i { counts_as_descent(points[j]) }
+    invariant i - count - 1 == launched or not counts_as_descent(points[i - count - 1])
     invariant every last in 0..i { not confirms_descent(points, last, needed, launch) }
 
-    count = if points[i].velocity < 0 and not points[i].in_spike { count + 1 } else { 0 }
+    is_trusted = not points[i].in_spike and not points[i].in_lockout
+    count = if is_trusted and points[i].velocity < 0 { count + 1 } else { 0 }
     if count == needed { return i }
   }
 

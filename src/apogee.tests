@@ -1,5 +1,5 @@
-// `motion` has a character for each altitude: + for climbing, 0 for level, - for descending, and !
-// for descending inside a spike.
+// `motion` has a character for each altitude: + for climbing, 0 for level, - for descending, ! for
+// descending inside a spike, and L for descending in the lockout.
 fn find_in(altitudes: [Int], motion: Str, needed: DescentSamples = 3) -> Apogee? {
   points = List.filled_by(altitudes.size, i => Point {
     time: Seconds(i),
@@ -11,6 +11,7 @@ fn find_in(altitudes: [Int], motion: Str, needed: DescentSamples = 3) -> Apogee?
       else => -0.01
     },
     in_spike: motion[i] == '!',
+    in_lockout: motion[i] == 'L',
   })
 
   find(points, needed, 10)
@@ -22,8 +23,8 @@ test "the Nth descending sample confirms the highest point before it" {
   expect find_in([0, 50, 90, 80], "+++-", needed: 1) == Apogee { peak: 2, confirmed: 3 }
 }
 
-test "a climbing, level or spiking sample ends the count" {
-  motion = "+--{each("+", "0", "!")}---"
+test "a climbing, level, spiking or locked-out sample ends the count" {
+  motion = "+--{each("+", "0", "!", "L")}---"
   expect find_in([50, 49, 48, 60, 59, 58, 57], motion) == Apogee { peak: 3, confirmed: 6 }
 }
 

@@ -22,7 +22,9 @@ pub fn flag(samples: [Sample], limit: RateLimit) -> List<Bool> {
   surges = surge_times(samples, limit)
   var flags = List<Bool>()
   for i, sample in samples {
-    is_sudden = i > 0 and is_too_fast(samples[i - 1], sample, limit)
+    // Nothing comes before the first sample, so it's judged along with the second.
+    to = max(i, 1)
+    is_sudden = to < samples.size and is_too_fast(samples[to - 1], samples[to], limit)
     flags.push(is_sudden or is_near_any(surges, sample.time))
   }
 
@@ -57,6 +59,22 @@ fn surge_times(samples: [Sample], limit: RateLimit) -> List<Time> {
 fn is_near_any(surges: [Time], time: Time) -> Bool {
   first_in_reach = surges.partition_point(surge => time - surge > surge_margin)
   surges.get(first_in_reach) is some(surge) and surge - time <= surge_margin
+}
+
+// Near the speed of sound, an error can also build up or fade too slowly to be flagged. So, as in an
+// altimeter's own "Mach lockout", no descent is believed for a while after a fast climb, in m/s.
+// Even a light rocket takes longer to stop, and a late confirmation finds the same apogee.
+const lockout_velocity = 200.0
+const lockout_time: Seconds = 5
+
+pub type Lockout { until: Seconds? }
+
+pub fn Lockout.new() -> Lockout { Lockout { until: none } }
+
+// Takes each sample's filtered velocity in turn, and returns whether the lockout covers it.
+pub fn Lockout.covers(edit self, time: Time, velocity: F64) -> Bool {
+  if velocity >= lockout_velocity { @until = time + lockout_time }
+  @until is some(until) and time <= until
 }
 
 // Replaces the altitudes inside each spike with a straight line between the samples on either side.

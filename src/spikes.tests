@@ -19,7 +19,7 @@ fn flagged(points: [(Int, Int)], limit: RateLimit = 5_000) -> List<Int> {
 test "a change at the limit is allowed, and one over it is flagged, up or down" {
   sign = each(1, -1)
   expect flagged([(0, 0), (10, 50 * sign), (20, 50 * sign)]) == []
-  expect flagged([(0, 0), (10, 51 * sign), (20, 51 * sign)]) == [10]
+  expect flagged([(-10, 0), (0, 0), (10, 51 * sign), (20, 51 * sign)]) == [10]
   expect flagged([(0, 0), (10, 51 * sign), (20, 51 * sign)], limit: 5_100) == []
 }
 
@@ -30,7 +30,18 @@ test "a surge takes in half a second on each side" {
 
 test "small fast steps add up to a surge, unless they go nowhere" {
   expect flagged([(0, 0), (10, 60), (20, 120), (30, 120)]) == [0, 10, 20, 30]
-  expect flagged([(0, 0), (10, 60), (20, 0), (30, 60), (40, 60)]) == [10, 20, 30]
+  expect flagged([(-10, 0), (0, 0), (10, 60), (20, 0), (30, 60), (40, 60)]) == [10, 20, 30]
+}
+
+test "a bad first reading is flagged, even in a slow log" {
+  expect flagged([(0, 20_000), (1_000, 0), (2_000, 0)]) == [0, 1_000]
+}
+
+test "the lockout lasts for five seconds after a fast climb" {
+  var lockout = Lockout()
+  expect not lockout.covers(0, 199.9) and not lockout.covers(1, -300.0)
+  expect lockout.covers(3, 200.0) and lockout.covers(8, -10.0)
+  expect not lockout.covers(8.01, -10.0)
 }
 
 test "the flat top of a spike is inside it" {

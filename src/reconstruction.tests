@@ -1,0 +1,88 @@
+import ./simulated { Plan, Rocket, Shape, Spike }
+
+fn from_text(file: Str, elevation: Elevation = 0, tuning: Tuning = Tuning {}) -> Reconstruction {
+  reconstruct(flight_log.read(file), elevation, tuning)
+}
+
+fn expect_true_apogee(plan: Plan, elevation: Elevation = 0) {
+  flown = simulated.fly(plan)
+  flight = from_text(flown.file, elevation)
+  found = flight.apogee else panic("no apogee was declared")
+  peak = flight.points[found.peak]
+  expect flight.points.size == flown.rows
+  expect (F64(peak.altitude) - flown.apogee).abs() < 1.5 + flown.apogee / 1_000.0
+  expect (F64(peak.time) - flown.apogee_time).abs() < 0.6 + flown.apogee / 20_000.0
+}
+
+test "the true apogee is found, for each size of rocket and rate of logging" {
+  expect_true_apogee(Plan { rocket: each(Rocket.all), samples_per_second: each(10, 20, 100, 500) })
+}
+
+test "the weather and the site's elevation don't change the height above the pad" {
+  elevation: Elevation = each(-80, 1_190, 3_000)
+  plan = Plan { rocket: :transonic, pad_elevation: F64(elevation), weather: each(0.97, 1.03) }
+  expect_true_apogee(plan, elevation)
+}
+
+test "no shape of transonic spike is taken for apogee" {
+  spike = Spike {
+    shape: each(Shape.all),
+    pascals: each(1_000.0, 3_000.0, 6_000.0, -1_000.0, -3_000.0, -6_000.0),
+    seconds: each(0.1, 0.4, 1.0, 2.0),
+  }
+
+  expect_true_apogee(Plan {
+    rocket: each(Rocket.light_and_fast, :transonic),
+    samples_per_second: each(20, 100),
+    spike,
+  })
+}
+
+test "a flagged spike stays out of the filtered velocity, and the limit decides what's flagged" {
+  spike = Spike { shape: :square, pascals: 6_000.0, seconds: 0.4 }
+  file = simulated.fly(Plan { rocket: :transonic, samples_per_second: 100, spike }).file
+  (usual, lax) = (from_text(file), from_text(file, tuning: Tuning { max_pressure_rate: 1_000_000 }))
+  expect usual.points[600..1_200].all(point => point.velocity > 100)
+  expect lax.points[600..1_200].any(point => point.velocity < -100)
+}
+
+test "an ejection charge doesn't add to the apogee" {
+  expect_true_apogee(Plan {
+    rocket: each(Rocket.tiny, :model),
+    ejection_pascals: each(-2_000.0, 2_000.0),
+  })
+}
+
+test "a long wait on the pad isn't taken for apogee" {
+  expect_true_apogee(Plan { pad_seconds: 300.0, seed: each(1, 2, 3) })
+}
+
+test "a log that ends on the way up has no apogee" {
+  flight = from_text(simulated.fly(Plan {}).file.lines().first_items(160).join("\n"))
+  expect flight.apogee is none and flight.points[158].velocity > 0
+}
+
+test "a bad first reading doesn't move the pad" {
+  flight = from_text("time_s,pressure_pa\n0,50000\n0.1,99000\n0.2,99000\n0.3,99000\n1,99000")
+  expect flight.points[3].raw_altitude == 0 and flight.points[3].altitude == 0
+}
+
+test "a log in hectopascals is refused" {
+  expect from_text("time_s,pressure_pa\n0,1013\n1,1012") fails WrongPadPressure {
+    measured: 1_013,
+    expected: 101_325,
+  }
+}
+
+test "any log that starts on the pad can be filtered" (
+  steps: List<(u8, flight_log.Pressure)>,
+  limit: RateLimit,
+) {
+  var file = "time_s,pressure_pa\n0,101325\n1,101325\n", time: Seconds = 1
+  for (gap, pressure) in steps {
+    time += Seconds.units(10.pow(Int(gap) % 10))
+    file.add("{time},{pressure}\n")
+  }
+
+  expect from_text(file, tuning: Tuning { max_pressure_rate: limit }).points.size == steps.size + 2
+}

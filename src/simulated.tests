@@ -1,0 +1,79 @@
+// Flies made-up rockets, so that tests know the true answer. It uses none of the program's code.
+import math { pi }
+import random
+
+// Thrust is in m/s², and drag in m/s² at 1 m/s in the pad's air.
+pub table Rocket | thrust: F64 | burn_seconds: F64 | drag: F64 {
+  tiny           | 70.0        | 0.35              | 0.006
+  model          | 90.0        | 1.0               | 0.003
+  light_and_fast | 520.0       | 0.9               | 0.0015
+  transonic      | 170.0       | 2.6               | 0.0004
+  stratospheric  | 170.0       | 8.0               | 0.0001
+}
+
+pub type Shape = square | rounded | sudden_then_fading
+
+// A pressure error that starts when the rocket reaches 300 m/s.
+pub data Spike { shape: Shape, pascals: F64, seconds: F64 }
+
+pub data Plan {
+  rocket: Rocket = :model,
+  samples_per_second: Int = 20,
+  pad_seconds: F64 = 5.0,
+  pad_elevation: F64 = 0.0,
+  weather: F64 = 1.0,  // This scales every pressure.
+  noise_pascals: F64 = 3.0,
+  spike: Spike? = none,
+  ejection_pascals: F64 = 0.0,  // This lasts for a tenth of a second after apogee.
+  seed: u64 = 1,
+}
+
+pub data Flown { file: Text, rows: Int, apogee: F64, apogee_time: F64 }
+
+// The log ends ten seconds after apogee.
+pub fn fly(plan: Plan) -> Flown {
+  var rng = random.new(plan.seed), file = "time_s,pressure_pa\n", rows = 0
+  var altitude = 0.0, velocity = 0.0, apogee = 0.0, apogee_time = 0.0, spike_time: F64? = none
+  var tick = 0
+  loop {
+    time = F64(tick) / 1_000.0
+    is_falling = apogee > altitude
+    if is_falling and time > apogee_time + 10.0 { return Flown { file, rows, apogee, apogee_time } }
+    if not is_falling { (apogee, apogee_time) = (altitude, time) }
+    if velocity >= 300.0 and spike_time is none { spike_time = time }
+
+    if tick % (1_000 / plan.samples_per_second) == 0 {
+      var pressure = air_pressure(plan.pad_elevation + altitude) * plan.weather
+      pressure += (rng.float() + rng.float() + rng.float() - 1.5) * 2.0 * plan.noise_pascals
+      if plan.spike is some(spike) and spike_time is some(start) { pressure += spike.at(time - start) }
+      if is_falling and time < apogee_time + 0.1 { pressure += plan.ejection_pascals }
+      file.add("{time.to_fixed(3)},{pressure.to_fixed(1)}\n")
+      rows += 1
+    }
+
+    if time >= plan.pad_seconds {
+      thrust = if time < plan.pad_seconds + plan.rocket.burn_seconds { plan.rocket.thrust } else { 0.0 }
+      drag = if is_falling { 0.1 } else { plan.rocket.drag }
+      velocity += (thrust - 9.8 - drag * (-altitude / 8_000.0).exp() * velocity * velocity.abs()) / 1_000.0
+      altitude = max(altitude + velocity / 1_000.0, 0.0)
+    }
+
+    tick += 1
+  }
+}
+
+fn Spike.at(self, elapsed: F64) -> F64 {
+  part = elapsed / @seconds
+  if part > 1.0 { return 0.0 }
+  @pascals * match @shape {
+    :square => 1.0
+    :rounded => (part * pi).sin().powi(2)
+    :sudden_then_fading => 1.0 - part
+  }
+}
+
+fn air_pressure(altitude: F64) -> F64 {
+  if altitude < 11_000.0 { return 101_325.0 * (1.0 - altitude / 44_330.77).pow(5.255876) }
+  if altitude < 20_000.0 { return 22_632.06 * ((11_000.0 - altitude) / 6_341.62).exp() }
+  5_474.889 * (1.0 + (altitude - 20_000.0) / 216_650.0).pow(-34.1632)
+}
