@@ -6,7 +6,9 @@ import keys
 import sql { Row }
 import server/auth
 import server/http { MaybeStaff, SignedIn, Staff }
+import server/row_ids
 import server/tables
+import ./flights { Flight }
 
 // ## Callers
 
@@ -45,6 +47,42 @@ Accounts is tables.OfMember {
   member_column = "id"
 }
 
+pub type Flights {}
+
+Flights is tables.OfMember {
+  name = "flight"
+  member_column = "flier_id"
+}
+
+// A reply that has an `Id<Flights>` isn't repeated after that flight has been deleted.
+pub Flights is row_ids.Table {
+  Key = Int
+  fn column() -> row_ids.Column { Flights.whole().ids_in("id") }
+}
+
+pub type Points {}
+
+Points is tables.OfParent {
+  Parent = Flights
+  name = "point"
+  parent_column = "flight_id"
+}
+
 pub fn accounts_for_staff(staff: Staff<Text>) -> sql.Writable<Accounts, sql.Everyone> {
   Accounts.whole().for_staff(staff)
+}
+
+pub fn own_flights(flier: SignedIn<Text>) -> sql.Writable<Flights> {
+  Flights.writable(flier.owner())
+}
+
+pub fn own_points(flier: SignedIn<Text>, flight_id: Int) -> sql.Writable<Points> {
+  Points.under(Flights.as_parents(flier.owner())).writable().under_parent(flight_id)
+}
+
+// Every member sees all of the club's flights, each with its flier's name.
+pub fn club_flights(_: SignedIn<Text>) -> sql.Rows<Flight> {
+  (flights, accounts) =
+    (Flights.whole().shared().read_only(), Accounts.whole().shared().read_only())
+  "select flight.*, account.name as flier from {flights} join {accounts} on account.id = flight.flier_id"
 }

@@ -1,5 +1,6 @@
 // Declares apogee. It goes by the rounded numbers that the spreadsheet shows, so that a contest
 // judge can check the result from that alone.
+import sql
 import ./flight_log { Seconds }
 
 pub type Meters = Decimal(2)
@@ -14,6 +15,8 @@ pub data Point {
   in_spike: Bool,
   in_lockout: Bool,
 }
+
+pub Point is sql.Row
 
 // The spec's N.
 pub type DescentSamples = Int where 1 <= it <= 100_000

@@ -23,5 +23,40 @@ pub Migrations is db.Schema {
         insert into account (name, role) values ('admin', 'staff')
         """,
     ),
+    db.step(
+      "create_flight",
+      """
+        create table flight (
+          id bigserial primary key,
+          flier_id bigint not null references account,
+          motor_class text not null,
+          site text,
+          site_key text,
+          elevation_m numeric(20, 2) not null,
+          flown_on date not null,
+          apogee_altitude_m numeric(20, 2),
+          apogee_time_s numeric(20, 6),
+          confirmed_time_s numeric(20, 6),
+          highest_altitude_m numeric(20, 2) not null,
+          accepted_samples bigint not null,
+          skipped_rows bigint not null,
+          first_skipped jsonb not null,
+          descent_samples bigint not null,
+          max_pressure_rate bigint not null,
+          launch_altitude_m numeric(20, 2) not null,
+          check (num_nulls(apogee_altitude_m, apogee_time_s, confirmed_time_s) in (0, 3)));
+        create index flight_by_flier on flight (flier_id, id);
+
+        create table point (
+          flight_id bigint not null references flight on delete cascade,
+          time numeric(20, 6) not null,
+          raw_altitude numeric(20, 2) not null,
+          altitude numeric(20, 2) not null,
+          velocity numeric(20, 2) not null,
+          in_spike boolean not null,
+          in_lockout boolean not null,
+          primary key (flight_id, time))
+        """,
+    ),
   ]
 }

@@ -9,11 +9,31 @@ import server/db { Db, Tx }
 import server/http
 import ./access { Role }
 import ./accounts
+import ./apogee { Meters }
 import ./database
+import ./flights
+import ./reconstruction { Tuning }
+import ./uploads
 
 fn add_routes(edit router: http.Router<Text>) {
   accounts.add_routes(edit router)
+  flights.add_routes(edit router)
+  uploads.add_routes(edit router)
   router.health("/healthz", () => true)
+}
+
+fn tuning_from_settings() -> Tuning {
+  var tuning = Tuning {}
+  if settings.int("DESCENT_SAMPLES", 1, 100_000) is some(count) { tuning.descent_samples = count }
+  if settings.int("MAX_PRESSURE_RATE", 1, 1_000_000_000) is some(rate) {
+    tuning.max_pressure_rate = rate
+  }
+
+  if settings.int("LAUNCH_ALTITUDE", 1, 10_000) is some(meters) {
+    tuning.launch_altitude = Meters(meters)
+  }
+
+  tuning
 }
 
 // HOSTS lists the names that the server answers to, and DATABASE_URL names the database.
@@ -26,6 +46,7 @@ fn main() {
     fail config.invalid("ADMIN_TOKEN", "it's under 16 bytes, so it could be guessed")
   }
 
+  tuning = tuning_from_settings()
   http_config = http.Config { max_body: 65_536, staff_role: Int(Role.staff) }
 
   // Check the settings first, since a migration can't be undone.
@@ -39,7 +60,7 @@ fn main() {
   // Up to four cores serve requests. They share what's created above, and the database's
   // connections. Each has its own copy of anything that's created inside this call.
   cores.each(config.core_count(port), _ => {
-    with Db = opened {
+    with Db = opened, settings.Given = settings.give(tuning) {
       http.serve(
         host,
         port,

@@ -1,12 +1,14 @@
 // These tests run the real server beside an empty database, on a simulated network and clock.
 import json
 import keys { FakeKeys }
+import multipart
 import tasks
 import server/db { Schema }
 import server/scenarios {
   Reply, TestClient, anonymous, as_user, becomes_true, day, kill, start, wait,
 }
 import server/test_db
+import ./simulated { Plan }
 
 with scenarios
 
@@ -37,5 +39,145 @@ test "only staff add accounts and hand out tokens, and a new token ends the last
     expect ann.post("/accounts/2/token", "").status() == 403
     expect admin().post("/accounts/2/token", "").status() == 201
     expect ann.post("/accounts/2/token", "").status() == 401
+  })
+}
+
+// ## Uploads
+
+data Entry {
+  log: Text = short_log,
+  motor_class: Text = "C",
+  site: Text = "",
+  elevation_m: Text = "0",
+  flown_on: Text = "",
+}
+
+// This climbs to about 120 m. Line 4 is damaged, and line 7 repeats a time.
+const short_log: Text = """
+  time_s,pressure_pa
+  -1,101325
+  0,101325
+  0.5,#ERR
+  1,100800
+  2,100300
+  2,100301
+  3,100000
+  4,99890
+  5,99950
+  6,100050
+  7,100150
+  """
+
+fn Entry.form(self) -> multipart.EncodedForm {
+  multipart.encode([
+    :field("motor_class", @motor_class),
+    :field("site", @site),
+    :file("log", "flight.csv", "text/csv", @log.bytes),
+    :field("elevation_m", @elevation_m),
+    :field("flown_on", @flown_on),
+  ])
+}
+
+fn send_form(client: TestClient, form: multipart.EncodedForm, path: Str = "/flights") -> Reply {
+  client.with_header("content-type", form.content_type).call_with_bytes("POST", path, form.body)
+}
+
+fn upload(client: TestClient, entry: Entry = Entry {}) -> Reply { send_form(client, entry.form()) }
+
+fn with_settings(variables: [Text], scene: fn()) {
+  test_db.run(main, database.Migrations.steps, settings: variables, scene)
+}
+
+fn saved_flights_and_points() -> (Int, Int) {
+  (test_db.rows("select id from flight").size, test_db.rows("select time from point").size)
+}
+
+test "an upload gets its apogee, which another member can see after a restart" {
+  with_server(() => {
+    flown = simulated.fly(Plan { pad_elevation: 1_190.0 })
+    reply = upload(add_member("ann"), Entry {
+      log: flown.file,
+      motor_class: " f",
+      site: " Black Rock ",
+      elevation_m: "1190.004",
+      flown_on: "2026-09-19",
+    })
+
+    expect reply.status() == 201
+    expect reply.json_at("apogee_altitude_m").to_float() is some(meters)
+      and (meters - flown.apogee).abs() < 1.0
+    expect reply.text_at("flier") == "ann" and reply.text_at("motor_class") == "F"
+    expect reply.text_at("site") == "Black Rock" and reply.text_at("flown_on") == "2026-09-19"
+    expect reply.json_at("elevation_m") == "1190.00"
+    expect reply.int_at("accepted_samples") == flown.rows and reply.int_at("skipped_rows") == 0
+
+    kill()
+    start([])
+    expect add_member("bo").get("/flights/{reply.int_at("id")}").body == reply.body
+    expect anonymous().get("/flights/{reply.int_at("id")}").status() == 401
+    expect admin().get("/flights/99").status() == 404
+  })
+}
+
+test "a log with no confirmed descent is kept without an apogee, and lists its skipped rows" {
+  with_server(() => {
+    reply = upload(add_member("ann"))
+    expect reply.status() == 201 and reply.json_at("apogee_altitude_m") == "null"
+    expect reply.json_at("site") == "null" and reply.text_at("flown_on") == "2027-03-01"
+    expect reply.int_at("accepted_samples") == 9 and reply.int_at("skipped_rows") == 2
+    expect reply.json_at("first_skipped")
+      == `[{"line":4,"reason":"unreadable"},{"line":7,"reason":"out_of_order"}]`
+  })
+}
+
+test "each setting changes what's declared, and is saved with the flight" {
+  (setting, field, confirmed) = each(
+    ("DESCENT_SAMPLES=2", "descent_samples", "6.000000"),
+    ("MAX_PRESSURE_RATE=90", "max_pressure_rate", "null"),
+    ("LAUNCH_ALTITUDE=500", "launch_altitude_m", "null"),
+  )
+  first: List<Text> = if field == "descent_samples" { [] } else { ["DESCENT_SAMPLES=2"] }
+  with_settings(first + [setting], () => {
+    reply = upload(admin())
+    expect reply.json_at("confirmed_time_s") == confirmed
+    expect reply.json_at(field).to_float() == setting.cut('=').1?.to_float()
+  })
+}
+
+test "a bad form or log is refused with the reason, and saves nothing" {
+  with_server(() => {
+    cases: List<(Entry, Int, Text)> = [
+      (Entry { motor_class: "Z" }, 400, "motor_class"),
+      (Entry { motor_class: "" }, 400, "motor_class"),
+      (Entry { elevation_m: "" }, 400, "elevation_m"),
+      (Entry { elevation_m: "6000.01" }, 400, "elevation_m"),
+      (Entry { flown_on: "2027-02-30" }, 400, "flown_on"),
+      (Entry { site: "x".repeat(101) }, 400, "site"),
+      (Entry { site: "a\u{0}b" }, 400, "site"),
+      (Entry { log: "t,p\n0,101325\n1,101325" }, 422, "no_header"),
+      (Entry { log: "time_s,pressure_pa\n0,101325" }, 422, "too_few_samples"),
+      (Entry { elevation_m: "3900" }, 422, "wrong_pad_pressure"),
+    ]
+    for (entry, status, reason) in cases {
+      reply = upload(admin(), entry)
+      expect reply.status() == status and reply.contains(reason)
+    }
+
+    no_file = multipart.encode([:field("motor_class", "C"), :field("elevation_m", "0")])
+    expect send_form(admin(), no_file).status() == 400
+    expect upload(anonymous()).status() == 401
+    expect saved_flights_and_points() == (0, 0)
+  })
+}
+
+test "a retried upload is saved once and whole, whatever fails" {
+  set_time_limit(5m)
+  with_server(() => {
+    (ann, form) = (add_member("ann").with_header("idempotency-key", "k"), Entry {}.form())
+    _ = simulate(() => send_form(ann, form))
+
+    // The library keeps no reply to a form, so once one try is saved, the others are told so.
+    expect becomes_true(5m, () => send_form(ann, form).contains("already_done"))
+    expect saved_flights_and_points() == (1, 9)
   })
 }

@@ -45,16 +45,25 @@ pub fn fly(plan: Plan) -> Flown {
     if tick % (1_000 / plan.samples_per_second) == 0 {
       var pressure = air_pressure(plan.pad_elevation + altitude) * plan.weather
       pressure += (rng.float() + rng.float() + rng.float() - 1.5) * 2.0 * plan.noise_pascals
-      if plan.spike is some(spike) and spike_time is some(start) { pressure += spike.at(time - start) }
+      if plan.spike is some(spike) and spike_time is some(start) {
+        pressure += spike.at(time - start)
+      }
+
       if is_falling and time < apogee_time + 0.1 { pressure += plan.ejection_pascals }
       file.add("{time.to_fixed(3)},{pressure.to_fixed(1)}\n")
       rows += 1
     }
 
     if time >= plan.pad_seconds {
-      thrust = if time < plan.pad_seconds + plan.rocket.burn_seconds { plan.rocket.thrust } else { 0.0 }
+      thrust = if time < plan.pad_seconds + plan.rocket.burn_seconds {
+        plan.rocket.thrust
+      } else {
+        0.0
+      }
+
       drag = if is_falling { 0.1 } else { plan.rocket.drag }
-      velocity += (thrust - 9.8 - drag * (-altitude / 8_000.0).exp() * velocity * velocity.abs()) / 1_000.0
+      velocity += (thrust - 9.8 - drag * (-altitude / 8_000.0).exp() * velocity * velocity.abs())
+        / 1_000.0
       altitude = max(altitude + velocity / 1_000.0, 0.0)
     }
 
@@ -73,7 +82,10 @@ fn Spike.at(self, elapsed: F64) -> F64 {
 }
 
 fn air_pressure(altitude: F64) -> F64 {
-  if altitude < 11_000.0 { return 101_325.0 * (1.0 - altitude / 44_330.77).pow(5.255876) }
+  if altitude < 11_000.0 {
+    return 101_325.0 * (1.0 - altitude / 44_330.77).pow(5.255876)
+  }
+
   if altitude < 20_000.0 { return 22_632.06 * ((11_000.0 - altitude) / 6_341.62).exp() }
   5_474.889 * (1.0 + (altitude - 20_000.0) / 216_650.0).pow(-34.1632)
 }

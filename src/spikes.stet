@@ -61,8 +61,8 @@ fn is_near_any(surges: [Time], time: Time) -> Bool {
   surges.get(first_in_reach) is some(surge) and surge - time <= surge_margin
 }
 
-// Near the speed of sound, an error can also build up or fade too slowly to be flagged. So, as in an
-// altimeter's own "Mach lockout", no descent is believed for a while after a fast climb, in m/s.
+// Near the speed of sound, an error can also build up or fade too slowly to be flagged. So, as in
+// an altimeter's own "Mach lockout", no descent is believed for a while after a fast climb, in m/s.
 // Even a light rocket takes longer to stop, and a late confirmation finds the same apogee.
 const lockout_velocity = 200.0
 const lockout_time: Seconds = 5

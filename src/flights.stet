@@ -1,0 +1,66 @@
+// What's kept about each flight, and the routes that show it.
+import error
+import json { Json }
+import sql { Row }
+import time { Date }
+import unicode
+import server/db
+import server/http { SignedIn }
+import server/row_ids { Id }
+import server/verbs { Verbs }
+import ./access { Flights }
+import ./apogee { Meters }
+import ./flight_log { Seconds, Skipped }
+
+pub fn add_routes(edit router: http.Router<Text>) { router.read("GET /flights/:id", find) }
+
+pub data Flight {
+  id: Id<Flights>,
+  flier: Text,
+  motor_class: Text,
+  site: Text?,
+  elevation_m: Meters,
+  flown_on: Date,
+
+  // These three are none if no descent was confirmed.
+  apogee_altitude_m: Meters?,
+  apogee_time_s: Seconds?,
+  confirmed_time_s: Seconds?,
+
+  // If this is well above the apogee, the log climbs again later, and deserves a closer look.
+  highest_altitude_m: Meters,
+
+  accepted_samples: Int,
+  skipped_rows: Int,
+  first_skipped: json.AsText<SkippedRows>,
+
+  // The settings at the time of the upload.
+  descent_samples: Int,
+  max_pressure_rate: Int,
+  launch_altitude_m: Meters,
+}
+
+pub Flight is Row
+pub Flight is Json { writes_null = true }
+
+pub type SkippedRows = List<Skipped>
+
+pub fn find(member: SignedIn<Text>, id: Int) -> Flight {
+  error.found(
+    db.one<Flight>("select * from {access.club_flights(member)} as flight where id = {id}")
+  )
+}
+
+pub const motor_classes: List<Text> = [
+  "1/8A", "1/4A", "1/2A", "A", "B", "C", "D", "E", "F", "G", "H", "I", "J", "K", "L", "M", "N", "O",
+  "P", "Q", "R", "S", "T",
+]
+
+pub fn parse_motor_class(text: Str) -> Text {
+  class = text.trim().upper_ascii()
+  known = if motor_classes.has(class) { some(class) } else { none }
+  error.check_field("motor_class", known, "must be 1/8A, 1/4A, 1/2A or a letter from A to T")
+}
+
+// Two spellings with the same key are the same site.
+pub fn site_key(site: Str) -> Text { unicode.name_key(site) }
