@@ -86,3 +86,7 @@ pub fn club_flights(_: SignedIn<Text>) -> sql.Rows<Flight> {
     (Flights.whole().shared().read_only(), Accounts.whole().shared().read_only())
   "select flight.*, account.name as flier from {flights} join {accounts} on account.id = flight.flier_id"
 }
+
+pub fn club_points(_: SignedIn<Text>) -> sql.Rows<Points> {
+  Points.whole(Flights.whole()).shared().read_only()
+}

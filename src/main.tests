@@ -1,4 +1,5 @@
 // These tests run the real server beside an empty database, on a simulated network and clock.
+import csv
 import json
 import keys { FakeKeys }
 import multipart
@@ -8,7 +9,7 @@ import server/scenarios {
   Reply, TestClient, anonymous, as_user, becomes_true, day, kill, start, wait,
 }
 import server/test_db
-import ./simulated { Plan }
+import ./simulated { Plan, Spike }
 
 with scenarios
 
@@ -179,5 +180,68 @@ test "a retried upload is saved once and whole, whatever fails" {
     // The library keeps no reply to a form, so once one try is saved, the others are told so.
     expect becomes_true(5m, () => send_form(ann, form).contains("already_done"))
     expect saved_flights_and_points() == (1, 9)
+  })
+}
+
+// ## Spreadsheets
+
+data SheetRow is csv.Csv {
+  time_s: F64,
+  raw_altitude_m: F64,
+  filtered_altitude_m: F64,
+  velocity_m_per_s: F64,
+  apogee: Text,
+  note: Text,
+}
+
+fn sheet_of(client: TestClient, uploaded: Reply) -> List<SheetRow> {
+  csv.decode<SheetRow>(client.get("/flights/{uploaded.int_at("id")}/sheet").body, ',')
+}
+
+test "a sheet has one row for each accepted sample, and no mark if there's no apogee" {
+  with_server(() => {
+    (ann, bo) = (add_member("ann"), add_member("bo"))
+    _ = upload(bo, Entry { log: simulated.fly(Plan {}).file })
+    uploaded = upload(ann)
+    rows = sheet_of(bo, uploaded)
+    expect rows.map(row => row.time_s) == [-1.0, 0.0, 1.0, 2.0, 3.0, 4.0, 5.0, 6.0, 7.0]
+    expect rows[5].raw_altitude_m == 120.14
+    expect rows.all(row => row.apogee == "" and row.note == "")
+
+    reply = bo.get("/flights/2/sheet")
+    expect reply.header("content-type") == "text/csv; charset=utf-8"
+    expect reply.header("content-disposition").contains("flight-2.csv")
+    expect reply.body.lines()[1] == "-1,0.00,0.00,0.00,,"
+    expect anonymous().get("/flights/2/sheet").status() == 401
+    expect bo.get("/flights/3/sheet").status() == 404
+  })
+}
+
+// This is long enough to be read from the database in several batches.
+test "a judge can check a transonic flight's apogee from its sheet alone" {
+  set_time_limit(120s)
+  with_server(() => {
+    spike = Spike { shape: :square, pascals: 4_000.0, seconds: 0.3 }
+    flown = simulated.fly(Plan { rocket: :transonic, samples_per_second: 100, spike })
+    uploaded = upload(admin(), Entry { log: flown.file })
+    rows = sheet_of(admin(), uploaded)
+    expect rows.size == flown.rows
+    for i in 1..rows.size { expect rows[i - 1].time_s < rows[i].time_s }
+
+    expect rows.count(row => row.apogee == "APOGEE") == 1
+    peak = rows.first_where(row => row.apogee == "APOGEE") else panic("it was counted")
+    expect uploaded.json_at("apogee_altitude_m").to_float() == peak.filtered_altitude_m
+    expect (peak.filtered_altitude_m - flown.apogee).abs() < 2.0
+
+    confirmed =
+      rows.find_where(row => row.note == "descent confirmed") else panic("no row confirms it")
+    expect rows[..confirmed].all(row => row.filtered_altitude_m <= peak.filtered_altitude_m)
+    expect rows[confirmed - 9..confirmed].all(row => row.velocity_m_per_s < 0.0 and row.note == "")
+    expect rows[confirmed].velocity_m_per_s < 0.0 and rows[confirmed - 10].velocity_m_per_s >= 0.0
+
+    // The raw column shows the spike, and the filtered one doesn't.
+    wrong = rows.filter(row => row.filtered_altitude_m - row.raw_altitude_m > 200.0)
+    expect wrong.size >= 30 and wrong.all(row => row.note == "spike")
+    expect rows.any(row => row.note == "mach lockout")
   })
 }
