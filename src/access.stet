@@ -8,7 +8,7 @@ import server/auth
 import server/http { MaybeStaff, SignedIn, Staff }
 import server/row_ids
 import server/tables
-import ./flights { Flight }
+import ./flights { FlightRow }
 
 // ## Callers
 
@@ -81,7 +81,7 @@ pub fn own_points(flier: SignedIn<Text>, flight_id: Int) -> sql.Writable<Points>
 }
 
 // Every member sees all of the club's flights, each with its flier's name.
-pub fn club_flights(_: SignedIn<Text>) -> sql.Rows<Flight> {
+pub fn club_flights(_: SignedIn<Text>) -> sql.Rows<FlightRow> {
   (flights, accounts) =
     (Flights.whole().shared().read_only(), Accounts.whole().shared().read_only())
   "select flight.*, account.name as flier from {flights} join {accounts} on account.id = flight.flier_id"

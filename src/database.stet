@@ -58,5 +58,12 @@ pub Migrations is db.Schema {
           primary key (flight_id, time))
         """,
     ),
+    db.step(
+      "index_flight_searches",
+      """
+        create index flight_by_date on flight (flown_on, id);
+        create index flight_by_motor_class on flight (motor_class, flown_on, id)
+        """,
+    ),
   ]
 }

@@ -32,7 +32,7 @@ pub data Flight {
 
   accepted_samples: Int,
   skipped_rows: Int,
-  first_skipped: json.AsText<SkippedRows>,
+  first_skipped: json.AsText<List<Skipped>>,
 
   // The settings at the time of the upload.
   descent_samples: Int,
@@ -43,7 +43,9 @@ pub data Flight {
 pub Flight is Row
 pub Flight is Json { writes_null = true }
 
-pub type SkippedRows = List<Skipped>
+// A flight with the column that only searches use.
+pub data FlightRow { flight: Flight, site_key: Text? }
+pub FlightRow is Row
 
 pub fn find(member: SignedIn<Text>, id: Int) -> Flight {
   error.found(

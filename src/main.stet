@@ -13,12 +13,14 @@ import ./apogee { Meters }
 import ./database
 import ./flights
 import ./reconstruction { Tuning }
+import ./search
 import ./spreadsheet
 import ./uploads
 
 fn add_routes(edit router: http.Router<Text>) {
   accounts.add_routes(edit router)
   flights.add_routes(edit router)
+  search.add_routes(edit router)
   spreadsheet.add_routes(edit router)
   uploads.add_routes(edit router)
   router.health("/healthz", () => true)
