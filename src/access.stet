@@ -5,6 +5,7 @@ import json { Json }
 import keys
 import sql { Row }
 import server/auth
+import server/db { Tx }
 import server/http { MaybeStaff, SignedIn, Staff }
 import server/row_ids
 import server/tables
@@ -74,6 +75,15 @@ pub fn accounts_for_staff(staff: Staff<Text>) -> sql.Writable<Accounts, sql.Ever
 
 pub fn own_flights(flier: SignedIn<Text>) -> sql.Writable<Flights> {
   Flights.writable(flier.owner())
+}
+
+// Staff may delete any flight, and a member only their own.
+pub fn delete_flight(user: MaybeStaff<Text>, edit tx: Tx, id: Int) {
+  if user.staff is some(staff) {
+    tx.must_change("delete from {Flights.whole().for_staff(staff)} where id = {id}")
+  } else {
+    tx.must_change("delete from {own_flights(user.caller)} where id = {id}")
+  }
 }
 
 pub fn own_points(flier: SignedIn<Text>, flight_id: Int) -> sql.Writable<Points> {

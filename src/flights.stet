@@ -1,18 +1,24 @@
-// What's kept about each flight, and the routes that show it.
+// What's kept about each flight, and the routes that show and remove it.
 import error
 import json { Json }
 import sql { Row }
 import time { Date }
 import unicode
-import server/db
-import server/http { SignedIn }
+import server/db { Tx }
+import server/http { MaybeStaff, SignedIn }
 import server/row_ids { Id }
 import server/verbs { Verbs }
 import ./access { Flights }
 import ./apogee { Meters }
 import ./flight_log { Seconds, Skipped }
 
-pub fn add_routes(edit router: http.Router<Text>) { router.read("GET /flights/:id", find) }
+pub fn add_routes(edit router: http.Router<Text>) {
+  router.read("GET /flights/:id", find)
+  router.with(
+    http.Options { time_limit: 120s },
+    group => group.change("DELETE /flights/:id", remove),
+  )
+}
 
 pub data Flight {
   id: Id<Flights>,
@@ -52,6 +58,9 @@ pub fn find(member: SignedIn<Text>, id: Int) -> Flight {
     db.one<Flight>("select * from {access.club_flights(member)} as flight where id = {id}")
   )
 }
+
+// Its points go with it. Another member's flight gets 404.
+fn remove(user: MaybeStaff<Text>, edit tx: Tx, id: Int) { access.delete_flight(user, edit tx, id) }
 
 pub const motor_classes: List<Text> = [
   "1/8A", "1/4A", "1/2A", "A", "B", "C", "D", "E", "F", "G", "H", "I", "J", "K", "L", "M", "N", "O",

@@ -4,6 +4,7 @@ import json
 import keys { FakeKeys }
 import multipart
 import tasks
+import server/access_test { Customer }
 import server/db { Schema }
 import server/scenarios {
   Reply, TestClient, anonymous, as_user, becomes_true, day, kill, start, wait,
@@ -76,7 +77,9 @@ fn Entry.form(self) -> multipart.EncodedForm {
     :file("log", "flight.csv", "text/csv", @log.bytes),
     :field("elevation_m", @elevation_m),
     :field("flown_on", @flown_on),
-  ])
+  ]) catch e {
+    panic("the form can be encoded: {e}")
+  }
 }
 
 fn send_form(client: TestClient, form: multipart.EncodedForm, path: Str = "/flights") -> Reply {
@@ -288,4 +291,61 @@ test "members search the whole club's flights by motor class, site and date" {
 
     expect anonymous().get("/flights").status() == 401
   })
+}
+
+// ## Sharing
+
+test "a flight can be deleted by its flier or by staff, and by nobody else" {
+  with_server(() => {
+    (ann, bo) = (add_member("ann"), add_member("bo"))
+    for _ in 0..3 { _ = upload(ann) }
+    expect bo.delete("/flights/1").status() == 404
+      and anonymous().delete("/flights/1").status() == 401
+    expect ann.delete("/flights/1").status() == 204 and admin().delete("/flights/2").status() == 204
+    expect ann.get("/flights/1").status() == 404 and ann.get("/flights/1/sheet").status() == 404
+    expect ids_in(bo.get("/flights")) == [3] and saved_flights_and_points() == (1, 9)
+  })
+}
+
+test "members who upload at the same time each get their own flight" {
+  with_server(() => {
+    fliers = ["ann", "bo", "cy"].map(name => add_member(name))
+    replies = tasks.map_index(3, i => {
+      upload(fliers[i], Entry { log: short_log.lines().first_items(10 + i).join("\n") })
+    })
+
+    for i, reply in replies {
+      expect reply.text_at("flier") == fliers[i].name and sheet_of(admin(), reply).size == 7 + i
+    }
+  })
+}
+
+test "a sheet that's downloaded as its flight is deleted is whole, or not found" {
+  set_time_limit(5m)
+  with_server(() => {
+    _ = upload(admin())
+    whole = admin().get("/flights/1/sheet").body
+    replies = simulate(only: [], () => tasks.map_index(2, i => {
+      if i == 0 { admin().get("/flights/1/sheet") } else { admin().delete("/flights/1") }
+    }))
+
+    expect replies[0].body == whole or replies[0].status() == 404
+    expect replies[1].status() == 204
+  })
+}
+
+fn set_up_member(name: Str) -> Customer {
+  member = add_member(name)
+  for _ in 0..2 { _ = upload(member, Entry { site: name }) }
+  Customer { people: [member], staff: [admin()], staff_only: ["/accounts/*"] }
+}
+
+// This finds each route by itself, so it also covers those that are added later.
+test "no route lets a stranger see a flight, or a member change another's" {
+  set_time_limit(5m)
+  access_test.run(with_server, set_up_member, [
+    :shared("GET /flights"),
+    :shared("GET /flights/:id"),
+    :shared("GET /flights/:id/sheet"),
+  ])
 }
