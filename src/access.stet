@@ -23,9 +23,13 @@ const admin_id: Str = "1"
 
 data TokenOwner is Row { id: Int, role: Role }
 
+// A browser sends its token in this cookie.
+pub const token_cookie: Str = "token"
+
 // The admin's token is a setting. Every other is stored, as its hash.
 pub fn sign_in(request: http.SignInRequest, admin_token: keys.Key) -> auth.SignIn<Text> {
-  proof = auth.verify_key("ADMIN_TOKEN", request.bearer(), admin_token) catch e {
+  token = request.bearer() else request.cookie(token_cookie)
+  proof = auth.verify_key("ADMIN_TOKEN", token, admin_token) catch e {
     return auth.key_unavailable(e)
   }
 
@@ -33,7 +37,7 @@ pub fn sign_in(request: http.SignInRequest, admin_token: keys.Key) -> auth.SignI
     return auth.by_proof_lookup(proof, _ => :found(copy admin_id, Int(Role.staff)))
   }
 
-  auth.by_hash(request.bearer(), hash => {
+  auth.by_hash(token, hash => {
     owner = Accounts.whole().find_by_token<TokenOwner>("token_hash", hash) else return :unknown
     :found("{owner.id}", Int(owner.role))
   })

@@ -12,6 +12,7 @@ import ./accounts
 import ./apogee { Meters }
 import ./database
 import ./flights
+import ./pages
 import ./reconstruction { Tuning }
 import ./search
 import ./spreadsheet
@@ -20,6 +21,7 @@ import ./uploads
 fn add_routes(edit router: http.Router<Text>) {
   accounts.add_routes(edit router)
   flights.add_routes(edit router)
+  pages.add_routes(edit router)
   search.add_routes(edit router)
   spreadsheet.add_routes(edit router)
   uploads.add_routes(edit router)
@@ -70,7 +72,7 @@ fn main() {
         port,
         http_config,
         request => access.sign_in(request, admin_token),
-        http.json_errors,
+        pages.show_error,
         add_routes,
       )
     }

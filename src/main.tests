@@ -28,10 +28,12 @@ fn with_token(name: Str, token: Str) -> TestClient {
 
 fn admin() -> TestClient { with_token("admin", admin_token) }
 
-fn add_member(name: Str) -> TestClient {
+fn add_member(name: Str) -> TestClient { with_token(name, new_members_token(name)) }
+
+fn new_members_token(name: Str) -> Text {
   body = json.object().text("name", name).text("role", "member").finish()
   id = admin().post("/accounts", body).int_at("id")
-  with_token(name, admin().post("/accounts/{id}/token", "").text_at("token"))
+  admin().post("/accounts/{id}/token", "").text_at("token")
 }
 
 test "only staff add accounts and hand out tokens, and a new token ends the last one" {
@@ -337,6 +339,7 @@ test "a sheet that's downloaded as its flight is deleted is whole, or not found"
 fn set_up_member(name: Str) -> Customer {
   member = add_member(name)
   for _ in 0..2 { _ = upload(member, Entry { site: name }) }
+  _ = send_form(member, Entry { site: name }.form(), "/upload")
   Customer { people: [member], staff: [admin()], staff_only: ["/accounts/*"] }
 }
 
@@ -344,8 +347,59 @@ fn set_up_member(name: Str) -> Customer {
 test "no route lets a stranger see a flight, or a member change another's" {
   set_time_limit(5m)
   access_test.run(with_server, set_up_member, [
+    :shared("GET /"),
     :shared("GET /flights"),
     :shared("GET /flights/:id"),
     :shared("GET /flights/:id/sheet"),
   ])
+}
+
+// ## The page
+
+test "a browser sees flights only while it holds a good token" {
+  with_server(() => {
+    token = new_members_token("ann")
+    _ = upload(admin(), Entry { site: "Black Rock" })
+    var browser = anonymous().with_cookies()
+    expect browser.get("/").contains("Sign in") and not browser.get("/").contains("Black Rock")
+    expect browser.post("/sign-in", "token=a%3Bb").status() == 400
+    expect browser.post("/sign-in", "token={"0".repeat(64)}").contains("Sign in")
+    expect browser.get("/flights/1/sheet").status() == 401
+
+    expect browser.post("/sign-in", "token={token}").contains("Black Rock")
+    expect browser.get("/flights/1/sheet").status() == 200
+    expect browser.post_cross_site("/upload", "").status() == 403
+    expect browser.post("/sign-out", "").contains("Sign in")
+
+    _ = browser.post("/sign-in", "token={token}")
+    _ = admin().post("/accounts/2/token", "")
+    expect browser.get("/").contains("Sign in") and browser.get("/flights/1").status() == 401
+  })
+}
+
+test "the page's form uploads a log, and leads to its apogee" {
+  with_settings(["DESCENT_SAMPLES=2"], () => {
+    browser = as_user("ann").with_header("cookie", "token={new_members_token("ann")}")
+    saved =
+      send_form(browser, Entry { site: "<b>Lake</b>", flown_on: "2026-09-19" }.form(), "/upload")
+    expect saved.status() == 303
+    shown = browser.get(saved.header("location")).body
+    expect shown.contains("120.06 m at 4 s") and shown.contains(`href="/flights/1/sheet"`)
+    expect shown.contains("&lt;b&gt;Lake") and not shown.contains("<b>")
+
+    refused = send_form(browser, Entry { log: "t,p" }.form(), "/upload")
+    expect refused.status() == 422
+      and refused.body.contains("<h1>")
+      and refused.contains("pressure_pa")
+  })
+}
+
+test "the page's link to older flights keeps the search" {
+  with_server(() => {
+    for site in ["A&B", "C", "A&B"] { _ = upload(admin(), Entry { site }) }
+    first = admin().get("/?site=a%26b&limit=1").body
+    link = (first.cut_text(`<p><a href="`).1 else panic("there's no link")).cut('"').0
+    older = admin().get(link.replace("&amp;", "&")).body
+    expect [1, 2, 3].filter(id => older.contains("/flights/{id}/sheet")) == [1]
+  })
 }
