@@ -1,0 +1,77 @@
+#!/usr/bin/env python3
+"""Sends the largest logs that are allowed through the built server, and some that are too large."""
+import csv
+import http.client
+import json
+import os
+import subprocess
+import time
+
+TOKEN = "a token for this script alone"
+MAX_ROWS = 500_000
+MAX_BODY = 32 << 20
+HEADER = "time_s,pressure_pa,padding\n"
+
+
+def call(method, path, body=None, headers={}):
+    started = time.monotonic()
+    connection = http.client.HTTPConnection("127.0.0.1", int(os.environ["PORT"]), timeout=150)
+    connection.request(method, path, body, {"authorization": f"Bearer {TOKEN}", **headers})
+    reply = connection.getresponse()
+    text = reply.read().decode()
+    print(f"{method} {path}: {reply.status} in {time.monotonic() - started:.1f} s")
+    return reply.status, text
+
+
+def upload(log):
+    parts = [('name="motor_class"', "J"), ('name="elevation_m"', "0"), ('name="log"; filename="a.csv"', log)]
+    body = "".join(f"--edge\r\nContent-Disposition: form-data; {name}\r\n\r\n{value}\r\n" for name, value in parts)
+    headers = {"content-type": "multipart/form-data; boundary=edge"}
+    status, text = call("POST", "/flights", (body + "--edge--\r\n").encode(), headers)
+    return status, json.loads(text)
+
+
+def row(i):
+    """A minute on the pad, a coast to 1,960 m at 80 s, and a slow descent, at 1,000 samples a second."""
+    seconds = i / 1000
+    altitude = max(0, 1960 - 4.9 * (seconds - 80) ** 2) if seconds < 80.4 else 1959.216 - 3.92 * (seconds - 80.4)
+    return f"{seconds:.3f},{101325 * (1 - altitude / 44330.77) ** 5.255876:.3f},{'x' * 47}\n"
+
+
+def check_largest_flight():
+    log = HEADER + "".join(map(row, range(MAX_ROWS)))
+    assert 0.95 * MAX_BODY < len(log) < MAX_BODY, len(log)
+    status, flight = upload(log)
+    assert status == 201 and flight["accepted_samples"] == MAX_ROWS, flight
+    assert abs(flight["apogee_altitude_m"] - 1960) < 0.1, flight
+
+    status, sheet = call("GET", f"/flights/{flight['id']}/sheet")
+    rows = list(csv.DictReader(sheet.splitlines()))
+    assert status == 200 and [float(r["time_s"]) for r in rows] == [i / 1000 for i in range(MAX_ROWS)]
+    assert [float(r["time_s"]) for r in rows if r["apogee"]] == [flight["apogee_time_s"]]
+
+    assert json.loads(call("GET", "/flights?motor_class=J")[1])["items"] == [flight]
+    assert call("DELETE", f"/flights/{flight['id']}")[0] == 204
+
+
+def check_refusals():
+    for log, expected in [
+        (HEADER + "x\n" * (MAX_ROWS + 1), (413, "too_many_rows")),
+        (HEADER + "\n" * (MAX_BODY - 1000), (422, "too_few_samples")),
+        (HEADER + "#\n" * (MAX_BODY // 2 - 1000), (422, "too_few_samples")),
+        ("," * (MAX_BODY - 1000), (422, "no_header")),
+    ]:
+        status, reply = upload(log)
+        assert (status, reply.get("code")) == expected, reply
+
+
+server = subprocess.Popen(
+    [os.environ["PROGRAM"]], env={**os.environ, "ADMIN_TOKEN": TOKEN}, stdout=subprocess.PIPE, text=True
+)
+try:
+    assert server.stdout.readline().startswith("ready")
+    check_largest_flight()
+    check_refusals()
+finally:
+    server.terminate()
+    server.wait()
