@@ -31,7 +31,15 @@ pub fn reconstruct(log: FlightLog, elevation: Elevation, tuning: Tuning) -> Reco
     result.apogee == apogee.find(result.points, tuning.descent_samples, tuning.launch_altitude)
   }
 
-  // No sample whose pressure changed too fast is among those that confirm apogee.
+  // A sample whose pressure changed too fast is flagged, and isn't among those that confirm apogee.
+  claim if succeeds {
+    every i in 1..log.samples.size {
+      if spikes.changes_faster_than(tuning.max_pressure_rate, log.samples[i - 1], log.samples[i]) {
+        result.points[i].in_spike
+      }
+    }
+  }
+
   claim if succeeds and result.apogee is some(found) {
     every i in found.confirmed - tuning.descent_samples + 1..found.confirmed + 1 {
       not spikes.changes_faster_than(tuning.max_pressure_rate, log.samples[i - 1], log.samples[i])
