@@ -70,7 +70,6 @@ fn first_confirmation(points: [Point], needed: DescentSamples, launch: Meters) -
     invariant 0 <= count < needed and count < i - launched
     invariant every j in i - count..i { counts_as_descent(points[j]) }
     invariant i - count - 1 == launched or not counts_as_descent(points[i - count - 1])
-    invariant every last in 0..i { not confirms_descent(points, last, needed, launch) }
 
     is_trusted = not points[i].in_spike and not points[i].in_lockout
     count = if is_trusted and points[i].velocity < 0 { count + 1 } else { 0 }

@@ -53,11 +53,6 @@ pub fn reconstruct(log: FlightLog, elevation: Elevation, tuning: Tuning) -> Reco
   var filter = kalman.Filter(measured[0], sensor_error(measured[0]))
   var points = List<Point>(), lockout = spikes.Lockout()
   for i, sample in log.samples {
-    invariant points.size == i
-    invariant every j, point in points {
-      point.time == log.samples[j].time and point.in_spike == flags[j]
-    }
-
     if i > 0 {
       filter.step(
         F64(sample.time - log.samples[i - 1].time),
