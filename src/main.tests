@@ -10,7 +10,7 @@ import server/scenarios {
   Reply, TestClient, anonymous, as_user, becomes_true, day, kill, start, wait,
 }
 import server/test_db
-import ./simulated { Plan, Spike }
+import ./simulated { Disturbance, Plan, Spike, disturbed_log, high_flight, low_flight }
 
 with scenarios
 
@@ -248,6 +248,65 @@ test "a judge can check a transonic flight's apogee from its sheet alone" {
     wrong = rows.filter(row => row.filtered_altitude_m - row.raw_altitude_m > 200.0)
     expect wrong.size >= 30 and wrong.all(row => row.note == "spike")
     expect rows.any(row => row.note == "mach lockout")
+  })
+}
+
+// ## Disturbances
+
+fn is_near(reply: Reply, field: Str, expected: F64, tolerance: F64) -> Bool {
+  reply.json_at(field).to_float() is some(actual) and (actual - expected).abs() <= tolerance
+}
+
+// Checks the reply and the sheet, for a log of 901 rows.
+fn upload_expecting_apogee(log: Text, meters: F64, seconds: F64) -> Reply {
+  uploaded = upload(admin(), Entry { log })
+  expect is_near(uploaded, "apogee_altitude_m", meters, 1.0)
+  expect is_near(uploaded, "apogee_time_s", seconds, 0.2)
+
+  rows = sheet_of(admin(), uploaded)
+  marked = rows.filter(row => row.apogee != "")
+  expect rows.size == 901 and marked.size == 1
+  expect uploaded.json_at("apogee_time_s").to_float() == marked[0].time_s
+  uploaded
+}
+
+const gust = Disturbance { cause: :bump, size: 25.0, at: -15 }
+
+test "a bad reading or a gust on the pad isn't taken for the flight" {
+  disturbance = each(Disturbance { cause: :low_reading, size: 400.0, at: -15 }, gust)
+  with_server(() => {
+    _ = upload_expecting_apogee(disturbed_log(high_flight, [disturbance]), 550.0, 11.0)
+  })
+}
+
+test "a walk uphill isn't taken for the flight, which is measured from where the log starts" {
+  log = disturbed_log(high_flight, [
+    Disturbance { cause: :carried, size: 15.0, at: -35 },
+    Disturbance { cause: :bump, size: -2.0, at: -20 },
+  ])
+  with_server(() => { _ = upload_expecting_apogee(log, 565.0, 11.0) })
+}
+
+test "a gust isn't the apogee of a log that ends on the way up" {
+  with_server(() => {
+    uploaded = upload(admin(), Entry { log: disturbed_log(high_flight, [gust], end: 6) })
+    expect uploaded.status() == 201 and uploaded.json_at("apogee_altitude_m") == "null"
+    rows = sheet_of(admin(), uploaded)
+    expect rows.size == 661 and rows.all(row => row.apogee == "")
+  })
+}
+
+test "a bump on the way down doesn't move the apogee, though it's the highest in the log" {
+  log = disturbed_log(high_flight, [Disturbance { cause: :bump, size: 40.0, at: 14 }])
+  with_server(() => {
+    uploaded = upload_expecting_apogee(log, 550.0, 11.0)
+    expect is_near(uploaded, "highest_altitude_m", 567.0, 1.0)
+  })
+}
+
+test "a low flight gets its apogee" {
+  with_server(() => {
+    _ = upload_expecting_apogee(disturbed_log(low_flight, []), 20.0, 2.0)
   })
 }
 

@@ -89,3 +89,42 @@ fn air_pressure(altitude: F64) -> F64 {
   if altitude < 20_000.0 { return 22_632.06 * ((11_000.0 - altitude) / 6_341.62).exp() }
   5_474.889 * (1.0 + (altitude - 20_000.0) / 216_650.0).pow(-34.1632)
 }
+
+// ## Exact flights, with disturbances
+
+// Returns the height at a time after liftoff. Apogee is 550 m at 11 s.
+pub fn high_flight(time: F64) -> F64 {
+  if time < 0.0 { return 0.0 }
+  if time < 1.0 { return 50.0 * time * time }
+  if time < 12.0 { 550.0 - 5.0 * (time - 11.0).powi(2) } else { 545.0 - 10.0 * (time - 12.0) }
+}
+
+// Apogee is 20 m at 2 s.
+pub fn low_flight(time: F64) -> F64 {
+  max(0.0, if time < 2.5 { 20.0 - 5.0 * (time - 2.0).powi(2) } else { 18.75 - 5.0 * (time - 2.5) })
+}
+
+// One reading is `size` pascals low, or a bump of `size` meters lasts a second on each side of
+// `at`, or the rocket is carried `size` meters uphill in the 15 s before `at`.
+pub type Cause = low_reading | bump | carried
+pub data Disturbance { cause: Cause, size: F64, at: Int }
+
+// The log has ten samples a second, from a minute before liftoff to the second `end`.
+pub fn disturbed_log(flight: fn(F64) -> F64, disturbances: [Disturbance], end: Int = 30) -> Text {
+  var file = "time_s,pressure_pa\n"
+  for tenths in -600..=end * 10 {
+    time = F64(tenths) / 10.0
+    var height = flight(time), error = 0.0
+    for Disturbance { cause, size, at } in disturbances {
+      match cause {
+        :low_reading => if tenths == at * 10 { error += size }
+        :bump => height += size * max(0.0, 1.0 - (time - F64(at)).abs())
+        :carried => height += size * (1.0 + (time - F64(at)) / 15.0).clamp(0.0, 1.0)
+      }
+    }
+
+    file.add("{time.to_fixed(1)},{(air_pressure(height) - error).to_fixed(0)}\n")
+  }
+
+  file
+}
