@@ -51,8 +51,11 @@ pub fn find(points: [Point], needed: DescentSamples, launch: Meters) -> Apogee? 
       and every point in points[..peak] { point.altitude < points[peak].altitude }
   }
 
-  // A rocket that's still on the pad never gets an apogee.
+  // Nothing that's too low to be a flight, or is small beside this one, is ever its apogee.
   claim if result is some(apogee) { points[apogee.peak].altitude >= launch }
+  claim if result is some(apogee) {
+    every point in points { point.altitude <= points[apogee.peak].altitude * 3 }
+  }
 
   confirmed = try first_confirmation(points, needed, launch)
   var peak = 0

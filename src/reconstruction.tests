@@ -1,4 +1,4 @@
-import ./simulated { Plan, Rocket, Shape, Spike }
+import ./simulated { Cause, Disturbance, Plan, Rocket, Shape, Spike, disturbed_log, high_flight }
 
 fn from_text(file: Str, elevation: Elevation = 0, tuning: Tuning = Tuning {}) -> Reconstruction {
   reconstruct(flight_log.read(file), elevation, tuning)
@@ -55,6 +55,28 @@ test "an ejection charge doesn't add to the apogee" {
 
 test "a long wait on the pad isn't taken for apogee" {
   expect_true_apogee(Plan { pad_seconds: 300.0, seed: each(1, 2, 3) })
+}
+
+// Three of the largest at once, and the filter's overshoot, stay under a third of the flight.
+type PercentOfFlight = Int where -10 <= it <= 10
+type BeforeLiftoff = Int where -44 <= it <= -1
+type PadEvents = List<(Cause, PercentOfFlight, BeforeLiftoff)> where it.size <= 3
+type FlightHeight = Int where 50 <= it <= 1_100
+
+test "nothing small that happens before liftoff takes the flight's apogee" (
+  height: FlightHeight,
+  events: PadEvents,
+) {
+  disturbances = events.map(((cause, percent, at)) => {
+    meters = F64(height * percent) / 100.0
+    Disturbance { cause, size: if cause is :low_reading { meters * 12.0 } else { meters }, at }
+  })
+
+  flight = from_text(disturbed_log(time => high_flight(time) * F64(height) / 550.0, disturbances))
+  peak = flight.points[(flight.apogee else panic("no apogee was declared")).peak]
+  uphill = disturbances.filter(each => each.cause is :carried).sum(carry => carry.size)
+  expect (F64(peak.altitude) - F64(height) - uphill).abs() <= 1.0
+  expect (F64(peak.time) - 11.0).abs() <= 0.3
 }
 
 test "a log that ends on the way up has no apogee" {
