@@ -28,11 +28,15 @@ spec fn counts_as_descent(point: Point) -> Bool {
   point.velocity < 0 and not point.in_spike and not point.in_lockout
 }
 
+spec fn shows_liftoff(points: [Point], at: Point, launch: Meters) -> Bool {
+  at.altitude >= launch and every point in points { at.altitude * 3 >= point.altitude }
+}
+
 // Whether the `needed` points that end at `last` all count, and come after the rocket left the pad.
 pub spec fn confirms_descent(points: [Point], last: Int, needed: Int, launch: Meters) -> Bool {
   1 <= needed <= last < points.size
     and every i in last - needed + 1..last + 1 { counts_as_descent(points[i]) }
-    and any i in 0..last - needed + 1 { points[i].altitude >= launch }
+    and any i in 0..last - needed + 1 { shows_liftoff(points, points[i], launch) }
 }
 
 pub fn find(points: [Point], needed: DescentSamples, launch: Meters) -> Apogee? {
@@ -67,7 +71,11 @@ pub fn find(points: [Point], needed: DescentSamples, launch: Meters) -> Apogee? 
 }
 
 fn first_confirmation(points: [Point], needed: DescentSamples, launch: Meters) -> Size? {
-  launched = try points.find_where(point => point.altitude >= launch)
+  // A gust or a walk uphill can pass the launch altitude, so the rocket also has to be a third of
+  // the way to the top of its log. With a larger share, a bump could outdo a low flight.
+  highest = (try points.max_by(point => point.altitude)).altitude
+  launched =
+    try points.find_where(point => point.altitude >= launch and point.altitude * 3 >= highest)
   var count = 0
   for i in launched + 1..points.size {
     invariant 0 <= count < needed and count < i - launched

@@ -37,6 +37,15 @@ test "noise on the pad isn't a descent" {
   expect find_in([1, 0, 0, -1, 10, 8, 7, 6], "----+---") == Apogee { peak: 4, confirmed: 7 }
 }
 
+test "a rise under a third of the log's highest altitude isn't the flight" {
+  expect find_in([30, 20, 10, 0, 91, 80, 70, 60], "+---+---") == Apogee { peak: 4, confirmed: 7 }
+  expect find_in([30, 20, 10, 0, 91], "+---+") is none
+}
+
+test "a rise of a third of the log's highest altitude is the flight, whatever follows" {
+  expect find_in([30, 20, 10, 0, 90, 80, 70, 60], "+---+---") == Apogee { peak: 0, confirmed: 3 }
+}
+
 test "the first of equal heights is the apogee, and nothing from the confirmation on counts" {
   expect find_in([50, 90, 90, 80, 95, 200], "++---+") == Apogee { peak: 1, confirmed: 4 }
 }

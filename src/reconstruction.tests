@@ -1,4 +1,6 @@
-import ./simulated { Cause, Disturbance, Plan, Rocket, Shape, Spike, disturbed_log, high_flight }
+import ./simulated {
+  Cause, Disturbance, Plan, Rocket, Shape, Spike, disturbed_log, high_flight, low_flight,
+}
 
 fn from_text(file: Str, elevation: Elevation = 0, tuning: Tuning = Tuning {}) -> Reconstruction {
   reconstruct(flight_log.read(file), elevation, tuning)
@@ -77,6 +79,14 @@ test "nothing small that happens before liftoff takes the flight's apogee" (
   uphill = disturbances.filter(each => each.cause is :carried).sum(carry => carry.size)
   expect (F64(peak.altitude) - F64(height) - uphill).abs() <= 1.0
   expect (F64(peak.time) - 11.0).abs() <= 0.3
+}
+
+test "a low flight keeps its apogee after a larger bump, or a bad reading of any size" {
+  (cause, size) = each((Cause.bump, 40.0), (:low_reading, 490.0), (:low_reading, 50_000.0))
+  flight =
+    from_text(disturbed_log(low_flight, [Disturbance { cause, size, at: each(5, 6, 20, 30) }]))
+  peak = flight.points[(flight.apogee else panic("no apogee was declared")).peak]
+  expect 19 <= peak.altitude <= 21 and 1.8 <= peak.time <= 2.2
 }
 
 test "a log that ends on the way up has no apogee" {
