@@ -1,14 +1,7 @@
 # Notes
 
 ## Open questions
-- **Should a descent count on the pad?** Noise alone gives N negative velocities in a row while the rocket waits, and the spec's rule would then put apogee at ground level. So the count only starts after the filtered altitude has reached the launch altitude, which is 10 m unless it's configured.
-- **What if the log climbs higher after a confirmed descent?** The first descent stands, as the spec has it. A late second stage could do that, and so could a slow dip of over 10 m in pressure altitude on the pad. Each flight also shows the highest altitude in its whole log, so that a reviewer can see it.
-- **Does a spike pause a count or end it?** It ends it, since the N samples have to be consecutive.
-- **How far does a spike reach?** Pressure hardly changes at the top of a spike, though that's where the reading is most wrong. So a large spike also covers the half second on each side of its too-fast changes.
-- **What about a transonic error that's too slow to be flagged?** In simulated flights, one put the apogee of a 3,000 m flight at 400 m. So no descent counts within 5 s of a filtered velocity of 200 m/s or more. This "Mach lockout" can only delay a confirmation.
-- **What are N and the pressure limit?** The spec gives no values. They're the server's settings, 10 samples and 5,000 Pa/s by default, and a flier can't choose them.
-- **What does a log look like?** The spec names no altimeter, so it's CSV with times in seconds and pressures in pascals.
-- **Is there one club or many?** One server is one club, and each of its members sees every flight.
+None.
 
 ## Rules that must always hold
 1. My apogee is declared only after the filtered velocity has been negative for N samples in a row, and never before my rocket has reached the launch altitude.
@@ -16,17 +9,21 @@
 3. A sample inside a transonic spike never starts or extends a descent count.
 4. My spreadsheet has exactly one row for each accepted sample, in strictly increasing time order, and only the apogee's row is marked.
 5. Only club members see flights, and no other member can remove mine, unless they're staff.
+6. Nothing that happens before liftoff is declared as my apogee, if its filtered altitude stays under a third of the highest in my log.
 
 ## Other rules
 - A row is skipped if it can't be read, its pressure isn't from 1 to 120,000 Pa, or its time isn't later than the last accepted one. So is a row whose time jumps ahead of the next row's, if that one would fit. The first 20 are listed, by line.
 - Times are kept to a microsecond, and aren't shifted. Altitudes and velocities are rounded to hundredths before apogee is declared.
 - The pad's pressure is the median of the log's first quarter second. Altitudes follow the standard atmosphere from the site's elevation, with no correction for the day's temperature.
 - A log is refused if it has fewer than two accepted samples, or if its pad's pressure is over 15% from the standard for the elevation, as it is in the wrong units.
-- A spike is large if a run of too-fast changes moves the pressure by 100 Pa. The first sample is flagged if the change to the second is too fast.
+- A spike is large if a run of too-fast changes moves the pressure by 100 Pa, and it then also covers the half second on each side of them. The first sample is flagged if the change to the second is too fast.
+- A spike ends a descent count, and doesn't just pause it.
+- The Mach lockout covers the 5 s after a filtered velocity of 200 m/s or more, since a transonic error can be too slow to be flagged. No descent counts in it.
 - Across a spike, the filter is given a straight line in place of the raw altitudes. An ejection charge that fires at apogee can cost about a meter that way.
 - "Before that confirmation" leaves out the Nth sample itself. If altitudes tie, the earliest is the apogee.
 - A flight with no confirmed descent is kept, with no apogee and no marked row.
-- Changing a setting doesn't change flights that are already saved.
+- Each flight also shows the highest filtered altitude in its whole log, so that a reviewer can see a later climb, such as a second stage's.
+- The settings are the server's, and a flier can't choose them. Changing one doesn't change flights that are already saved.
 - The elevation is from -500 to 6,000 m, and the motor class is 1/8A, 1/4A, 1/2A or A to T, in either case. A flight with no date gets the day of its upload, in UTC.
 - A search for a site matches any part of its name, ignoring case. `from` and `to` include their own days.
 - The same log uploaded twice makes two flights, unless the requests share an `idempotency-key`. The repeat then gets 409 `already_done`.

@@ -40,17 +40,27 @@ A log is CSV whose header names the columns `time_s` and `pressure_pa`. Other co
 | `ADMIN_TOKEN` | | The first staff account's token, of at least 16 bytes |
 | `DATABASE_URL`, `HOST`, `PORT`, `HOSTS` | | The database, where to listen, and the names to answer to |
 
-NOTES.md has the open questions and the finer rules.
+## Which rise is the flight
+**No descent counts until the filtered altitude has reached both the launch altitude and a third of the highest filtered altitude in the log.** To check an apogee from its spreadsheet:
+1. Find the first row whose `filtered_altitude_m` is at least the launch altitude, and at least a third of that column's highest value.
+2. After it, find the first N rows in a row that have a negative velocity, and aren't noted `spike` or `mach lockout`. The last of them confirms the descent.
+3. The apogee is the highest row before that one.
+
+A log can't always show which rise was the flight, so the rule has a limit on each side:
+- A gust, a bad reading or a walk uphill before liftoff is ignored if its filtered altitude stays under a third of the log's highest, or under the launch altitude. A higher one can be taken for the flight. If the log ends on the way up, its highest is only as far as the rocket had got.
+- A bump after the confirmed descent doesn't move the apogee, unless it takes the log over three times as high as the rocket had been before those N rows. Then the earlier rise is taken for a disturbance.
+
+A saved flight keeps the apogee that it was given, so upload its log again to have an older one judged by this rule. NOTES.md has the finer rules.
 
 ## What's proved, and what's tested
 These are proved of the reconstruction, for every log that gets one:
-- Apogee is declared at the first N samples in a row that have a negative filtered velocity, are outside any spike or Mach lockout, and come after the launch altitude was reached. If there are no such samples, it isn't declared.
-- Its altitude is the highest filtered altitude before that confirmation, and is never below the launch altitude.
+- Apogee is declared at the first N samples in a row that have a negative filtered velocity, are outside any spike or Mach lockout, and come after both the launch altitude and a third of the log's highest filtered altitude were reached. If there are no such samples, it isn't declared.
+- Its altitude is the highest filtered altitude before that confirmation, and is never below the launch altitude or a third of the log's highest. So nothing before liftoff that stays under either is declared as apogee.
 - A sample whose pressure changed faster than the limit is flagged as a spike, and is never one of those N.
 - There's exactly one row for each accepted sample, and their times strictly increase.
 
 These are only tested:
-- That the altitudes and velocities are right. Simulated flights from 23 m to 32 km, with noise, spikes and ejection charges, get their apogee to within 1.5 m plus 0.1%. No real altimeter's log has been tried.
+- That the altitudes and velocities are right. Simulated flights from 23 m to 32 km, with noise, spikes and ejection charges, get their apogee to within 1.5 m plus 0.1%. Flights after bad readings, gusts and walks uphill or downhill get theirs to within 1 m. No real altimeter's log has been tried.
 - Which logs and rows are accepted, how far a spike reaches, and when the lockout applies.
 - Saving a flight and writing its spreadsheet, including the mark on its apogee. The database also refuses two rows of a flight with the same time.
 - Searching, the page, and who may see or delete a flight.
