@@ -43,13 +43,18 @@ fn is_too_fast(from: Sample, to: Sample, limit: RateLimit) -> Bool {
   i128(micropascals) > i128(limit) * i128((to.time - from.time).units)
 }
 
+// Returns the time of each change in a surge, including those that leave the pressure near where
+// the surge began.
 fn surge_times(samples: [Sample], limit: RateLimit) -> List<Time> {
-  var times = List<Time>(), run_start = 0
+  var times = List<Time>(), run_start = 0, is_surge = false
   for i in 1..samples.size {
     if not is_too_fast(samples[i - 1], samples[i], limit) {
-      run_start = i
-    } else if (samples[i].pressure - samples[run_start].pressure).abs() >= surge_size {
+      (run_start, is_surge) = (i, false)
+    } else if is_surge {
       times.push(samples[i].time)
+    } else if (samples[i].pressure - samples[run_start].pressure).abs() >= surge_size {
+      is_surge = true
+      for sample in samples[run_start + 1..=i] { times.push(sample.time) }
     }
   }
 

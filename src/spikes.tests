@@ -33,6 +33,16 @@ test "small fast steps add up to a surge, unless they go nowhere" {
   expect flagged([(-10, 0), (0, 0), (10, 60), (20, 0), (30, 60), (40, 60)]) == [10, 20, 30]
 }
 
+test "the half second is measured from a surge's first change, and from its last" {
+  // The first step is too small to be a surge by itself.
+  expect flagged([(499, 0), (500, 0), (990, 0), (1_000, 60), (1_010, 120)])
+    == [500, 990, 1_000, 1_010]
+
+  // The last step takes the pressure back to where it was.
+  expect flagged([(0, 0), (900, 0), (1_000, 4_000), (1_100, 0), (1_600, 0), (1_601, 0)])
+    == [900, 1_000, 1_100, 1_600]
+}
+
 test "a bad first reading is flagged, even in a slow log" {
   expect flagged([(0, 20_000), (1_000, 0), (2_000, 0)]) == [0, 1_000]
 }
