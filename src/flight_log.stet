@@ -22,7 +22,9 @@ pub type FlightLog { pub readonly samples: List<Sample>, pub readonly skipped: L
   claim is_in_time_order(@samples)
 
 pub spec fn is_in_time_order(samples: [Sample]) -> Bool {
-  every i in 1..samples.size { samples[i - 1].time < samples[i].time }
+  every j in 0..samples.size {
+    every i in 0..j { samples[i].time < samples[j].time }
+  }
 }
 
 pub type Refusal = no_header | too_many_rows | too_few_samples
