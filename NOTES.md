@@ -13,7 +13,7 @@ None.
 
 ## Other rules
 - A row is skipped if it can't be read, its pressure isn't from 1 to 120,000 Pa, or its time isn't later than the last accepted one. So is a row whose time jumps ahead of the next row's, if that one would fit. The first 20 are listed, by line.
-- Times are kept to a microsecond, and aren't shifted. Altitudes and velocities are rounded to hundredths before apogee is declared.
+- Times are kept to a microsecond, and aren't shifted. Altitudes and velocities are rounded to hundredths before the lockout is judged and apogee is declared.
 - The pad's pressure is the median of the log's first quarter second. Altitudes follow the standard atmosphere from the site's elevation, with no correction for the day's temperature.
 - A log is refused if it has fewer than two accepted samples, or if its pad's pressure is over 15% from the standard for the elevation, as it is in the wrong units.
 - A spike is large if a run of too-fast changes moves the pressure by 100 Pa, and it then also covers the half second on each side of them. The first sample is flagged if the change to the second is too fast.

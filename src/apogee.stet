@@ -28,7 +28,7 @@ spec fn counts_as_descent(point: Point) -> Bool {
   point.velocity < 0 and not point.in_spike and not point.in_lockout
 }
 
-spec fn shows_liftoff(points: [Point], at: Point, launch: Meters) -> Bool {
+pub spec fn shows_liftoff(points: [Point], at: Point, launch: Meters) -> Bool {
   at.altitude >= launch and every point in points { at.altitude * 3 >= point.altitude }
 }
 

@@ -46,33 +46,113 @@ pub fn reconstruct(log: FlightLog, elevation: Elevation, tuning: Tuning) -> Reco
     }
   }
 
+  // The samples in a spike or the lockout are marked as that, and no others are.
+  claim if succeeds {
+    is_marked_rightly(result.points, log.samples, tuning.max_pressure_rate)
+  }
+
+  // So a descent that's clear of fast changes and fast climbs always gives an apogee.
+  claim if succeeds {
+    every last in 0..log.samples.size {
+      if ends_calm_descent(result.points, log.samples, last, tuning) { result.apogee is not none }
+    }
+  }
+
   raw = raw_altitudes(log.samples, elevation)
-  flags = spikes.flag(log.samples, tuning.max_pressure_rate)
-  measured = spikes.bridge(log.samples, flags, raw)
+  points = track(log.samples, raw, elevation, tuning.max_pressure_rate)
+  found = apogee.find(points, tuning.descent_samples, tuning.launch_altitude)
+  prove every last in 0..points.size {
+    if ends_calm_descent(points, log.samples, last, tuning) {
+      apogee.confirms_descent(points, last, tuning.descent_samples, tuning.launch_altitude)
+    }
+  } by {
+    calm_descent_counts(points, log.samples, last, tuning)
+  }
+
+  Reconstruction { points, apogee: found }
+}
+
+pub spec fn is_marked_rightly(points: [Point], samples: [Sample], limit: Int) -> Bool {
+  every i, point in points {
+    point.in_spike == spikes.is_in_spike(samples, limit, i)
+      and point.in_lockout == spikes.is_locked_out(points, i)
+  }
+}
+
+// Whether the N points that end at `last` descend after liftoff, with no too-fast change within
+// half a second of them, and no velocity of 200 m/s in the 5 s before. It doesn't read the points'
+// own marks.
+spec fn ends_calm_descent(points: [Point], samples: [Sample], last: Int, tuning: Tuning) -> Bool {
+  first = last - tuning.descent_samples + 1
+  1 <= first <= last < points.size
+    and any i in 0..first {
+      apogee.shows_liftoff(points, points[i], tuning.launch_altitude)
+    }
+    and every i in first..last + 1 { points[i].velocity < 0 }
+    and every i, point in points {
+      if spikes.is_sudden(samples, tuning.max_pressure_rate, i) {
+        point.time < points[first].time - 0.5 or point.time > points[last].time + 0.5
+      }
+    }
+    and every point in points[..first] {
+      point.velocity < 200 or point.time < points[first].time - 5
+    }
+}
+
+// Filters the raw altitudes, which are above sea level.
+fn track(samples: [Sample], raw: [F64], elevation: Elevation, limit: RateLimit) -> List<Point> {
+  proved require flight_log.is_in_time_order(samples) and raw.size == samples.size
+  claim result.size == samples.size and every i, point in result { point.time == samples[i].time }
+  claim is_marked_rightly(result, samples, limit)
+
+  // The filter is given each sample once, in turn, and one that's outside every spike is as it was
+  // read.
+  claim before kalman.Filter.new(altitude, _, _) {
+    kalman.Filter.new called or spikes.is_in_spike(samples, limit, 0) or identical(altitude, raw[0])
+  }
+
+  claim before kalman.Filter.step(_, _, altitude, _) {
+    i = kalman.Filter.step.calls.size + 1
+    i < raw.size and (spikes.is_in_spike(samples, limit, i) or identical(altitude, raw[i]))
+  }
+
+  claim kalman.Filter.step.calls.size == samples.size - 1
+
+  flags = spikes.flag(samples, limit)
+  measured = spikes.bridge(samples, flags, copy raw)
 
   var filter = kalman.Filter(measured[0], sensor_error(measured[0]))
   var points = List<Point>(), lockout = spikes.Lockout()
-  for i, sample in log.samples {
-    if i > 0 {
-      filter.step(
-        F64(sample.time - log.samples[i - 1].time),
-        measured[i],
-        sensor_error(measured[i]),
-      )
+  for i, sample in samples {
+    invariant points.size == i
+      and every j, point in points { point.time == samples[j].time and point.in_spike == flags[j] }
+    invariant every j, point in points { point.in_lockout == spikes.is_locked_out(points, j) }
+    invariant every point in points {
+      point.velocity < 200 or (lockout.until is some(until) and point.time + 5 <= until)
     }
 
+    invariant if lockout.until is some(until) {
+      any point in points { point.velocity >= 200 and point.time + 5 == until }
+    }
+
+    invariant kalman.Filter.step.calls.size == max(i - 1, 0)
+
+    if i > 0 {
+      filter.step(F64(sample.time - samples[i - 1].time), measured[i], sensor_error(measured[i]))
+    }
+
+    velocity = rounded<MetersPerSecond>(filter.velocity())
     points.push(Point {
       time: sample.time,
       raw_altitude: rounded<Meters>(raw[i]) - elevation,
       altitude: rounded<Meters>(filter.altitude()) - elevation,
-      velocity: rounded<MetersPerSecond>(filter.velocity()),
+      velocity,
       in_spike: flags[i],
-      in_lockout: lockout.covers(sample.time, filter.velocity()),
+      in_lockout: lockout.covers(sample.time, velocity),
     })
   }
 
-  found = apogee.find(points, tuning.descent_samples, tuning.launch_altitude)
-  Reconstruction { points, apogee: found }
+  points
 }
 
 // Returns altitudes above sea level. The day's weather is taken out, by scaling the pressures so
@@ -104,4 +184,17 @@ fn whole_pascals(pressure: F64) -> Int {
 
 fn rounded<D: Decimal>(value: F64) -> D {
   D.from_float(value, :half_even) else panic("the filter is stable, and its inputs are bounded")
+}
+
+proof fn calm_descent_counts(points: [Point], samples: [Sample], last: Int, tuning: Tuning) {
+  require flight_log.is_in_time_order(samples), points.size == samples.size
+  require every i, point in points { point.time == samples[i].time }
+  require is_marked_rightly(points, samples, tuning.max_pressure_rate)
+  require ends_calm_descent(points, samples, last, tuning)
+  claim apogee.confirms_descent(points, last, tuning.descent_samples, tuning.launch_altitude)
+
+  first = last - tuning.descent_samples + 1
+  prove every i in first..last + 1 { points[first].time <= points[i].time <= points[last].time }
+  prove every i in first..last + 1 { not spikes.is_locked_out(points, i) }
+  prove every i in first..last + 1 { not spikes.is_in_spike(samples, tuning.max_pressure_rate, i) }
 }

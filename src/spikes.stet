@@ -1,5 +1,6 @@
 // Flags the samples whose pressure can't be trusted. Near the speed of sound, shock waves cross the
 // altimeter's vent holes, and a climbing rocket can seem to drop hundreds of meters.
+import ./apogee { MetersPerSecond, Point }
 import ./flight_log { Pascals, Sample, Seconds, Time }
 
 // In pascals per second.
@@ -31,12 +32,15 @@ spec fn run_start(samples: [Sample], limit: Int, at: Int) -> Int {
   if is_sudden(samples, limit, at) { run_start(samples, limit, at - 1) } else { at }
 }
 
+spec fn differ_by_100_pascals(from: Sample, to: Sample) -> Bool {
+  not -100 < to.pressure - from.pressure < 100
+}
+
 // Whether the change that leads to this sample is in a run that moves the pressure by 100 Pa.
 pub spec fn is_in_surge(samples: [Sample], limit: Int, at: Int) -> Bool {
   is_sudden(samples, limit, at) and any far in 1..samples.size {
     start = run_start(samples, limit, at)
-    run_start(samples, limit, far) == start
-      and (samples[far].pressure - samples[start].pressure).abs() >= 100
+    run_start(samples, limit, far) == start and differ_by_100_pascals(samples[start], samples[far])
   }
 }
 
@@ -88,9 +92,8 @@ fn find_surges(samples: [Sample], limit: RateLimit) -> List<Int> {
     invariant every j in start..i { run_start(samples, limit, j) == start }
     invariant every j in 0..start { run_start(samples, limit, j) < start }
     invariant every j in start + 1..i { is_sudden(samples, limit, j) }
-    invariant is_surge == any far in start + 1..i {
-      (samples[far].pressure - samples[start].pressure).abs() >= 100
-    }
+    invariant is_surge
+      == any far in start + 1..i { differ_by_100_pascals(samples[start], samples[far]) }
 
     invariant is_ascending(surges)
     invariant every at in surges { at < decided }
@@ -145,15 +148,21 @@ fn is_near_any(surges: [Time], time: Time) -> Bool {
 // Near the speed of sound, an error can also build up or fade too slowly to be flagged. So, as in
 // an altimeter's own "Mach lockout", no descent is believed for a while after a fast climb, in m/s.
 // Even a light rocket takes longer to stop, and a late confirmation finds the same apogee.
-const lockout_velocity = 200.0
+const lockout_velocity: MetersPerSecond = 200
 const lockout_time: Seconds = 5
 
-pub type Lockout { until: Seconds? }
+pub spec fn is_locked_out(points: [Point], at: Int) -> Bool {
+  0 <= at < points.size and any i in 0..at + 1 {
+    points[i].velocity >= 200 and points[at].time - points[i].time <= 5
+  }
+}
+
+pub type Lockout { pub readonly until: Seconds? }
 
 pub fn Lockout.new() -> Lockout { Lockout { until: none } }
 
 // Takes each sample's filtered velocity in turn, and returns whether the lockout covers it.
-pub fn Lockout.covers(edit self, time: Time, velocity: F64) -> Bool {
+pub fn Lockout.covers(edit self, time: Time, velocity: MetersPerSecond) -> Bool {
   if velocity >= lockout_velocity { @until = time + lockout_time }
   @until is some(until) and time <= until
 }

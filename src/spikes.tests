@@ -49,7 +49,7 @@ test "a bad first reading is flagged, even in a slow log" {
 
 test "the lockout lasts for five seconds after a fast climb" {
   var lockout = Lockout()
-  expect not lockout.covers(0, 199.9) and not lockout.covers(1, -300.0)
+  expect not lockout.covers(0, 199.99) and not lockout.covers(1, -300.0)
   expect lockout.covers(3, 200.0) and lockout.covers(8, -10.0)
   expect not lockout.covers(8.01, -10.0)
 }
