@@ -1,7 +1,7 @@
 // Turns a log's pressures into a flight: altitudes, velocities and an apogee.
 import ./apogee { Apogee, DescentSamples, Meters, MetersPerSecond, Point }
 import ./atmosphere
-import ./flight_log { FlightLog, Sample, Seconds }
+import ./flight_log { FlightLog, Pressure, Sample, Seconds }
 import ./kalman
 import ./spikes { RateLimit }
 
@@ -20,6 +20,17 @@ pub data Reconstruction { points: List<Point>, apogee: Apogee? }
 pub data WrongPadPressure { measured: Int, expected: Int }
 
 pub fn reconstruct(log: FlightLog, elevation: Elevation, tuning: Tuning) -> Reconstruction {
+  // The readings on the pad decide whether a log is accepted, and nothing later can spoil it.
+  claim if every sample in pad_samples(log.samples) { suits(elevation, sample.pressure) } {
+    succeeds
+  }
+
+  claim if every sample in pad_samples(log.samples) { not suits(elevation, sample.pressure) } {
+    fails
+  }
+
+  claim succeeds == suits(elevation, pad_pressure(log.samples))
+
   // There's exactly one point for each sample, in strictly increasing time order.
   claim if succeeds {
     result.points.size == log.samples.size
@@ -70,6 +81,14 @@ pub fn reconstruct(log: FlightLog, elevation: Elevation, tuning: Tuning) -> Reco
   }
 
   Reconstruction { points, apogee: found }
+}
+
+spec fn pad_samples(samples: [Sample]) -> [Sample] {
+  samples.filter(sample => sample.time - samples[0].time <= 0.25)
+}
+
+spec fn suits(elevation: Elevation, pressure: Pressure) -> Bool {
+  0.85 <= F64(pressure) / atmosphere.pressure_at(F64(elevation)) <= 1.15
 }
 
 pub spec fn is_marked_rightly(points: [Point], samples: [Sample], limit: Int) -> Bool {
@@ -158,7 +177,9 @@ fn track(samples: [Sample], raw: [F64], elevation: Elevation, limit: RateLimit) 
 // Returns altitudes above sea level. The day's weather is taken out, by scaling the pressures so
 // that the pad reads as its known elevation.
 fn raw_altitudes(samples: [Sample], elevation: Elevation) -> List<F64> {
-  (measured, expected) = (pad_pressure(samples), atmosphere.pressure_at(F64(elevation)))
+  proved require samples.size > 0
+
+  (measured, expected) = (F64(pad_pressure(samples)), atmosphere.pressure_at(F64(elevation)))
   if not 0.85 <= measured / expected <= 1.15 {
     fail WrongPadPressure { measured: whole_pascals(measured), expected: whole_pascals(expected) }
   }
@@ -170,9 +191,32 @@ fn raw_altitudes(samples: [Sample], elevation: Elevation) -> List<F64> {
 const pad_time: Seconds = 0.25
 
 // It's a median, so that a sensor's bad first reading doesn't shift the whole flight.
-fn pad_pressure(samples: [Sample]) -> F64 {
+fn pad_pressure(samples: [Sample]) -> Pressure {
+  proved require samples.size > 0
+  spec first = pad_samples(samples)
+  claim any sample in first { sample.pressure == result }
+  claim 2 * first.count(sample => sample.pressure < result) <= first.size
+  claim 2 * first.count(sample => sample.pressure > result) <= first.size
+
   on_pad = samples.filter(sample => sample.time - samples[0].time <= pad_time)
-  F64(on_pad.map(sample => sample.pressure).sorted()[on_pad.size / 2])
+  pressures = on_pad.map(sample => sample.pressure).sorted()
+  spec logged = on_pad.map(sample => sample.pressure)
+  prove on_pad == first
+  middle = pressures.size / 2
+  spec median = pressures[middle]
+  prove pressures[middle..].count(pressure => pressure < median) == 0
+  prove pressures[..middle + 1].count(pressure => pressure > median) == 0
+  prove pressures.count(pressure => pressure < median) <= middle
+  prove pressures.count(pressure => pressure > median) < pressures.size - middle
+  prove logged.count(pressure => pressure < median)
+    == pressures.count(pressure => pressure < median)
+  prove logged.count(pressure => pressure > median)
+    == pressures.count(pressure => pressure > median)
+  prove logged.count(pressure => pressure < median)
+    == on_pad.count(sample => sample.pressure < median)
+  prove logged.count(pressure => pressure > median)
+    == on_pad.count(sample => sample.pressure > median)
+  pressures[middle]
 }
 
 // In meters. A sensor's noise is a fixed pressure, which stands for more height in thinner air.
