@@ -32,38 +32,53 @@ pub type Refusal = no_header | too_many_rows | too_few_samples
 // That's over 80 minutes at 100 samples a second.
 pub const max_rows = 500_000
 
+// Splitting a row into cells can take 45 times its size.
+const max_row_bytes = 1 << 20
+
+const byte_order_mark: Str = "\u{feff}"
+
 data Columns { time: Size, pressure: Size, count: Size }
+data Row { line: Int, text: [u8] }
 data Reading { line: Int, sample: Sample }
 
-pub fn read(file: [u8], row_limit: Int = max_rows) -> FlightLog {
-  var rows = csv.line_reader_with(csv.Options { comment: '#', max_cells: 1_000 })
-  var header: Columns? = none, readings = List<Reading>(), skipped = List<Skipped>(), line = 0
-  for text in file.split('\n') {
-    line += 1
-    if text.trim().is_empty() { continue }
+pub fn read(file: [u8], row_limit: Size = max_rows) -> FlightLog {
+  // That's the header, and one row more than is allowed.
+  rows = first_rows(file, row_limit + 2)
+  header = rows.first() else fail Refusal.no_header
+  columns = find_columns(cells_of(header.text)) else fail Refusal.no_header
+  if rows.size - 1 > row_limit { fail Refusal.too_many_rows }
 
-    // Each line is ended here, or a stray quote would swallow all of those after it.
-    var outcome = rows.add_line(text.trim())
-    if rows.is_mid_row() { outcome = rows.end() }
-    if outcome is :need_input { continue }
-
-    cells = if outcome is :row { rows.row[..] } else { [] }
-    columns = header else {
-      header = find_columns(cells) else fail Refusal.no_header
-      continue
+  var readings = List<Reading>(), skipped = List<Skipped>()
+  for row in rows[1..] {
+    match parse_row(row.text, columns) {
+      :sample(sample) => readings.push(Reading { line: row.line, sample })
+      :skip(reason) => skipped.push(Skipped { line: row.line, reason })
     }
-
-    if readings.size + skipped.size >= row_limit { fail Refusal.too_many_rows }
-    sample = parse_sample(cells, columns) catch reason {
-      skipped.push(Skipped { line, reason })
-      continue
-    }
-
-    readings.push(Reading { line, sample })
   }
 
-  if header is none { fail Refusal.no_header }
   accept_in_order(readings, skipped)
+}
+
+// Blank lines and comments aren't rows.
+fn first_rows(file: [u8], most: Int) -> List<Row> {
+  var rows = List<Row>(), line = 0
+  for part in (file.strip_prefix(byte_order_mark) else file).split('\n') {
+    if rows.size >= most { break }
+    line += 1
+    text = part.trim()
+    if text.size > 0 and text[0] != '#' { rows.push(Row { line, text }) }
+  }
+
+  rows
+}
+
+// Each row is split by itself, or a stray quote would swallow all of those after it. One that isn't
+// CSV has no cells.
+fn cells_of(row: [u8]) -> List<Text> {
+  if row.size > max_row_bytes { return [] }
+  text = row.utf8() else return []
+  var table = csv.rows(text, ',') catch _ { return [] }
+  table.pop() else []
 }
 
 fn find_columns(cells: [Text]) -> Columns? {
@@ -71,6 +86,12 @@ fn find_columns(cells: [Text]) -> Columns? {
   time = try names.find("time_s")
   pressure = try names.find("pressure_pa")
   Columns { time, pressure, count: names.size }
+}
+
+type Parsed = sample(Sample) | skip(SkipReason)
+
+fn parse_row(row: [u8], columns: Columns) -> Parsed {
+  :sample(parse_sample(cells_of(row), columns) catch reason { return :skip(reason) })
 }
 
 fn parse_sample(cells: [Text], columns: Columns) -> Sample {
