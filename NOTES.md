@@ -12,7 +12,7 @@ None.
 6. Nothing that happens before liftoff is declared as my apogee, if its filtered altitude stays under a third of the highest in my log.
 
 ## Other rules
-- A row is skipped if it can't be read, its pressure isn't from 1 to 120,000 Pa, or its time isn't later than the last accepted one. So is a row whose time jumps ahead of the next row's, if that one would fit. The first 20 are listed, by line.
+- A row is skipped if it can't be read, it's over 1 MiB, its pressure isn't from 1 to 120,000 Pa, or its time isn't later than the last accepted one. So is a row whose time jumps ahead of the next row's, if that one would fit. The first 20 are listed, by line.
 - Times are kept to a microsecond, and aren't shifted. Altitudes and velocities are rounded to hundredths before the lockout is judged and apogee is declared.
 - The pad's pressure is the median of the log's first quarter second. Altitudes follow the standard atmosphere from the site's elevation, with no correction for the day's temperature.
 - A log is refused if it has fewer than two accepted samples, or if its pad's pressure is over 15% from the standard for the elevation, as it is in the wrong units.

@@ -41,19 +41,104 @@ data Columns { time: Size, pressure: Size, count: Size }
 data Row { line: Int, text: [u8] }
 data Reading { line: Int, sample: Sample }
 
+// A file's header and rows, which are its lines apart from blank ones and comments.
+spec fn rows_in(file: [u8]) -> [[u8]] {
+  lines = (file.strip_prefix(byte_order_mark) else file).parts('\n').map(line => line.trim())
+  lines.filter(line => line.size > 0 and line[0] != '#')
+}
+
+// The samples on the rows that can be read, whatever their order.
+spec fn samples_on(rows: [[u8]], columns: Columns) -> [Sample] {
+  rows.filter_map(row => if row.size <= Size.max_items() { sample_on(row, columns) } else { none })
+}
+
+// Each sample is kept if it's later than the last one kept, unless the next one would fit between
+// them.
+spec fn kept(samples: [Sample], count: Int) -> [Sample] {
+  require count <= samples.size
+  claim every sample in result { samples[..max(count, 0)].has(sample) }
+  decreases count
+
+  if count <= 0 { return [] }
+  earlier = kept(samples, count - 1)
+  sample = samples[count - 1]
+  is_late = earlier.last() is some(last) and sample.time <= last.time
+  jumps_ahead = samples.get(count) is some(next)
+    and next.time < sample.time
+    and (earlier.size == 0 or earlier[earlier.size - 1].time < next.time)
+  if is_late or jumps_ahead { earlier } else { earlier + [sample] }
+}
+
+// Whether it's later than all of those before it, and isn't later than the next.
+spec fn is_in_place(samples: [Sample], at: Int) -> Bool {
+  0 <= at < samples.size
+    and every i in 0..at { samples[i].time < samples[at].time }
+    and (at + 1 == samples.size or samples[at].time <= samples[at + 1].time)
+}
+
 pub fn read(file: [u8], row_limit: Size = max_rows) -> FlightLog {
+  // Exactly which logs are refused, and which rows are kept.
+  spec lines = rows_in(file)
+  claim if lines.size == 0 { fails :no_header }
+  claim if lines.size > 0 {
+    if header_on(lines[0]) is some(columns) {
+      readable = samples_on(lines[1..], columns)
+      accepted = kept(readable, readable.size)
+      if lines.size - 1 > row_limit {
+        fails :too_many_rows
+      } else if accepted.size < 2 {
+        fails :too_few_samples
+      } else {
+        succeeds
+          and result.samples == accepted
+          and result.skipped.size == lines.size - 1 - accepted.size
+      }
+    } else {
+      fails :no_header
+    }
+  }
+
+  // A row whose time is in its place is never lost, however bad the other rows are.
+  claim if succeeds and lines.size > 0 and header_on(lines[0]) is some(columns) {
+    readable = samples_on(lines[1..], columns)
+    every at in 0..readable.size {
+      if is_in_place(readable, at) { result.samples.has(readable[at]) }
+    }
+  }
+
+  // A good log is accepted whole.
+  claim if 0 < lines.size <= row_limit + 1 and header_on(lines[0]) is some(columns) {
+    readable = samples_on(lines[1..], columns)
+    if readable.size >= 2 and is_in_time_order(readable) { succeeds and result.samples == readable }
+  }
+
   // That's the header, and one row more than is allowed.
   rows = first_rows(file, row_limit + 2)
   header = rows.first() else fail Refusal.no_header
-  columns = find_columns(cells_of(header.text)) else fail Refusal.no_header
+  columns = header_on(header.text) else fail Refusal.no_header
   if rows.size - 1 > row_limit { fail Refusal.too_many_rows }
 
   var readings = List<Reading>(), skipped = List<Skipped>()
-  for row in rows[1..] {
+  for i, row in rows[1..] {
+    invariant readings.map(reading => reading.sample) == samples_on(lines[1..i + 1], columns)
+    invariant readings.size + skipped.size == i
+
     match parse_row(row.text, columns) {
       :sample(sample) => readings.push(Reading { line: row.line, sample })
       :skip(reason) => skipped.push(Skipped { line: row.line, reason })
     }
+  }
+
+  spec given = samples_on(lines[1..], columns)
+  prove readings.map(reading => reading.sample) == given
+  prove if is_in_time_order(given) { kept(given, given.size) == given } by {
+    keeps_all_in_order(given, given.size)
+  }
+
+  prove every at in 0..given.size {
+    if is_in_place(given, at) { kept(given, given.size).has(given[at]) }
+  } by {
+    keeps_sample_in_place(given, at, given.size)
   }
 
   accept_in_order(readings, skipped)
@@ -61,8 +146,18 @@ pub fn read(file: [u8], row_limit: Size = max_rows) -> FlightLog {
 
 // Blank lines and comments aren't rows.
 fn first_rows(file: [u8], most: Int) -> List<Row> {
+  proved require most >= 0
+  claim result.size == min(rows_in(file).size, most)
+  claim every i, row in result { row.text == rows_in(file)[i] }
+
   var rows = List<Row>(), line = 0
   for part in (file.strip_prefix(byte_order_mark) else file).split('\n') {
+    invariant rows.size <= most
+    invariant rows.map(row => row.text) + _rest.remaining()
+        .map(each => each.trim())
+        .filter(each => each.size > 0 and each[0] != '#')
+      == rows_in(file)
+
     if rows.size >= most { break }
     line += 1
     text = part.trim()
@@ -72,17 +167,33 @@ fn first_rows(file: [u8], most: Int) -> List<Row> {
   rows
 }
 
+spec fn is_plain(row: [u8]) -> Bool {
+  1 <= row.size <= 1 << 20
+    and every byte in row { byte < 128 and byte != '"' and byte != '\r' and byte != '\n' }
+}
+
 // Each row is split by itself, or a stray quote would swallow all of those after it. One that isn't
 // CSV has no cells.
 fn cells_of(row: [u8]) -> List<Text> {
+  // A row with no quotes is split at its commas.
+  claim if is_plain(row) {
+    result.size == row.parts(',').size and every i, cell in result { cell == row.parts(',')[i] }
+  }
+
   if row.size > max_row_bytes { return [] }
   text = row.utf8() else return []
   var table = csv.rows(text, ',') catch _ { return [] }
   table.pop() else []
 }
 
-fn find_columns(cells: [Text]) -> Columns? {
-  names = cells.map(cell => cell.trim().lower_ascii())
+fn header_on(row: [u8]) -> Columns? {
+  spec titles = cells_of(row).map(cell => cell.trim().lower_ascii())
+  claim (result is not none) == (titles.has("time_s") and titles.has("pressure_pa"))
+  claim if result is some(Columns { time, pressure, count }) {
+    count == titles.size and titles.get(time) == "time_s" and titles.get(pressure) == "pressure_pa"
+  }
+
+  names = cells_of(row).map(cell => cell.trim().lower_ascii())
   time = try names.find("time_s")
   pressure = try names.find("pressure_pa")
   Columns { time, pressure, count: names.size }
@@ -90,7 +201,26 @@ fn find_columns(cells: [Text]) -> Columns? {
 
 type Parsed = sample(Sample) | skip(SkipReason)
 
+// This is for claims, which can't call `parse_row` on each item of a list.
+fn sample_on(row: [u8], columns: Columns) -> Sample? {
+  if parse_row(row, columns) is :sample(sample) { sample } else { none }
+}
+
 fn parse_row(row: [u8], columns: Columns) -> Parsed {
+  // A row gives a sample just if it has the header's columns, with a time and a pressure in range.
+  spec cells = cells_of(row)
+  claim if cells.size == columns.count
+      and columns.time < cells.size
+      and columns.pressure < cells.size
+      and parse_number<Seconds>(cells[columns.time]) returns time
+      and -10_000_000_000 <= time <= 10_000_000_000
+      and parse_number<Pascals>(cells[columns.pressure]) returns pressure
+      and 1 <= pressure <= 120_000 {
+    result is :sample(sample) and sample.time == time and sample.pressure == pressure
+  } else {
+    result is :skip(_)
+  }
+
   :sample(parse_sample(cells_of(row), columns) catch reason { return :skip(reason) })
 }
 
@@ -114,12 +244,21 @@ fn parse_number<D: Decimal>(cell: Str) -> D {
 
 // Rows aren't sorted, since that would shuffle two flights together if the clock had restarted.
 fn accept_in_order(readings: [Reading], take skipped: List<Skipped>) -> FlightLog {
+  spec given = readings.map(reading => reading.sample)
+  claim if kept(given, given.size).size < 2 {
+    fails :too_few_samples
+  } else {
+    succeeds and result.samples == kept(given, given.size)
+  }
+
   claim if succeeds {
     result.samples.size + result.skipped.size == readings.size + (old skipped).size
   }
 
   var samples = List<Sample>()
   for i, reading in readings {
+    invariant samples == kept(given, i)
+
     previous = samples.last()?.time
     if is_in_order(previous, reading.sample.time, readings.get(i + 1)?.sample.time) {
       samples.push(reading.sample)
@@ -142,4 +281,20 @@ fn is_in_order(previous: Time?, time: Time, next: Time?) -> Bool {
 
 fn comes_after(previous: Time?, time: Time) -> Bool {
   if previous is some(earlier) { earlier < time } else { true }
+}
+
+proof fn keeps_sample_in_place(samples: [Sample], at: Int, count: Int) {
+  require is_in_place(samples, at), at < count <= samples.size
+  claim kept(samples, count).has(samples[at])
+  decreases count
+
+  if count > at + 1 { keeps_sample_in_place(samples, at, count - 1) }
+}
+
+proof fn keeps_all_in_order(samples: [Sample], count: Int) {
+  require is_in_time_order(samples), 0 <= count <= samples.size
+  claim kept(samples, count) == samples[..count]
+  decreases count
+
+  if count > 0 { keeps_all_in_order(samples, count - 1) }
 }

@@ -22,6 +22,7 @@ test "a bad row is skipped, and costs only its own line" {
     ("1,90000,5", :unreadable),
     ("1,NaN", :unreadable),
     ("1,\"90000", :unreadable),
+    ("1,90000\r1.5,90000", :unreadable),
     ("1,0", :out_of_range),
     ("1,120000.001", :out_of_range),
     ("1e300,90000", :out_of_range),
@@ -39,6 +40,12 @@ test "a bad row is skipped, and costs only its own line" {
 test "bytes that aren't text are skipped" {
   log = read(concat(["time_s,pressure_pa\n0,90000\n1,", [0xff, 0], "\n2,90000"]))
   expect log.whole_seconds() == [0, 2] and log.skipped.size == 1
+}
+
+test "a row may have 1 MiB" {
+  (longest, too_long) = ("1,90000,".pad_end(1 << 20, 'x'), "2,90000,".pad_end((1 << 20) + 1, 'x'))
+  log = read("time_s,pressure_pa,remark\n0,90000,\n{longest}\n{too_long}")
+  expect log.whole_seconds() == [0, 1] and log.skipped == [Skipped { line: 4, reason: :unreadable }]
 }
 
 test "a clock that restarts doesn't mix two flights" {
@@ -63,6 +70,17 @@ test "skipped rows count toward the limit" {
   file = "time_s,pressure_pa\n0,90000\njunk\n1,90000\n"
   expect read(file, row_limit: 3).samples.size == 2
   expect read(file, row_limit: 2) fails :too_many_rows
+}
+
+// The proofs stop at a cell's text, so this is what checks the numbers.
+test "a time and a pressure are read as they're written" (time: Time, pressure: Pressure) {
+  columns = Columns { time: 1, pressure: 0, count: 2 }
+  sample = sample_on("{pressure},{time}", columns) else panic("the row was skipped")
+  expect sample.pressure == pressure
+
+  // They're read as floats, which can tell every microsecond apart up to 2^33 s, in the year 2242.
+  expect sample.time == time
+    or (time.abs() > 8_589_934_592 and (sample.time - time).abs() == 0.000001)
 }
 
 test "a log that's in order loses nothing" (steps: List<u8>) {
