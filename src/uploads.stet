@@ -3,14 +3,16 @@ import error
 import json
 import multipart
 import settings
+import sql
 import time { Date }
 import unicode
 import server/db { Tx }
 import server/http { Created, SignedIn }
 import server/row
 import server/verbs { Verbs }
-import ./access
-import ./apogee { Meters }
+import ./access { Flights, Points }
+import ./apogee { Meters, Point }
+import ./findings { Findings }
 import ./flight_log { Refusal, Skipped }
 import ./flights { Flight }
 import ./reconstruction { Elevation, Reconstruction, Tuning, WrongPadPressure }
@@ -40,7 +42,10 @@ type Site = Text
 
 data Launch { motor_class: Text, site: Site?, elevation: Elevation, flown_on: Date }
 
-pub data Upload { launch: Launch, tuning: Tuning, flight: Reconstruction, skipped: List<Skipped> }
+// Its fields are private, so that no other module can alter one on its way to `save`.
+pub type Upload { launch: Launch, tuning: Tuning, flight: Reconstruction, skipped: List<Skipped> }
+  claim @flight.apogee
+    == apogee.find(@flight.points, @tuning.descent_samples, @tuning.launch_altitude)
 
 pub fn prepare(
   _: SignedIn<Text>,
@@ -48,21 +53,38 @@ pub fn prepare(
   request: http.Request,
   form: multipart.Form,
 ) -> Frozen<Upload> {
+  // What's passed on to be saved is the analysis of the form's whole log.
+  claim if succeeds {
+    form.file("log") is some(log)
+      and analyze(log.content, result.launch, result.tuning) returns upload
+      and upload.flight == result.flight
+  }
+
   launch = read_launch(form.fields, today: time.date(Clock.now()))
   file = error.check_field("log", form.file("log"), "must be an altimeter's log file")
   tuning = settings.Given<Tuning>.get()
-  request.compute(() => {
-    log = flight_log.read(file.content) catch refusal { fail explain(refusal) }
-    flight = reconstruction.reconstruct(log, launch.elevation, tuning) catch wrong {
-      fail error.new(
-        422,
-        "The log starts at {wrong.measured} Pa, but a pad at that elevation is near {wrong.expected} Pa.",
-        code: "wrong_pad_pressure",
-      )
-    }
+  request.compute(() => Frozen.of(analyze(file.content, launch, tuning)))
+}
 
-    Frozen.of(Upload { launch, tuning, flight, skipped: log.skipped })
-  })
+fn analyze(file: [u8], launch: Launch, tuning: Tuning) -> Upload {
+  // No log is refused for any other reason, and its reconstruction isn't altered.
+  claim if flight_log.read(file) returns log
+      and reconstruction.reconstruct(log, launch.elevation, tuning) returns flight {
+    succeeds and result == Upload { launch, tuning, flight, skipped: log.skipped }
+  } else {
+    fails
+  }
+
+  log = flight_log.read(file) catch refusal { fail explain(refusal) }
+  flight = reconstruction.reconstruct(log, launch.elevation, tuning) catch wrong {
+    fail error.new(
+      422,
+      "The log starts at {wrong.measured} Pa, but a pad at that elevation is near {wrong.expected} Pa.",
+      code: "wrong_pad_pressure",
+    )
+  }
+
+  Upload { launch, tuning, flight, skipped: log.skipped }
 }
 
 fn explain(refusal: Refusal) -> error.Error {
@@ -116,27 +138,55 @@ fn parse_elevation(text: Str) -> Elevation? {
 // Enough to show what's wrong with a log.
 const skipped_rows_listed = 20
 
-pub fn save(flier: SignedIn<Text>, edit tx: Tx, upload: Upload) -> Flight {
-  Upload { launch, tuning, flight, skipped } = upload
-  peak = flight.apogee.map(found => flight.points[found.peak])
-  confirmed = flight.apogee.map(found => flight.points[found.confirmed])
-  highest = flight.points.max_by(point => point.altitude) else panic("a log has samples")
-  first_skipped = json.AsText(copy skipped.first_items(skipped_rows_listed))
+// It's saved as a record, and not by a list of values, so that a claim can say what's in each
+// column.
+data NewFlight {
+  id: Int,
+  motor_class: Text,
+  site: Text?,
+  site_key: Text?,
+  elevation_m: Meters,
+  flown_on: Date,
+  findings: Findings,
+  skipped_rows: Int,
+  first_skipped: json.AsText<List<Skipped>>,
+}
 
-  id = row.required(tx.execute_one<Int>("""
-    insert into {access.own_flights(flier)} (
-      motor_class, site, site_key, elevation_m, flown_on,
-      apogee_altitude_m, apogee_time_s, confirmed_time_s, highest_altitude_m,
-      accepted_samples, skipped_rows, first_skipped,
-      descent_samples, max_pressure_rate, launch_altitude_m)
-    values (
-      {launch.motor_class}, {launch.site}, {launch.site.map(site => flights.site_key(site))},
-      {launch.elevation}, {launch.flown_on},
-      {peak?.altitude}, {peak?.time}, {confirmed?.time}, {highest.altitude},
-      {flight.points.size}, {skipped.size}, {first_skipped},
-      {tuning.descent_samples}, {tuning.max_pressure_rate}, {tuning.launch_altitude})
-    returning id
-    """))
+NewFlight is sql.Row
+
+pub fn save(flier: SignedIn<Text>, edit tx: Tx, upload: Upload) -> Flight {
+  // The apogee that's saved is the one that was found.
+  claim before Tx.insert<Flights, sql.OneOwner, NewFlight>(_, _, new) {
+    new.findings.describes(upload.flight, upload.tuning)
+  }
+
+  // All of its points are saved as they are, under that flight.
+  claim before Tx.insert_all<Points, sql.OneOwner, Point>(_, _, points, _) {
+    points == upload.flight.points
+  }
+
+  claim before access.own_points(_, flight_id) {
+    any Tx.insert<Flights, sql.OneOwner, NewFlight>(_, _, new) returned _ { new.id == flight_id }
+  }
+
+  claim if succeeds {
+    Tx.insert<Flights, sql.OneOwner, NewFlight>.calls.size == 1
+      and Tx.insert_all<Points, sql.OneOwner, Point>.calls.size == 1
+  }
+
+  Upload { launch, tuning, flight, skipped } = upload
+  id = row.required(tx.execute_one<Int>("select nextval('flight_id_seq')"))
+  tx.insert(access.own_flights(flier), NewFlight {
+    id,
+    motor_class: launch.motor_class,
+    site: launch.site,
+    site_key: launch.site.map(site => flights.site_key(site)),
+    elevation_m: launch.elevation,
+    flown_on: launch.flown_on,
+    findings: Findings.of(flight, tuning),
+    skipped_rows: skipped.size,
+    first_skipped: json.AsText(copy skipped.first_items(skipped_rows_listed)),
+  })
 
   _ = tx.insert_all(access.own_points(flier, id), flight.points)
   row.required(tx.find<Flight>(access.club_flights(flier), id))
