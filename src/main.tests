@@ -3,6 +3,7 @@ import csv
 import json
 import keys { FakeKeys }
 import multipart
+import sql
 import tasks
 import server/access_test { Customer }
 import server/db { Schema }
@@ -219,6 +220,21 @@ test "a sheet has one row for each accepted sample, and no mark if there's no ap
     expect reply.body.lines()[1] == "-1,0.00,0.00,0.00,,"
     expect anonymous().get("/flights/2/sheet").status() == 401
     expect bo.get("/flights/3/sheet").status() == 404
+  })
+}
+
+// No route can do this to a flight.
+test "a sheet isn't sent if its saved points have been damaged" {
+  damage: sql.Statement = match each(0..3) {
+    0 => "delete from point where time = 7"
+    1 => "update point set altitude = 120.07 where time = 4"
+    else => "update point set time = 4.5 where time = 4"
+  }
+
+  with_settings(["DESCENT_SAMPLES=2"], () => {
+    expect sheet_of(admin(), upload(admin()))[5].apogee == "APOGEE"
+    with db.Pool = db.new_pool(), db.Db = test_db.of_scene() { _ = db.execute(damage) }
+    expect admin().get("/flights/1/sheet").status() == 500
   })
 }
 
