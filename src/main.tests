@@ -267,6 +267,44 @@ test "a judge can check a transonic flight's apogee from its sheet alone" {
   })
 }
 
+// Follows README.md's three steps, and returns the rows of the apogee and of its confirmation.
+fn judge(rows: [SheetRow], needed: Int) -> (Int, Int)? {
+  hundredths = rows.map(row => (row.filtered_altitude_m * 100.0).round())
+  highest = try rows.find_max_by(row => row.filtered_altitude_m)
+  liftoff =
+    try hundredths.find_where(height => height >= 1_000.0 and height * 3.0 >= hundredths[highest])
+  for last in liftoff + needed..rows.size {
+    if rows[last - needed + 1..=last].all(
+      row => row.velocity_m_per_s < 0.0 and row.note != "spike" and row.note != "mach lockout"
+    ) {
+      return (try rows[..last].find_max_by(row => row.filtered_altitude_m), last)
+    }
+  }
+
+  none
+}
+
+// A rocket that breaks up at 250 m/s, and starts to fall at once.
+fn stops_short(time: F64) -> F64 { 250.0 * time.clamp(0.0, 2.0) - 10.0 * max(time - 2.0, 0.0) }
+
+// The proof of this stops at the database. A spike or the lockout bars part of each descent here.
+test "the three steps lead to the marked row, by way of the notes" {
+  (log, barred_by) = match each(0..2) {
+    0 => (simulated.fly(Plan { ejection_pascals: 2_000.0 }).file, "spike")
+    else => (disturbed_log(stops_short, []), "mach lockout")
+  }
+
+  with_server(() => {
+    rows = sheet_of(admin(), upload(admin(), Entry { log }))
+    (peak, confirmed) = judge(rows, 10) else panic("the steps found no descent")
+    expect rows[..confirmed].any(row => row.velocity_m_per_s < 0.0 and row.note == barred_by)
+    for i, row in rows {
+      expect (row.apogee == "APOGEE") == (i == peak)
+      expect (row.note == "descent confirmed") == (i == confirmed)
+    }
+  })
+}
+
 // ## Disturbances
 
 fn is_near(reply: Reply, field: Str, expected: F64, tolerance: F64) -> Bool {

@@ -1,4 +1,6 @@
 // Sends a flight as a spreadsheet, with a row for each accepted sample.
+part judging
+
 import csv
 import error
 import server/db
@@ -8,6 +10,9 @@ import server/verbs { Verbs }
 import ./access
 import ./apogee { Meters, MetersPerSecond, Point }
 import ./findings { Findings }
+import ./flight_log { FlightLog }
+import ./reconstruction { Elevation, Reconstruction, Tuning }
+import ./spikes
 
 pub fn add_routes(edit router: http.Router<Text>) {
   router.with(http.Options { time_limit: 120s }, group => {
