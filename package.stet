@@ -8,3 +8,8 @@ limits src/main.stet
   // One file says which rows a statement can reach. Plain SQL can reach any (stet doc POSTGRES).
   only src/access may use server/tables
   nobody may use db.unchecked
+
+  // The library's other opt-outs could make up a caller, or reach any owner's rows.
+  only src/access may use auth.by_hash, auth.by_proof_lookup, owned.Whole.shared
+  only src/main may use Tls.any_name, Tls.any_trust, db.all_read_committed
+  nobody may use other opt-outs

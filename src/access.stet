@@ -5,8 +5,9 @@ import json { Json }
 import keys
 import sql { Row }
 import server/auth
-import server/db { Tx }
+import server/db { Db, Tx }
 import server/http { MaybeStaff, SignedIn, Staff }
+import server/owned
 import server/row_ids
 import server/tables
 import ./flights { FlightRow }
@@ -38,6 +39,14 @@ pub fn sign_in(request: http.SignInRequest, admin_token: keys.Key) -> auth.SignI
   }
 
   auth.by_hash(token, hash => {
+    claim if succeeds and result is :found(id, role) {
+      any owned.Whole<Accounts, auth.MemberMarker>.find_by_token<TokenOwner>(
+        _, _, sought, _,
+      ) returned some(found) {
+        sought == hash and id == "{found.id}" and role == Int(found.role)
+      }
+    }
+
     owner = Accounts.whole().find_by_token<TokenOwner>("token_hash", hash) else return :unknown
     :found("{owner.id}", Int(owner.role))
   })
@@ -78,15 +87,37 @@ pub fn accounts_for_staff(staff: Staff<Text>) -> sql.Writable<Accounts, sql.Ever
 }
 
 pub fn own_flights(flier: SignedIn<Text>) -> sql.Writable<Flights> {
+  claim before tables.OfMember.writable<Flights>(member, _) {
+    flier.owner() returns me and member.id == me.id
+  }
+
+  claim if succeeds {
+    last tables.OfMember.writable<Flights> returned rows and identical(rows, result)
+  }
+
   Flights.writable(flier.owner())
 }
 
+data FlightKey is Row { id: Int }
+
 // Staff may delete any flight, and a member only their own.
 pub fn delete_flight(user: MaybeStaff<Text>, edit tx: Tx, id: Int) {
+  claim never uses Db.write except [Tx.delete]
+  claim if succeeds { Tx.delete.calls.size == 1 }
+  claim before Tx.delete<Flights, sql.Everyone, FlightKey>(_, _, key) {
+    user.staff is not none and key.id == id
+  }
+
+  claim before Tx.delete<Flights, sql.OneOwner, FlightKey>(_, rows, key) {
+    user.staff is none and key.id == id and any own_flights(flier) returned own {
+      flier.id == user.caller.id and identical(rows, own)
+    }
+  }
+
   if user.staff is some(staff) {
-    tx.must_change("delete from {Flights.whole().for_staff(staff)} where id = {id}")
+    tx.delete(Flights.whole().for_staff(staff), FlightKey { id })
   } else {
-    tx.must_change("delete from {own_flights(user.caller)} where id = {id}")
+    tx.delete(own_flights(user.caller), FlightKey { id })
   }
 }
 

@@ -7,6 +7,7 @@ import system
 import server/config
 import server/db { Db, Tx }
 import server/http
+import server/owned
 import ./access { Role }
 import ./accounts
 import ./apogee { Meters }
@@ -17,6 +18,42 @@ import ./reconstruction { Tuning }
 import ./search
 import ./spreadsheet
 import ./uploads
+
+// Every route turns a stranger away, apart from these three.
+claim before http.Router.adds(_, route, _) {
+  route.entry is :credential | :maybe_staff | :staff
+    or route.text is "POST /sign-in" | "POST /sign-out" | "GET /healthz"
+}
+
+// Only staff can change accounts, so a member can't take another's token, or make themselves staff.
+claim before http.Router.adds(_, route, _) {
+  route.entry is :staff or not route.text.contains("/accounts")
+}
+
+claim before http.serve(config: given) { Int(Role.member) < given.staff_role <= Int(Role.staff) }
+
+// Everyone's flights can only be reached through these, which take a signed-in caller and can't
+// write.
+claim never uses owned.Whole.shared except [access.club_flights, access.club_points]
+
+// Nothing else reads the database. Each but the first takes a signed-in caller.
+claim never uses Db.read except [
+  access.sign_in,
+  accounts.add_account,
+  accounts.replace_token,
+  flights.find,
+  search.find_flights,
+  spreadsheet.download,
+  uploads.save,
+]
+
+// Nothing else writes to the database.
+claim never uses Db.write except [
+  accounts.add_account,
+  accounts.replace_token,
+  uploads.save,
+  access.delete_flight,
+]
 
 fn add_routes(edit router: http.Router<Text>) {
   accounts.add_routes(edit router)

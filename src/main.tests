@@ -11,6 +11,7 @@ import server/scenarios {
   Reply, TestClient, anonymous, as_user, becomes_true, day, kill, start, wait,
 }
 import server/test_db
+import server/two_worlds
 import ./simulated { Disturbance, Plan, Spike, disturbed_log, high_flight, low_flight }
 
 with scenarios
@@ -31,8 +32,8 @@ fn admin() -> TestClient { with_token("admin", admin_token) }
 
 fn add_member(name: Str) -> TestClient { with_token(name, new_members_token(name)) }
 
-fn new_members_token(name: Str) -> Text {
-  body = json.object().text("name", name).text("role", "member").finish()
+fn new_members_token(name: Str, role: Str = "member") -> Text {
+  body = json.object().text("name", name).text("role", role).finish()
   id = admin().post("/accounts", body).int_at("id")
   admin().post("/accounts/{id}/token", "").text_at("token")
 }
@@ -419,6 +420,31 @@ test "a flight can be deleted by its flier or by staff, and by nobody else" {
     expect ann.delete("/flights/1").status() == 204 and admin().delete("/flights/2").status() == 204
     expect ann.get("/flights/1").status() == 404 and ann.get("/flights/1/sheet").status() == 404
     expect ids_in(bo.get("/flights")) == [3] and saved_flights_and_points() == (1, 9)
+  })
+}
+
+test "an account has the role that it was given" {
+  (role, status) = each(("staff", 204), ("member", 404))
+  with_server(() => {
+    _ = upload(add_member("ann"))
+    expect with_token("bo", new_members_token("bo", role)).delete("/flights/1").status() == status
+    expect saved_flights_and_points() == if status == 204 { (0, 0) } else { (1, 9) }
+  })
+}
+
+test "a stranger can't tell that a flight has been uploaded, even from a refusal" {
+  set_time_limit(5m)
+  two_worlds.run(with_server, worlds => {
+    (ann, former) = (add_member("ann"), add_member("bo"))
+    expect admin().post("/accounts/3/token", "").status() == 201
+    outsiders = [anonymous(), former, with_token("guesser", "0".repeat(64))]
+    entry = Entry { site: "Black Rock" }
+    _ = worlds.secretly(owner: ann, outsiders: outsiders, () => upload(ann, entry))
+    for outsider in outsiders {
+      expect send_form(outsider, entry.form(), "/upload").status() == 401
+    }
+
+    worlds.also_get(["/?site=rock", "/flights?site=rock", "/flights/1", "/flights/1/sheet"])
   })
 }
 
