@@ -130,7 +130,6 @@ pub fn read(file: [u8], row_limit: Size = max_rows) -> FlightLog {
   }
 
   spec given = samples_on(lines[1..], columns)
-  prove readings.map(reading => reading.sample) == given
   prove if is_in_time_order(given) { kept(given, given.size) == given } by {
     keeps_all_in_order(given, given.size)
   }

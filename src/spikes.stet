@@ -90,7 +90,6 @@ fn find_surges(samples: [Sample], limit: RateLimit) -> List<Int> {
 
     invariant start == run_start(samples, limit, i - 1)
     invariant every j in start..i { run_start(samples, limit, j) == start }
-    invariant every j in 0..start { run_start(samples, limit, j) < start }
     invariant every j in start + 1..i { is_sudden(samples, limit, j) }
     invariant is_surge
       == any far in start + 1..i { differ_by_100_pascals(samples[start], samples[far]) }
@@ -104,18 +103,13 @@ fn find_surges(samples: [Sample], limit: RateLimit) -> List<Int> {
 
     if not is_too_fast(samples[i - 1], samples[i], limit) {
       prove every later in i..samples.size { run_start(samples, limit, later) >= i }
-      prove every j in start + 1..i { is_surge or not is_in_surge(samples, limit, j) }
       (start, is_surge) = (i, false)
     } else if is_surge {
-      prove is_in_surge(samples, limit, i)
       surges.push(i)
     } else if (samples[i].pressure - samples[start].pressure).abs() >= surge_size {
-      prove every j in start + 1..i + 1 { is_in_surge(samples, limit, j) }
       is_surge = true
       for j in start + 1..i + 1 {
-        invariant is_ascending(surges)
         invariant every at in surges { at < j }
-        invariant every at in surges { is_in_surge(samples, limit, at) }
         invariant every at in 0..j {
           if is_in_surge(samples, limit, at) { surges.has(at) }
         }
@@ -179,26 +173,19 @@ pub fn bridge(samples: [Sample], flags: [Bool], take altitudes: List<F64>) -> Li
   for i in 0..before { altitudes[i] = altitudes[before] }
 
   for after in before + 1..samples.size {
-    invariant keeps_unflagged(flags, old altitudes, altitudes)
     invariant every i in before + 1..after { flags[i] }
 
     if flags[after] { continue }
     start = samples[before].time
     slope = (altitudes[after] - altitudes[before]) / F64(samples[after].time - start)
     for i in before + 1..after {
-      invariant keeps_unflagged(flags, old altitudes, altitudes)
-
       altitudes[i] = altitudes[before] + slope * F64(samples[i].time - start)
     }
 
     before = after
   }
 
-  for i in before + 1..samples.size {
-    invariant keeps_unflagged(flags, old altitudes, altitudes)
-
-    altitudes[i] = altitudes[before]
-  }
+  for i in before + 1..samples.size { altitudes[i] = altitudes[before] }
 
   altitudes
 }

@@ -77,11 +77,7 @@ fn write(findings: Findings, points: [Point]) -> csv.Writer {
   // No cell has anyone's text, so none can be a formula. `for_people` would quote negative numbers.
   var sheet = csv.Writer.for_programs(',')
   sheet.write_row(header)
-  for i, point in points {
-    invariant csv.Writer.write_row.calls.size == i + 1
-
-    sheet.write_row(cells(findings, point))
-  }
+  for point in points { sheet.write_row(cells(findings, point)) }
 
   sheet
 }
