@@ -103,7 +103,12 @@ data FlightKey is Row { id: Int }
 // Staff may delete any flight, and a member only their own.
 pub fn delete_flight(user: MaybeStaff<Text>, edit tx: Tx, id: Int) {
   claim never uses Db.write except [Tx.delete]
-  claim if succeeds { Tx.delete.calls.size == 1 }
+  claim Tx.delete.calls.size <= 1
+  claim if succeeds {
+    Tx.delete<Flights, sql.Everyone, FlightKey> called
+      or Tx.delete<Flights, sql.OneOwner, FlightKey> called
+  }
+
   claim before Tx.delete<Flights, sql.Everyone, FlightKey>(_, _, key) {
     user.staff is not none and key.id == id
   }

@@ -25,11 +25,12 @@ claim before http.Router.adds(_, route, _) {
     or route.text is "POST /sign-in" | "POST /sign-out" | "GET /healthz"
 }
 
-// Only staff can change accounts, so a member can't take another's token, or make themselves staff.
+// The account routes are for staff, or a member could take another's token.
 claim before http.Router.adds(_, route, _) {
   route.entry is :staff or not route.text.contains("/accounts")
 }
 
+// A member's role doesn't count as staff.
 claim before http.serve(config: given) { Int(Role.member) < given.staff_role <= Int(Role.staff) }
 
 // Everyone's flights can only be reached through these, which take a signed-in caller and can't

@@ -6,7 +6,7 @@ import settings
 import sql
 import time { Date }
 import unicode
-import server/db { Tx }
+import server/db { Db, Tx }
 import server/http { Created, SignedIn }
 import server/row
 import server/verbs { Verbs }
@@ -173,6 +173,12 @@ pub fn save(flier: SignedIn<Text>, edit tx: Tx, upload: Upload) -> Flight {
     Tx.insert<Flights, sql.OneOwner, NewFlight>.calls.size == 1
       and Tx.insert_all<Points, sql.OneOwner, Point>.calls.size == 1
   }
+
+  // Apart from drawing the id, it writes nothing else.
+  claim never uses Db.write except [Tx.execute_one, Tx.insert, Tx.insert_all]
+  claim Tx.execute_one.calls.size <= 1
+    and Tx.insert.calls.size <= 1
+    and Tx.insert_all.calls.size <= 1
 
   Upload { launch, tuning, flight, skipped } = upload
   id = row.required(tx.execute_one<Int>("select nextval('flight_id_seq')"))
