@@ -1,7 +1,7 @@
 # Notes
 
 ## Open questions
-None.
+- Should a log survive two corrupt times in a row? One time that jumps ahead is skipped. But after times of 1, 2, 9998 and 9999, the rows at 3, 4 and 5 are skipped instead, since the clock seems to have restarted, and the rest of the flight is lost. The reply does list them as skipped.
 
 ## Rules that must always hold
 1. My apogee is declared only after the filtered velocity has been negative for N samples in a row, and never before my rocket has reached the launch altitude.
@@ -16,12 +16,13 @@ None.
 - Times are kept to a microsecond, and aren't shifted. Altitudes and velocities are rounded to hundredths before the lockout is judged and apogee is declared.
 - The pad's pressure is the median of the log's first quarter second. Altitudes follow the standard atmosphere from the site's elevation, with no correction for the day's temperature.
 - A log is refused if it has fewer than two accepted samples, or if its pad's pressure is over 15% from the standard for the elevation, as it is in the wrong units.
-- A spike is large if a run of too-fast changes moves the pressure by 100 Pa, and it then also covers the half second on each side of them. The first sample is flagged if the change to the second is too fast.
+- A spike is large if a run of too-fast changes ever takes the pressure 100 Pa from where it began. It then also covers the half second on each side of every change in the run, whose time is that of the sample that it leads to. The first sample is flagged if the change to the second is too fast.
 - A spike ends a descent count, and doesn't just pause it.
 - The Mach lockout covers the 5 s after a filtered velocity of 200 m/s or more, since a transonic error can be too slow to be flagged. No descent counts in it.
 - Across a spike, the filter is given a straight line in place of the raw altitudes. An ejection charge that fires at apogee can cost about a meter that way.
 - "Before that confirmation" leaves out the Nth sample itself. If altitudes tie, the earliest is the apogee.
 - A flight with no confirmed descent is kept, with no apogee and no marked row.
+- A spreadsheet whose saved points no longer match its flight gets 500, and isn't sent in part.
 - Each flight also shows the highest filtered altitude in its whole log, so that a reviewer can see a later climb, such as a second stage's.
 - The settings are the server's, and a flier can't choose them. Changing one doesn't change flights that are already saved.
 - The elevation is from -500 to 6,000 m, and the motor class is 1/8A, 1/4A, 1/2A or A to T, in either case. A flight with no date gets the day of its upload, in UTC.

@@ -44,7 +44,7 @@ A log is CSV whose header names the columns `time_s` and `pressure_pa`. Other co
 **No descent counts until the filtered altitude has reached both the launch altitude and a third of the highest filtered altitude in the log.** To check an apogee from its spreadsheet:
 1. Find the first row whose `filtered_altitude_m` is at least the launch altitude, and at least a third of that column's highest value.
 2. After it, find the first N rows in a row that have a negative velocity, and aren't noted `spike` or `mach lockout`. The last of them confirms the descent.
-3. The apogee is the highest row before that one.
+3. The apogee is the highest row before that one, or the earliest of those that tie.
 
 A log can't always show which rise was the flight, so the rule has a limit on each side:
 - A gust, a bad reading or a walk uphill before liftoff is ignored if its filtered altitude stays under a third of the log's highest, or under the launch altitude. A higher one can be taken for the flight. If the log ends on the way up, its highest is only as far as the rocket had got.
@@ -53,16 +53,45 @@ A log can't always show which rise was the flight, so the rule has a limit on ea
 A saved flight keeps the apogee that it was given, so upload its log again to have an older one judged by this rule. NOTES.md has the finer rules.
 
 ## What's proved, and what's tested
-These are proved of the reconstruction, for every log that gets one:
-- Apogee is declared at the first N samples in a row that have a negative filtered velocity, are outside any spike or Mach lockout, and come after both the launch altitude and a third of the log's highest filtered altitude were reached. If there are no such samples, it isn't declared.
+### Proved
+A claim about a result covers the calls that return, so none says that a request finishes within its limits.
+
+Reading a log:
+- Exactly which files are refused and which rows are kept, by the rules in NOTES.md. Every other row is counted as skipped.
+- A log within the row limit that has its header, and two or more readable rows in time order, keeps them all. In any log that's accepted, a readable row is kept if it's later than all of those before it, and no later than the next.
+- A log that has been read is refused only if the median pressure of its first quarter second doesn't suit the elevation.
+- These stop at a cell's text. Turning that into a number is only tested, and so is splitting a row that has quotes or isn't plain ASCII.
+
+Reconstructing a flight:
+- There's exactly one point for each accepted sample, and their times strictly increase.
+- A sample is flagged as a spike just if its pressure changed faster than the limit, or it's within half a second of a large spike's changes. The first sample is judged with the second. One that isn't flagged is given to the filter with its raw altitude.
+- A sample is in the Mach lockout just if the filtered velocity was 200 m/s or more then, or in the 5 s before.
+- Apogee is declared at the first N samples in a row that have a negative filtered velocity, are outside any spike or lockout, and come after both the launch altitude and a third of the log's highest filtered altitude were reached. If there are no such samples, it isn't declared.
+- So N descending samples after that height always give an apogee, if no too-fast change is within half a second of them, and no velocity of 200 m/s is in the 5 s before.
 - Its altitude is the highest filtered altitude before that confirmation, and is never below the launch altitude or a third of the log's highest. So nothing before liftoff that stays under either is declared as apogee.
-- A sample whose pressure changed faster than the limit is flagged as a spike, and is never one of those N.
-- There's exactly one row for each accepted sample, and their times strictly increase.
+- These take the filter's numbers as they come. That those are right is only tested.
 
-These are only tested:
-- That the altitudes and velocities are right. Simulated flights from 23 m to 32 km, with noise, spikes and ejection charges, get their apogee to within 1.5 m plus 0.1%. Flights after bad readings, gusts and walks uphill or downhill get theirs to within 1 m. No real altimeter's log has been tried.
-- Which logs and rows are accepted, how far a spike reaches, and when the lockout applies.
-- Saving a flight and writing its spreadsheet, including the mark on its apogee. The database also refuses two rows of a flight with the same time.
-- Searching, the page, and who may see or delete a flight.
+Saving it, and writing its spreadsheet:
+- The apogee, the confirmation and the points that are sent to the database are those that were found in the uploaded log.
+- A spreadsheet is written as its header and then one row for each point, in order. Its altitudes and velocities are exactly the points'.
+- If the database gives back what it was sent, only the apogee's row is marked. A row is noted `spike` just if it's in one, `mach lockout` just if it's in that and not in a spike, and `descent confirmed` just if it confirmed the descent.
+- On the same condition, the three steps above lead to the marked row. If they find no descent, no row is marked.
+- These stop at the database and the CSV library. What the SQL stores, and reading the points back, are only tested and checked as below. The text of a row's time is only tested.
 
-That the filter's numbers stay finite is checked at run time, and an upload that broke that would fail and save nothing.
+Who may do what, on every route, including any that's added later:
+- Each needs a signed-in caller, apart from signing in, signing out and `/healthz`. The account routes need staff, and a member's role doesn't count as that.
+- Apart from looking up a token, only functions that take a signed-in caller read or write the club's tables. The compiler checks that, against the lists in src/main.stet.
+- A deletion names only the flight that was asked for. It's limited to the caller's own flights, unless they're staff.
+- A stored token signs its holder in with the id and the role of the account that was found by its hash.
+- These trust the server library to check a caller before a route runs, and to add the owner's condition to a statement. That's only tested here, along with finding a token's account.
+
+### Checked at run time
+- A download fails unless the points that it read are in strictly increasing time order, are as many as were accepted, and include the apogee's time and altitude.
+- The database refuses two points of a flight with the same time, and an apogee that lacks its altitude, time or confirmation.
+- An upload fails, and saves nothing, unless the filter's numbers stay finite.
+
+### Only tested
+- That the altitudes and velocities are right, including the straight line across a spike. Simulated flights from 23 m to 32 km, with noise, spikes and ejection charges, get their apogee to within 1.5 m plus 0.1%. Flights after bad readings, gusts and walks uphill or downhill get theirs to within 1 m. No real altimeter's log has been tried.
+- That a stranger can't tell that a flight exists, even from a refusal, and that a member can delete their own.
+- The form's other fields, the settings, the list of skipped rows, and that a retried upload is saved once.
+- Searching, showing a flight, and the page.
