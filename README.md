@@ -65,6 +65,7 @@ Reading a log:
 Reconstructing a flight:
 - There's exactly one point for each accepted sample, and their times strictly increase.
 - A sample is flagged as a spike just if its pressure changed faster than the limit, or it's within half a second of a large spike's changes. The first sample is judged with the second. One that isn't flagged is given to the filter with its raw altitude.
+- Bridging a spike puts its samples on the straight line between those on either side. That the filter is given that line, and that a spike at either end of the log is held level, is only tested.
 - A sample is in the Mach lockout just if the filtered velocity was 200 m/s or more then, or in the 5 s before.
 - Apogee is declared at the first N samples in a row that have a negative filtered velocity, are outside any spike or lockout, and come after both the launch altitude and a third of the log's highest filtered altitude were reached. If there are no such samples, it isn't declared.
 - So N descending samples after that height always give an apogee, if no too-fast change is within half a second of them, and no velocity of 200 m/s is in the 5 s before.
@@ -91,7 +92,7 @@ Who may do what, on every route, including any that's added later:
 - An upload fails, and saves nothing, unless the filter's numbers stay finite.
 
 ### Only tested
-- That the altitudes and velocities are right, including the straight line across a spike. Simulated flights from 23 m to 32 km, with noise, spikes and ejection charges, get their apogee to within 1.5 m plus 0.1%. Flights after bad readings, gusts and walks uphill or downhill get theirs to within 1 m. No real altimeter's log has been tried.
+- That the altitudes and velocities are right. Simulated flights from 23 m to 32 km, with noise, spikes and ejection charges, get their apogee to within 1.5 m plus 0.1%. Flights after bad readings, gusts and walks uphill or downhill get theirs to within 1 m. No real altimeter's log has been tried.
 - That a stranger can't tell that a flight exists, even from a refusal, and that a member can delete their own.
 - The form's other fields, the settings, the list of skipped rows, and that a retried upload is saved once.
 - Searching, showing a flight, and the page.

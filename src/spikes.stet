@@ -168,24 +168,41 @@ pub fn bridge(samples: [Sample], flags: [Bool], take altitudes: List<F64>) -> Li
   require flags.size == samples.size, altitudes.size == samples.size
   claim result.size == samples.size
   claim keeps_unflagged(flags, old altitudes, result)
+  claim draws_lines(samples, flags, old altitudes, result, samples.size)
 
   var before = flags.find(false) else return altitudes
   for i in 0..before { altitudes[i] = altitudes[before] }
 
   for after in before + 1..samples.size {
+    invariant 0 <= before < after and not flags[before]
+    invariant keeps_unflagged(flags, old altitudes, altitudes)
     invariant every i in before + 1..after { flags[i] }
+    invariant draws_lines(samples, flags, old altitudes, altitudes, before + 1)
 
     if flags[after] { continue }
     start = samples[before].time
     slope = (altitudes[after] - altitudes[before]) / F64(samples[after].time - start)
+    spec drawn = altitudes
     for i in before + 1..after {
+      invariant every j in 0..before + 1 { identical(altitudes[j], drawn[j]) }
+      invariant keeps_unflagged(flags, old altitudes, altitudes)
+      invariant every j in before + 1..i {
+        identical(altitudes[j], on_line(samples, old altitudes, before, after, j))
+      }
+
       altitudes[i] = altitudes[before] + slope * F64(samples[i].time - start)
     }
 
+    prove draws_lines(samples, flags, old altitudes, altitudes, before + 1)
     before = after
   }
 
-  for i in before + 1..samples.size { altitudes[i] = altitudes[before] }
+  spec bridged = altitudes
+  for i in before + 1..samples.size {
+    invariant every j in 0..before + 1 { identical(altitudes[j], bridged[j]) }
+
+    altitudes[i] = altitudes[before]
+  }
 
   altitudes
 }
@@ -195,4 +212,26 @@ pub spec fn keeps_unflagged(flags: [Bool], was: [F64], now: [F64]) -> Bool {
   was.size == flags.size
     and now.size == flags.size
     and every i, is_flagged in flags { is_flagged or identical(now[i], was[i]) }
+}
+
+// Whether each spike that ends before `end`, and has a sample on both sides, is a straight line.
+spec fn draws_lines(samples: [Sample], flags: [Bool], was: [F64], now: [F64], end: Int) -> Bool {
+  end <= samples.size
+    and flags.size == samples.size
+    and was.size == samples.size
+    and now.size == samples.size
+    and every to in 0..end {
+      every from in 0..to {
+        if not flags[from] and not flags[to] and every i in from + 1..to { flags[i] } {
+          every i in from + 1..to { identical(now[i], on_line(samples, was, from, to, i)) }
+        }
+      }
+    }
+}
+
+spec fn on_line(samples: [Sample], altitudes: [F64], from: Int, to: Int, at: Int) -> F64 {
+  require 0 <= from < at < to < samples.size, altitudes.size == samples.size
+
+  slope = (altitudes[to] - altitudes[from]) / F64(samples[to].time - samples[from].time)
+  altitudes[from] + slope * F64(samples[at].time - samples[from].time)
 }
