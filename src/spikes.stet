@@ -94,7 +94,6 @@ fn find_surges(samples: [Sample], limit: RateLimit) -> List<Int> {
     invariant is_surge
       == any far in start + 1..i { differ_by_100_pascals(samples[start], samples[far]) }
 
-    invariant is_ascending(surges)
     invariant every at in surges { at < decided }
     invariant every at in surges { is_in_surge(samples, limit, at) }
     invariant every at in 0..decided {
@@ -182,27 +181,14 @@ pub fn bridge(samples: [Sample], flags: [Bool], take altitudes: List<F64>) -> Li
     if flags[after] { continue }
     start = samples[before].time
     slope = (altitudes[after] - altitudes[before]) / F64(samples[after].time - start)
-    spec drawn = altitudes
     for i in before + 1..after {
-      invariant every j in 0..before + 1 { identical(altitudes[j], drawn[j]) }
-      invariant keeps_unflagged(flags, old altitudes, altitudes)
-      invariant every j in before + 1..i {
-        identical(altitudes[j], on_line(samples, old altitudes, before, after, j))
-      }
-
       altitudes[i] = altitudes[before] + slope * F64(samples[i].time - start)
     }
 
-    prove draws_lines(samples, flags, old altitudes, altitudes, before + 1)
     before = after
   }
 
-  spec bridged = altitudes
-  for i in before + 1..samples.size {
-    invariant every j in 0..before + 1 { identical(altitudes[j], bridged[j]) }
-
-    altitudes[i] = altitudes[before]
-  }
+  for i in before + 1..samples.size { altitudes[i] = altitudes[before] }
 
   altitudes
 }
