@@ -224,6 +224,18 @@ test "a sheet has one row for each accepted sample, and no mark if there's no ap
   })
 }
 
+// A scene counts steps for CPU time, so this doesn't depend on the machine that runs it.
+test "the longest flight's sheet downloads whole" {
+  set_time_limit(5m)
+  with_server(() => {
+    uploaded = upload(admin(), Entry { log: simulated.long_log(500_000) })
+    expect is_near(uploaded, "apogee_altitude_m", 550.0, 1.0)
+    reply = admin().get("/flights/1/sheet")
+    expect reply.status() == 200
+    expect reply.body.count("\n") == 500_001 and reply.body.count("APOGEE") == 1
+  })
+}
+
 // No route can do this to a flight.
 test "a sheet isn't sent if its saved points have been damaged" {
   damage: sql.Statement = match each(0..3) {

@@ -128,3 +128,15 @@ pub fn disturbed_log(flight: fn(F64) -> F64, disturbances: [Disturbance], end: I
 
   file
 }
+
+// `high_flight` at 100 samples a second, up to a minute after liftoff. The other rows are on the
+// pad.
+pub fn long_log(rows: Int) -> Text {
+  var file = "time_s,pressure_pa\n"
+  for hundredths in 6_001 - rows..=6_000 {
+    time = F64(hundredths) / 100.0
+    file.add("{time.to_fixed(2)},{air_pressure(high_flight(time)).to_fixed(0)}\n")
+  }
+
+  file
+}

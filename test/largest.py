@@ -6,6 +6,7 @@ import json
 import os
 import subprocess
 import time
+from concurrent.futures import ThreadPoolExecutor
 
 TOKEN = "a token for this script alone"
 MAX_ROWS = 500_000
@@ -54,6 +55,33 @@ def check_largest_flight():
     assert call("DELETE", f"/flights/{flight['id']}")[0] == 204
 
 
+def row_after_long_wait(hundredths):
+    """Liftoff at 0 s, and an apogee of 550 m at 11 s."""
+    t = hundredths / 100
+    altitude = 0 if t < 0 else 50 * t * t if t < 1 else 550 - 5 * (t - 11) ** 2 if t < 12 else 545 - 10 * (t - 12)
+    return f"{t:.2f},{101325 * (1 - altitude / 44330.77) ** 5.255876:.0f},\n"
+
+
+def check_downloads_in_turn_and_together():
+    times = range(6001 - MAX_ROWS, 6001)
+    status, flight = upload(HEADER + "".join(map(row_after_long_wait, times)))
+    assert status == 201, flight
+    assert abs(flight["apogee_altitude_m"] - 550) <= 1 and abs(flight["apogee_time_s"] - 11) <= 0.2, flight
+
+    def download(_):
+        return call("GET", f"/flights/{flight['id']}/sheet")
+
+    replies = list(map(download, range(5)))
+    with ThreadPoolExecutor(8) as pool:
+        replies += pool.map(download, range(8))
+    assert [status for status, _ in replies] == [200] * 13
+    assert len(set(replies)) == 1
+
+    rows = list(csv.DictReader(replies[0][1].splitlines()))
+    assert [float(r["time_s"]) for r in rows] == [hundredths / 100 for hundredths in times]
+    assert [float(r["time_s"]) for r in rows if r["apogee"]] == [flight["apogee_time_s"]]
+
+
 def check_refusals():
     for log, expected in [
         (HEADER + "x\n" * (MAX_ROWS + 1), (413, "too_many_rows")),
@@ -71,6 +99,7 @@ server = subprocess.Popen(
 try:
     assert server.stdout.readline().startswith("ready")
     check_largest_flight()
+    check_downloads_in_turn_and_together()
     check_refusals()
 finally:
     server.terminate()
