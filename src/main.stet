@@ -80,8 +80,11 @@ fn tuning_from_settings() -> Tuning {
   tuning
 }
 
-// HOSTS lists the names that the server answers to, and DATABASE_URL names the database.
-fn main() {
+fn main() { serve(cpu: 250ms) }
+
+// HOSTS lists the names that the server answers to, and DATABASE_URL names the database. A request
+// is stopped if it computes for `cpu` without waiting, unless its route sets another limit.
+fn serve(cpu: http.CpuTime) {
   system.private_file_modes()  // so that this machine's other users can't read what it saves
   host = settings.host("HOST") else "127.0.0.1"
   port = settings.port("PORT") else 8080
@@ -91,7 +94,7 @@ fn main() {
   }
 
   tuning = tuning_from_settings()
-  http_config = http.Config { max_body: 65_536, staff_role: Int(Role.staff) }
+  http_config = http.Config { max_body: 65_536, staff_role: Int(Role.staff), cpu }
 
   // Check the settings first, since a migration can't be undone.
   http_config.validate(host)

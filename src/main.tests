@@ -8,7 +8,7 @@ import tasks
 import server/access_test { Customer }
 import server/db { Schema }
 import server/scenarios {
-  Reply, TestClient, anonymous, as_user, becomes_true, day, kill, start, wait,
+  Reply, TestClient, anonymous, as_user, becomes_true, day, kill, set_peer, start, wait,
 }
 import server/test_db
 import server/two_worlds
@@ -233,6 +233,37 @@ test "the longest flight's sheet downloads whole" {
     reply = admin().get("/flights/1/sheet")
     expect reply.status() == 200
     expect reply.body.count("\n") == 500_001 and reply.body.count("APOGEE") == 1
+  })
+}
+
+// To a request, a 25th of the CPU time is the same as a machine that's 25 times slower.
+fn main_on_slow_machine() -> u8 {
+  serve(cpu: 10ms) catch e { panic("the server didn't start: {e}") }
+  0
+}
+
+// Work that grows with a flight has to be done in pieces, or some flight is too long for it.
+test "members can read a saved flight of any length together, on a slow machine" {
+  set_time_limit(5m)
+  (rows, readers) = each((2, 8), (30_000, 8), (500_000, 1))
+  test_db.run(main_on_slow_machine, database.Migrations.steps, () => {
+    _ = upload(admin(), Entry { log: simulated.long_log(rows) })
+    for path in ["/", "/flights", "/flights/1"] { expect admin().get(path).status() == 200 }
+
+    replies = tasks.map_index(readers, _ => admin().get("/flights/1/sheet"))
+    expect replies.all(reply => reply.status() == 200 and reply.body == replies[0].body)
+    times = csv.decode<SheetRow>(replies[0].body, ',').map(row => row.time_s)
+    expect times == List.filled_by(rows, i => F64(6_001 - rows + i) / 100.0)
+  })
+}
+
+test "a sheet downloads whole, even if it has to wait minutes for a busy database" {
+  with_server(() => {
+    _ = upload(admin())
+    whole = admin().get("/flights/1/sheet").body
+    set_peer("sql", :slow(100s))
+    reply = admin().with_timeout(1h).get("/flights/1/sheet")
+    expect reply.status() == 200 and reply.body == whole
   })
 }
 
