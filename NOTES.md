@@ -7,7 +7,7 @@
 1. My apogee is declared only after the filtered velocity has been negative for N samples in a row, and never before my rocket has reached the launch altitude.
 2. My apogee's altitude is the highest filtered altitude before that confirmation.
 3. A sample inside a transonic spike never starts or extends a descent count.
-4. My spreadsheet has exactly one row for each accepted sample, in strictly increasing time order, and only the apogee's row is marked.
+4. If my log was accepted, I can download its spreadsheet, also on a slow or busy machine. It has exactly one row for each accepted sample, in strictly increasing time order, and only the apogee's row is marked.
 5. Only club members see flights, and no other member can remove mine, unless they're staff.
 6. Nothing that happens before liftoff is declared as my apogee, if its filtered altitude stays under a third of the highest in my log.
 

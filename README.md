@@ -32,6 +32,8 @@ Or open http://127.0.0.1:8080/ and sign in with the token, for forms that do the
 
 A log is CSV whose header names the columns `time_s` and `pressure_pa`. Other columns, and lines that begin with `#`, are ignored. It has to start on the pad, and may have 500,000 rows and 32 MiB.
 
+A flight of any length can be downloaded. Downloads take turns at the database, and each may take 30 minutes. A spreadsheet stays in memory until its client has read it, which is about 13 MB for 500,000 rows. If unread ones fill a quarter of the server's memory, further downloads get 503 until there's room.
+
 | Setting | Default | Meaning |
 |-|-|-|
 | `DESCENT_SAMPLES` | 10 | N, the descending samples in a row that confirm apogee |
@@ -93,6 +95,7 @@ Who may do what, on every route, including any that's added later:
 
 ### Only tested
 - That the altitudes and velocities are right. Simulated flights from 23 m to 32 km, with noise, spikes and ejection charges, get their apogee to within 1.5 m plus 0.1%. Flights after bad readings, gusts and walks uphill or downhill get theirs to within 1 m. No real altimeter's log has been tried.
+- That a flight of 500,000 rows downloads whole: eight at a time from the built server, and with a 25th of the CPU time in a simulation.
 - That a stranger can't tell that a flight exists, even from a refusal, and that a member can delete their own.
 - The form's other fields, the settings, the list of skipped rows, and that a retried upload is saved once.
 - Searching, showing a flight, and the page.

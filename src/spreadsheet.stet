@@ -10,12 +10,14 @@ import server/verbs { Verbs }
 import ./access
 import ./apogee { Meters, MetersPerSecond, Point }
 import ./findings { Findings }
-import ./flight_log { FlightLog }
+import ./flight_log { FlightLog, Seconds }
 import ./reconstruction { Elevation, Reconstruction, Tuning }
 import ./spikes
 
+// Only a few downloads read the database at once, so on a busy machine the rest can wait a long
+// time.
 pub fn add_routes(edit router: http.Router<Text>) {
-  router.with(http.Options { time_limit: 120s }, group => {
+  router.with(http.Options { time_limit: 30m }, group => {
     group.read("GET /flights/:id/sheet", download)
   })
 }
@@ -25,71 +27,118 @@ const header: List<Text> = [
 ]
 
 fn download(member: SignedIn<Text>, id: Int) -> http.Response {
-  // Nothing is sent but a sheet that `write` made, from the findings that were read.
-  claim before write(findings, _) {
-    last db.one<Findings> returned some(saved) and saved == findings
+  // Nothing is sent but one finished Sheet, of the findings that were read.
+  claim Sheet.new.calls.size <= 1
+  claim before Sheet.finish(sheet) {
+    last db.one<Findings> returned some(saved) and saved == sheet.tally.findings
   }
 
   claim before sheets.download(_, sheet) {
-    last write returned written and identical(written, sheet)
+    last Sheet.finish returned written and identical(written, sheet)
   }
 
   claim if succeeds {
     last sheets.download returned reply and identical(reply, result)
   }
 
+  // No row is written without its point being tallied, or the other way around.
+  claim never uses csv.Writer.write_row except [Sheet.new, Sheet.add]
+  claim never uses Tally.add except [Sheet.add]
+
   found = error.found(
     db.one<Findings>("select * from {access.club_flights(member)} as flight where id = {id}")
   )
-  var points = List<Point>()
+
+  // The CPU limit starts again at each wait for a batch, so all of the work on a point is done
+  // here.
+  var sheet = Sheet(found)
   db.each_batch(
     "select * from {access.club_points(member)} where flight_id = {id} order by time",
-    (batch: List<Point>) => points.append(batch),
+    (batch: List<Point>) => sheet.add(batch),
   )
 
   // The points are read from one snapshot, so there are none if the flight has just been deleted.
-  if points.is_empty() { fail error.not_found() }
-  sheets.download("flight-{id}.csv", write(found, points))
+  if sheet.tally.count == 0 { fail error.not_found() }
+  sheets.download("flight-{id}.csv", sheet.finish())
 }
 
-fn write(findings: Findings, points: [Point]) -> csv.Writer {
-  // It has the header, and then exactly one row for each point, in order.
-  claim before csv.Writer.write_row(_, row) {
-    written = csv.Writer.write_row.calls.size
-    if written == 0 {
-      row == header
-    } else {
-      written <= points.size and row == cells(findings, points[written - 1])
-    }
-  }
+// A flight's spreadsheet, as far as it has been written.
+type Sheet { rows: csv.Writer, tally: Tally }
 
-  claim if succeeds { csv.Writer.write_row.calls.size == points.size + 1 }
-  claim if succeeds {
-    points.size == findings.accepted_samples
-      and every i in 1..points.size { points[i - 1].time < points[i].time }
-  }
-
-  claim if is_whole(findings, points) { succeeds }
-
-  // A proof can't see what the database gives back. A rule there would triple an upload's time.
-  if not is_whole(findings, points) { fail error.other("a flight's points don't match its row") }
+fn Sheet.new(findings: Findings) -> Sheet {
+  claim result.tally.findings == findings and result.tally.points == []
+  claim before csv.Writer.write_row(_, row) { row == header }
+  claim csv.Writer.write_row.calls.size == 1
 
   // No cell has anyone's text, so none can be a formula. `for_people` would quote negative numbers.
-  var sheet = csv.Writer.for_programs(',')
-  sheet.write_row(header)
-  for point in points { sheet.write_row(cells(findings, point)) }
-
-  sheet
+  var rows = csv.Writer.for_programs(',')
+  rows.write_row(header)
+  Sheet { rows, tally: Tally { findings } }
 }
 
-fn is_whole(findings: Findings, points: [Point]) -> Bool {
+fn Sheet.add(edit self, batch: [Point]) {
+  // It gets exactly one row for each point, in order.
+  claim before csv.Writer.write_row(_, row) {
+    written = csv.Writer.write_row.calls.size
+    written < batch.size and row == cells(old @tally.findings, batch[written])
+  }
+
+  claim csv.Writer.write_row.calls.size == batch.size
+  claim @tally.findings == old @tally.findings and @tally.points == old @tally.points + batch
+
+  for point in batch {
+    @rows.write_row(cells(@tally.findings, point))
+    @tally.add(point)
+  }
+}
+
+fn Sheet.finish(take self) -> csv.Writer {
+  claim succeeds == is_whole(old @tally.findings, old @tally.points)
+  claim if succeeds { identical(result, old @rows) }
+
+  // A proof can't see what the database gives back. A rule there would triple an upload's time.
+  if not @tally.is_whole() { fail error.other("a flight's points don't match its row") }
+  take @rows
+}
+
+spec fn is_whole(findings: Findings, points: [Point]) -> Bool {
   points.size == findings.accepted_samples
     and every i in 1..points.size { points[i - 1].time < points[i].time }
-    and (findings.apogee_time_s is none
-      or points.any(
-        point => findings.apogee_time_s == point.time
-          and findings.apogee_altitude_m == point.altitude
-      ))
+    and (findings.apogee_time_s is none or any point in points {
+      findings.apogee_time_s == point.time and findings.apogee_altitude_m == point.altitude
+    })
+}
+
+// Keeps just enough of the points that it has seen to tell whether they match their flight.
+type Tally {
+  findings: Findings,
+  points: ProofOnly<List<Point>> = proof_only([]),
+  count: Int = 0,
+  last_time: Seconds? = none,
+  is_in_order: Bool = true,
+  has_apogee: Bool = false,
+}
+  claim @count == @points.size and @last_time == @points.last()?.time
+  claim @is_in_order == every i in 1..@points.size { @points[i - 1].time < @points[i].time }
+  claim @has_apogee == any point in @points {
+    @findings.apogee_time_s == point.time and @findings.apogee_altitude_m == point.altitude
+  }
+
+fn Tally.add(edit self, point: Point) {
+  if @last_time is some(time) and point.time <= time { @is_in_order = false }
+  if @findings.apogee_time_s == point.time and @findings.apogee_altitude_m == point.altitude {
+    @has_apogee = true
+  }
+
+  @points = proof_only(@points + [point])
+  @count += 1
+  @last_time = point.time
+}
+
+fn Tally.is_whole(self) -> Bool {
+  @count == @findings.accepted_samples
+    and @is_in_order
+    and (@has_apogee or @findings.apogee_time_s is none)
 }
 
 fn cells(findings: Findings, point: Point) -> List<Text> {
