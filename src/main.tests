@@ -12,7 +12,7 @@ import server/scenarios {
 }
 import server/test_db
 import server/two_worlds
-import ./simulated { Disturbance, Plan, Spike, disturbed_log, high_flight, low_flight }
+import ./simulated { Disturbance, Plan, Spike, disturbed_log, high_flight, low_flight, with_fault }
 
 with scenarios
 
@@ -355,15 +355,15 @@ fn is_near(reply: Reply, field: Str, expected: F64, tolerance: F64) -> Bool {
   reply.json_at(field).to_float() is some(actual) and (actual - expected).abs() <= tolerance
 }
 
-// Checks the reply and the sheet, for a log of 901 rows.
-fn upload_expecting_apogee(log: Text, meters: F64, seconds: F64) -> Reply {
+// Checks the reply and the sheet.
+fn upload_expecting_apogee(log: Text, meters: F64, seconds: F64, samples: Int = 901) -> Reply {
   uploaded = upload(admin(), Entry { log })
   expect is_near(uploaded, "apogee_altitude_m", meters, 1.0)
   expect is_near(uploaded, "apogee_time_s", seconds, 0.2)
 
   rows = sheet_of(admin(), uploaded)
   marked = rows.filter(row => row.apogee != "")
-  expect rows.size == 901 and marked.size == 1
+  expect rows.size == samples and marked.size == 1
   expect uploaded.json_at("apogee_time_s").to_float() == marked[0].time_s
   uploaded
 }
@@ -399,6 +399,23 @@ test "a bump on the way down doesn't move the apogee, though it's the highest in
   with_server(() => {
     uploaded = upload_expecting_apogee(log, 550.0, 11.0)
     expect is_near(uploaded, "highest_altitude_m", 567.0, 1.0)
+  })
+}
+
+test "a sensor fault under the chute doesn't move the apogee, with or without a gust on the pad" {
+  log = disturbed_log(high_flight, [gust].first_items(each(0, 1)), end: 60)
+  faulty = with_fault(log, from: 300, readings: 20, pascals: 30_000)
+  with_server(() => {
+    uploaded = upload_expecting_apogee(faulty, 550.0, 11.0, samples: 1_201)
+    expect is_near(uploaded, "highest_altitude_m", 11_122.0, 1.0)
+  })
+}
+
+test "a sensor fault in the log's last second doesn't take the apogee away" {
+  log = disturbed_log(high_flight, [], end: 60)
+  faulty = with_fault(log, from: 590, readings: 11, pascals: 30_000)
+  with_server(() => {
+    _ = upload_expecting_apogee(faulty, 550.0, 11.0, samples: 1_201)
   })
 }
 

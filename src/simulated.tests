@@ -129,6 +129,18 @@ pub fn disturbed_log(flight: fn(F64) -> F64, disturbances: [Disturbance], end: I
   file
 }
 
+// The sensor is stuck at `pascals` for some readings of a `disturbed_log`. `from` is in tenths of a
+// second after liftoff.
+pub fn with_fault(log: Str, from: Int, readings: Int, pascals: Int) -> Text {
+  var file = ""
+  for i, line in log.lines() {
+    is_stuck = from <= i - 601 < from + readings
+    file.add(if is_stuck { "{line.cut(',').0},{pascals}\n" } else { "{line}\n" })
+  }
+
+  file
+}
+
 // `high_flight` at 100 samples a second, up to a minute after liftoff. The other rows are on the
 // pad.
 pub fn long_log(rows: Int) -> Text {
