@@ -24,9 +24,10 @@ pub type DescentSamples = Int where 1 <= it <= 100_000
 // Both are indexes of points. `confirmed` is the last of the N that were descending.
 pub data Apogee { peak: Size, confirmed: Size }
 
-spec fn counts_as_descent(point: Point) -> Bool {
-  point.velocity < 0 and not point.in_spike and not point.in_lockout
-}
+// Whether its row in the spreadsheet says `spike` or `mach lockout`.
+spec fn is_noted(point: Point) -> Bool { point.in_spike or point.in_lockout }
+
+spec fn counts_as_descent(point: Point) -> Bool { point.velocity < 0 and not is_noted(point) }
 
 pub spec fn shows_liftoff(points: [Point], at: Point, launch: Meters) -> Bool {
   at.altitude >= launch and every point in points { at.altitude * 3 >= point.altitude }
@@ -88,4 +89,29 @@ fn first_confirmation(points: [Point], needed: DescentSamples, launch: Meters) -
   }
 
   none
+}
+
+// Once a descent is confirmed, no later point that's noted moves the apogee or takes it away,
+// however high it is. The two logs are the same up to the confirmation. After it, either may have
+// any noted points, and any others that don't climb above the other log's.
+pub proof fn later_faults_are_ignored(
+  points: [Point],
+  faulty: [Point],
+  needed: DescentSamples,
+  launch: Meters,
+  apogee: Apogee,
+) {
+  require find(points, needed, launch) == apogee
+  require apogee.confirmed < min(points.size, faulty.size)
+  require every i in 0..apogee.confirmed + 1 { faulty[i] == points[i] }
+  require is_higher_only_where_noted(faulty, points), is_higher_only_where_noted(points, faulty)
+
+  claim find(faulty, needed, launch) == apogee
+}
+
+spec fn is_higher_only_where_noted(points: [Point], others: [Point]) -> Bool {
+  every point in points {
+    is_noted(point)
+      or any other in others { not is_noted(other) and point.altitude <= other.altitude }
+  }
 }

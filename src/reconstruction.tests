@@ -89,6 +89,23 @@ test "a low flight keeps its apogee after a larger bump, or a bad reading of any
   expect 19 <= peak.altitude <= 21 and 1.8 <= peak.time <= 2.2
 }
 
+// In tenths of a second. The descent is confirmed at 12 s, and a spike's notes start half a second
+// before it does.
+type AfterConfirmation = Int where 130 <= it <= 600
+type FaultLength = Int where 1 <= it <= 30
+type StuckPressure = Int where 1 <= it <= 120_000
+
+test "no short sensor fault after the confirmation changes the apogee" (
+  from: AfterConfirmation,
+  readings: FaultLength,
+  pascals: StuckPressure,
+) {
+  log = disturbed_log(high_flight, [], end: 60)
+  (clean, faulty) = (from_text(log), from_text(simulated.with_fault(log, from, readings, pascals)))
+  found = clean.apogee else panic("no apogee was declared")
+  expect faulty.apogee == found and faulty.points[found.peak] == clean.points[found.peak]
+}
+
 test "a log that ends on the way up has no apogee" {
   flight = from_text(simulated.fly(Plan {}).file.lines().first_items(160).join("\n"))
   expect flight.apogee is none and flight.points[158].velocity > 0
