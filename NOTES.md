@@ -9,7 +9,8 @@
 3. A sample inside a transonic spike never starts or extends a descent count.
 4. If my log was accepted, I can download its spreadsheet, also on a slow or busy machine. It has exactly one row for each accepted sample, in strictly increasing time order, and only the apogee's row is marked.
 5. Only club members see flights, and no other member can remove mine, unless they're staff.
-6. Nothing that happens before liftoff is declared as my apogee, if its filtered altitude stays under a third of the highest in my log.
+6. Nothing that happens before liftoff is declared as my apogee, if its filtered altitude stays under a third of the highest among the rows that aren't noted `spike` or `mach lockout`.
+7. Once my descent is confirmed, no later row noted `spike` or `mach lockout` moves my apogee or takes it away, however high it reads.
 
 ## Other rules
 - A row is skipped if it can't be read, it's over 1 MiB, its pressure isn't from 1 to 120,000 Pa, or its time isn't later than the last accepted one. So is a row whose time jumps ahead of the next row's, if that one would fit. The first 20 are listed, by line.

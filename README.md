@@ -43,14 +43,15 @@ A flight of any length can be downloaded. Downloads take turns at the database, 
 | `DATABASE_URL`, `HOST`, `PORT`, `HOSTS` | | The database, where to listen, and the names to answer to |
 
 ## Which rise is the flight
-**No descent counts until the filtered altitude has reached both the launch altitude and a third of the highest filtered altitude in the log.** To check an apogee from its spreadsheet:
-1. Find the first row whose `filtered_altitude_m` is at least the launch altitude, and at least a third of that column's highest value.
-2. After it, find the first N rows in a row that have a negative velocity, and aren't noted `spike` or `mach lockout`. The last of them confirms the descent.
-3. The apogee is the highest row before that one, or the earliest of those that tie.
+A row of the spreadsheet is *trusted* unless it's noted `spike` or `mach lockout`. **No descent counts until the filtered altitude has reached both the launch altitude and a third of the highest filtered altitude among the trusted rows.** If no row is trusted, there's no apogee. To check an apogee from its spreadsheet:
+1. Find the first row, trusted or not, whose `filtered_altitude_m` is at least the launch altitude, and at least a third of the highest trusted row's.
+2. After it, find the first N rows in a row that are trusted, and have a negative velocity. The last of them confirms the descent.
+3. The apogee is the highest row before that one, trusted or not, or the earliest of those that tie.
 
-A log can't always show which rise was the flight, so the rule has a limit on each side:
-- A gust, a bad reading or a walk uphill before liftoff is ignored if its filtered altitude stays under a third of the log's highest, or under the launch altitude. A higher one can be taken for the flight. If the log ends on the way up, its highest is only as far as the rocket had got.
-- A bump after the confirmed descent doesn't move the apogee, unless it takes the log over three times as high as the rocket had been before those N rows. Then the earlier rise is taken for a disturbance.
+A log can't always show which rise was the flight, so the rule has limits:
+- A gust, a bad reading or a walk uphill before liftoff is ignored if its filtered altitude stays under a third of the highest trusted row's, or under the launch altitude. A higher one can be taken for the flight. If the log ends on the way up, only the trusted part of the climb counts, and a fast climb may have none.
+- A bump after the confirmed descent doesn't move the apogee, unless it has a trusted row that's over three times as high as the rocket had been before those N rows. Then the earlier rise is taken for a disturbance.
+- A sensor fault after the confirmed descent is ignored, however high it reads, while its rows are noted. One that outlasts those notes, or comes before the confirmation, can still be taken for the flight. A large spike's notes start half a second early, so one that close behind the confirmation counts as coming before it.
 
 A saved flight keeps the apogee that it was given, so upload its log again to have an older one judged by this rule. NOTES.md has the finer rules.
 
@@ -69,9 +70,10 @@ Reconstructing a flight:
 - A sample is flagged as a spike just if its pressure changed faster than the limit, or it's within half a second of a large spike's changes. The first sample is judged with the second. One that isn't flagged is given to the filter with its raw altitude.
 - Bridging a spike puts its samples on the straight line between those on either side. That the filter is given that line, and that a spike at either end of the log is held level, is only tested.
 - A sample is in the Mach lockout just if the filtered velocity was 200 m/s or more then, or in the 5 s before.
-- Apogee is declared at the first N samples in a row that have a negative filtered velocity, are outside any spike or lockout, and come after both the launch altitude and a third of the log's highest filtered altitude were reached. If there are no such samples, it isn't declared.
+- Apogee is declared at the first N samples in a row that have a negative filtered velocity, are outside any spike or lockout, and come after both the launch altitude and a third of the highest trusted altitude were reached. If there are no such samples, it isn't declared.
 - So N descending samples after that height always give an apogee, if no too-fast change is within half a second of them, and no velocity of 200 m/s is in the 5 s before.
-- Its altitude is the highest filtered altitude before that confirmation, and is never below the launch altitude or a third of the log's highest. So nothing before liftoff that stays under either is declared as apogee.
+- Its altitude is the highest filtered altitude before that confirmation, and is never below the launch altitude or a third of the highest trusted altitude. So nothing before liftoff that stays under either is declared as apogee.
+- Once a descent is confirmed, adding, removing or changing later points that are in a spike or the lockout doesn't move the apogee or take it away, however high they are.
 - These take the filter's numbers as they come. That those are right is only tested.
 
 Saving it, and writing its spreadsheet:
@@ -95,6 +97,7 @@ Who may do what, on every route, including any that's added later:
 
 ### Only tested
 - That the altitudes and velocities are right. Simulated flights from 23 m to 32 km, with noise, spikes and ejection charges, get their apogee to within 1.5 m plus 0.1%. Flights after bad readings, gusts and walks uphill or downhill get theirs to within 1 m. No real altimeter's log has been tried.
+- That a sensor fault's high rows are all noted. That's tried with a sensor that sticks at any pressure for up to 3 s.
 - That a flight of 500,000 rows downloads whole: eight at a time from the built server, and with a 25th of the CPU time in a simulation.
 - That a stranger can't tell that a flight exists, even from a refusal, and that a member can delete their own.
 - The form's other fields, the settings, the list of skipped rows, and that a retried upload is saved once.

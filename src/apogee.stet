@@ -30,7 +30,8 @@ spec fn is_noted(point: Point) -> Bool { point.in_spike or point.in_lockout }
 spec fn counts_as_descent(point: Point) -> Bool { point.velocity < 0 and not is_noted(point) }
 
 pub spec fn shows_liftoff(points: [Point], at: Point, launch: Meters) -> Bool {
-  at.altitude >= launch and every point in points { at.altitude * 3 >= point.altitude }
+  at.altitude >= launch
+    and every point in points { is_noted(point) or at.altitude * 3 >= point.altitude }
 }
 
 // Whether the `needed` points that end at `last` all count, and come after the rocket left the pad.
@@ -59,7 +60,9 @@ pub fn find(points: [Point], needed: DescentSamples, launch: Meters) -> Apogee? 
   // Nothing that's too low to be a flight, or is small beside this one, is ever its apogee.
   claim if result is some(apogee) { points[apogee.peak].altitude >= launch }
   claim if result is some(apogee) {
-    every point in points { point.altitude <= points[apogee.peak].altitude * 3 }
+    every point in points {
+      is_noted(point) or point.altitude <= points[apogee.peak].altitude * 3
+    }
   }
 
   confirmed = try first_confirmation(points, needed, launch)
@@ -73,8 +76,8 @@ pub fn find(points: [Point], needed: DescentSamples, launch: Meters) -> Apogee? 
 
 fn first_confirmation(points: [Point], needed: DescentSamples, launch: Meters) -> Size? {
   // A gust or a walk uphill can pass the launch altitude, so the rocket also has to be a third of
-  // the way to the top of its log. With a larger share, a bump could outdo a low flight.
-  highest = (try points.max_by(point => point.altitude)).altitude
+  // the way to its highest trusted point. With a larger share, a bump could outdo a low flight.
+  highest = (try points.filter(is_trusted).max_by(point => point.altitude)).altitude
   launched =
     try points.find_where(point => point.altitude >= launch and point.altitude * 3 >= highest)
   var count = 0
@@ -83,13 +86,14 @@ fn first_confirmation(points: [Point], needed: DescentSamples, launch: Meters) -
     invariant every j in i - count..i { counts_as_descent(points[j]) }
     invariant i - count - 1 == launched or not counts_as_descent(points[i - count - 1])
 
-    is_trusted = not points[i].in_spike and not points[i].in_lockout
-    count = if is_trusted and points[i].velocity < 0 { count + 1 } else { 0 }
+    count = if is_trusted(points[i]) and points[i].velocity < 0 { count + 1 } else { 0 }
     if count == needed { return i }
   }
 
   none
 }
+
+fn is_trusted(point: Point) -> Bool { not point.in_spike and not point.in_lockout }
 
 // Once a descent is confirmed, no later point that's noted moves the apogee or takes it away,
 // however high it is. The two logs are the same up to the confirmation. After it, either may have
@@ -107,6 +111,17 @@ pub proof fn later_faults_are_ignored(
   require is_higher_only_where_noted(faulty, points), is_higher_only_where_noted(points, faulty)
 
   claim find(faulty, needed, launch) == apogee
+
+  prove every i in 0..apogee.confirmed + 1 {
+    shows_liftoff(faulty, faulty[i], launch) == shows_liftoff(points, points[i], launch)
+  }
+
+  prove every last in 0..apogee.confirmed + 1 {
+    confirms_descent(faulty, last, needed, launch) == confirms_descent(points, last, needed, launch)
+  }
+
+  prove confirms_descent(faulty, apogee.confirmed, needed, launch)
+  prove find(faulty, needed, launch) is some(found) and found.confirmed == apogee.confirmed
 }
 
 spec fn is_higher_only_where_noted(points: [Point], others: [Point]) -> Bool {

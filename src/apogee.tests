@@ -37,13 +37,27 @@ test "noise on the pad isn't a descent" {
   expect find_in([1, 0, 0, -1, 10, 8, 7, 6], "----+---") == Apogee { peak: 4, confirmed: 7 }
 }
 
-test "a rise under a third of the log's highest altitude isn't the flight" {
+test "a rise under a third of the highest trusted altitude isn't the flight" {
   expect find_in([30, 20, 10, 0, 91, 80, 70, 60], "+---+---") == Apogee { peak: 4, confirmed: 7 }
   expect find_in([30, 20, 10, 0, 91], "+---+") is none
 }
 
-test "a rise of a third of the log's highest altitude is the flight, whatever follows" {
+test "a rise of a third of the highest trusted altitude is the flight, whatever follows" {
   expect find_in([30, 20, 10, 0, 90, 80, 70, 60], "+---+---") == Apogee { peak: 0, confirmed: 3 }
+}
+
+test "a spike or the lockout doesn't raise the height that a flight has to reach" {
+  motion = "+---{each("!", "L")}"
+  expect find_in([30, 20, 10, 0, 9_000], motion) == Apogee { peak: 0, confirmed: 3 }
+}
+
+test "a point in a spike or the lockout can still reach that height, and be the apogee" {
+  motion = "+{each("!", "L")}---"
+  expect find_in([0, 900, 80, 70, 60], motion) == Apogee { peak: 1, confirmed: 4 }
+}
+
+test "there's no apogee if every point is in a spike or the lockout" {
+  expect find_in([50, 90, 80, 70, 60], "!!LLL") is none
 }
 
 test "the first of equal heights is the apogee, and nothing from the confirmation on counts" {

@@ -54,6 +54,8 @@ pub proof fn three_steps_find_the_mark(
   prove every last in 0..points.size {
     ends_descent(findings, points, last)
       == apogee.confirms_descent(points, last, tuning.descent_samples, tuning.launch_altitude)
+  } by {
+    notes_agree_with_flags(findings, points, last)
   }
 
   prove every last in 0..points.size {
@@ -64,15 +66,27 @@ pub proof fn three_steps_find_the_mark(
   prove if flight.apogee is some(found) { is_highest_before(points, found.confirmed, found.peak) }
 }
 
-// Step 1.
-spec fn liftoff_row(findings: Findings, points: [Point]) -> Int? {
-  points.find_where(
-    point => point.altitude >= findings.launch_altitude_m
-      and point.altitude * 3 >= findings.highest_altitude_m
-  )
+// The steps read the notes, and not the flags that the apogee was found from.
+spec fn has_neither_note(findings: Findings, point: Point) -> Bool {
+  noted = note(findings, point)
+  noted != "spike" and noted != "mach lockout"
 }
 
-// Step 2, which reads the notes, and not the flags that the apogee was found from.
+// Step 1.
+spec fn is_liftoff_row(findings: Findings, points: [Point], at: Int) -> Bool {
+  is_high_enough(findings, points, at)
+    and every earlier in 0..at { not is_high_enough(findings, points, earlier) }
+}
+
+spec fn is_high_enough(findings: Findings, points: [Point], at: Int) -> Bool {
+  0 <= at < points.size
+    and points[at].altitude >= findings.launch_altitude_m
+    and every point in points {
+      if has_neither_note(findings, point) { points[at].altitude * 3 >= point.altitude }
+    }
+}
+
+// Step 2.
 spec fn is_first_descent(findings: Findings, points: [Point], last: Int) -> Bool {
   ends_descent(findings, points, last)
     and every earlier in 0..last { not ends_descent(findings, points, earlier) }
@@ -80,11 +94,10 @@ spec fn is_first_descent(findings: Findings, points: [Point], last: Int) -> Bool
 
 spec fn ends_descent(findings: Findings, points: [Point], last: Int) -> Bool {
   first = last - findings.descent_samples + 1
-  liftoff_row(findings, points) is some(liftoff)
-    and 0 <= liftoff < first <= last < points.size
+  1 <= first <= last < points.size
+    and any liftoff in 0..first { is_liftoff_row(findings, points, liftoff) }
     and every i in first..last + 1 {
-      noted = note(findings, points[i])
-      points[i].velocity < 0 and noted != "spike" and noted != "mach lockout"
+      points[i].velocity < 0 and has_neither_note(findings, points[i])
     }
 }
 
@@ -93,4 +106,30 @@ spec fn is_highest_before(points: [Point], last: Int, at: Int) -> Bool {
   0 <= at < last <= points.size
     and every i in 0..last { points[i].altitude <= points[at].altitude }
     and every i in 0..at { points[i].altitude < points[at].altitude }
+}
+
+proof fn notes_agree_with_flags(findings: Findings, points: [Point], last: Int) {
+  claim ends_descent(findings, points, last)
+    == apogee.confirms_descent(points, last, findings.descent_samples, findings.launch_altitude_m)
+
+  prove every point in points {
+    has_neither_note(findings, point) == (not point.in_spike and not point.in_lockout)
+  }
+
+  prove every i, point in points {
+    is_high_enough(findings, points, i)
+      == apogee.shows_liftoff(points, point, findings.launch_altitude_m)
+  }
+
+  liftoff_is_found(findings, points, last - findings.descent_samples + 1)
+}
+
+proof fn liftoff_is_found(findings: Findings, points: [Point], end: Int) {
+  claim if any i in 0..end { is_high_enough(findings, points, i) } {
+    any i in 0..end { is_liftoff_row(findings, points, i) }
+  }
+
+  decreases end
+
+  if end > 0 { liftoff_is_found(findings, points, end - 1) }
 }

@@ -311,15 +311,19 @@ test "a judge can check a transonic flight's apogee from its sheet alone" {
   })
 }
 
+fn has_neither_note(row: SheetRow) -> Bool { row.note != "spike" and row.note != "mach lockout" }
+
+fn hundredths(row: SheetRow) -> Int {
+  (row.filtered_altitude_m * 100.0).round().to_int() else panic("an altitude is finite")
+}
+
 // Follows README.md's three steps, and returns the rows of the apogee and of its confirmation.
 fn judge(rows: [SheetRow], needed: Int) -> (Int, Int)? {
-  hundredths = rows.map(row => (row.filtered_altitude_m * 100.0).round())
-  highest = try rows.find_max_by(row => row.filtered_altitude_m)
-  liftoff =
-    try hundredths.find_where(height => height >= 1_000.0 and height * 3.0 >= hundredths[highest])
+  highest = try rows.filter(has_neither_note).map(hundredths).max()
+  liftoff = try rows.map(hundredths).find_where(height => height >= 1_000 and height * 3 >= highest)
   for last in liftoff + needed..rows.size {
     if rows[last - needed + 1..=last].all(
-      row => row.velocity_m_per_s < 0.0 and row.note != "spike" and row.note != "mach lockout"
+      row => row.velocity_m_per_s < 0.0 and has_neither_note(row)
     ) {
       return (try rows[..last].find_max_by(row => row.filtered_altitude_m), last)
     }
@@ -365,6 +369,7 @@ fn upload_expecting_apogee(log: Text, meters: F64, seconds: F64, samples: Int = 
   marked = rows.filter(row => row.apogee != "")
   expect rows.size == samples and marked.size == 1
   expect uploaded.json_at("apogee_time_s").to_float() == marked[0].time_s
+  expect judge(rows, 10) is some((peak, _)) and rows[peak].apogee == "APOGEE"
   uploaded
 }
 

@@ -99,8 +99,8 @@ pub spec fn is_marked_rightly(points: [Point], samples: [Sample], limit: Int) ->
 }
 
 // Whether the N points that end at `last` descend after liftoff, with no too-fast change within
-// half a second of them, and no velocity of 200 m/s in the 5 s before. It doesn't read the points'
-// own marks.
+// half a second of them, and no velocity of 200 m/s in the 5 s before. Only liftoff goes by the
+// points' own marks.
 spec fn ends_calm_descent(points: [Point], samples: [Sample], last: Int, tuning: Tuning) -> Bool {
   first = last - tuning.descent_samples + 1
   1 <= first <= last < points.size

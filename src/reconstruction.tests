@@ -89,9 +89,9 @@ test "a low flight keeps its apogee after a larger bump, or a bad reading of any
   expect 19 <= peak.altitude <= 21 and 1.8 <= peak.time <= 2.2
 }
 
-// In tenths of a second. The descent is confirmed at 12 s, and a spike's notes start half a second
-// before it does.
-type AfterConfirmation = Int where 130 <= it <= 600
+// In tenths of a second. The descent is confirmed at 11.9 s, and a spike's notes start half a
+// second before it does.
+type AfterConfirmation = Int where 125 <= it <= 600
 type FaultLength = Int where 1 <= it <= 30
 type StuckPressure = Int where 1 <= it <= 120_000
 
