@@ -1,7 +1,7 @@
 # Notes
 
 ## Open questions
-- Should a log survive two corrupt times in a row? One time that jumps ahead is skipped. But after times of 1, 2, 9998 and 9999, the rows at 3, 4 and 5 are skipped instead, since the clock seems to have restarted, and the rest of the flight is lost. The reply does list them as skipped.
+None.
 
 ## Rules that must always hold
 1. My apogee is declared only after the filtered velocity has been negative for N samples in a row, and never before my rocket has reached the launch altitude.

@@ -424,6 +424,21 @@ test "a sensor fault in the log's last second doesn't take the apogee away" {
   })
 }
 
+test "two corrupt times in a row cost the rest of a log, until they're removed" {
+  log = disturbed_log(high_flight, [], end: 60)
+  corrupt = log.replace("\n2.0,", "\n9998,").replace("\n2.1,", "\n9999,")
+  mended = corrupt.lines().filter(line => not line.starts_with("999")).join("\n")
+  with_server(() => {
+    reply = upload(admin(), Entry { log: corrupt })
+    expect reply.int_at("accepted_samples") == 622 and reply.int_at("skipped_rows") == 579
+    expect reply.json_at("first_skipped.0") == `{"line":624,"reason":"out_of_order"}`
+    expect reply.json_at("apogee_altitude_m") == "null"
+
+    again = upload_expecting_apogee(mended, 550.0, 11.0, samples: 1_199)
+    expect again.int_at("accepted_samples") == 1_199
+  })
+}
+
 test "a low flight gets its apogee" {
   with_server(() => {
     _ = upload_expecting_apogee(disturbed_log(low_flight, []), 20.0, 2.0)
