@@ -112,16 +112,9 @@ pub proof fn later_faults_are_ignored(
 
   claim find(faulty, needed, launch) == apogee
 
-  prove every i in 0..apogee.confirmed + 1 {
-    shows_liftoff(faulty, faulty[i], launch) == shows_liftoff(points, points[i], launch)
-  }
-
   prove every last in 0..apogee.confirmed + 1 {
     confirms_descent(faulty, last, needed, launch) == confirms_descent(points, last, needed, launch)
   }
-
-  prove confirms_descent(faulty, apogee.confirmed, needed, launch)
-  prove find(faulty, needed, launch) is some(found) and found.confirmed == apogee.confirmed
 }
 
 spec fn is_higher_only_where_noted(points: [Point], others: [Point]) -> Bool {

@@ -112,15 +112,6 @@ proof fn notes_agree_with_flags(findings: Findings, points: [Point], last: Int) 
   claim ends_descent(findings, points, last)
     == apogee.confirms_descent(points, last, findings.descent_samples, findings.launch_altitude_m)
 
-  prove every point in points {
-    has_neither_note(findings, point) == (not point.in_spike and not point.in_lockout)
-  }
-
-  prove every i, point in points {
-    is_high_enough(findings, points, i)
-      == apogee.shows_liftoff(points, point, findings.launch_altitude_m)
-  }
-
   liftoff_is_found(findings, points, last - findings.descent_samples + 1)
 }
 
