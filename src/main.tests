@@ -439,6 +439,14 @@ test "two corrupt times in a row cost the rest of a log, until they're removed" 
   })
 }
 
+test "a gap in the log after burnout isn't taken for apogee" {
+  flown = simulated.fly(Plan { samples_per_second: 100 })
+  log = simulated.with_gap(flown.file, from: 6.2, to: 9.2)
+  with_server(() => {
+    _ = upload_expecting_apogee(log, flown.apogee, flown.apogee_time, samples: flown.rows - 299)
+  })
+}
+
 test "a low flight gets its apogee" {
   with_server(() => {
     _ = upload_expecting_apogee(disturbed_log(low_flight, []), 20.0, 2.0)

@@ -71,6 +71,13 @@ pub fn fly(plan: Plan) -> Flown {
   }
 }
 
+// The logger writes nothing between these two times.
+pub fn with_gap(log: Str, from: F64, to: F64) -> Text {
+  log.lines()
+    .filter(line => not (line.cut(',').0.to_float() is some(time) and from < time < to))
+    .join("\n")
+}
+
 fn Spike.at(self, elapsed: F64) -> F64 {
   part = elapsed / @seconds
   if part > 1.0 { return 0.0 }
