@@ -1,5 +1,5 @@
 import ./simulated {
-  Cause, Disturbance, Plan, Rocket, Shape, Spike, disturbed_log, high_flight, low_flight,
+  Cause, Disturbance, Flown, Plan, Rocket, Shape, Spike, disturbed_log, high_flight, low_flight,
 }
 
 fn from_text(file: Str, elevation: Elevation = 0, tuning: Tuning = Tuning {}) -> Reconstruction {
@@ -7,7 +7,10 @@ fn from_text(file: Str, elevation: Elevation = 0, tuning: Tuning = Tuning {}) ->
 }
 
 fn expect_true_apogee(plan: Plan, elevation: Elevation = 0) {
-  flown = simulated.fly(plan)
+  expect_apogee_as_flown(simulated.fly(plan), elevation)
+}
+
+fn expect_apogee_as_flown(flown: Flown, elevation: Elevation = 0) {
   flight = from_text(flown.file, elevation)
   found = flight.apogee else panic("no apogee was declared")
   peak = flight.points[found.peak]
@@ -57,6 +60,28 @@ test "an ejection charge doesn't add to the apogee" {
 
 test "a long wait on the pad isn't taken for apogee" {
   expect_true_apogee(Plan { pad_seconds: 300.0, seed: each(1, 2, 3) })
+}
+
+// Each gap's start is from the last, so a log can resume for a single row.
+type TenthsLogged = Int where 0 <= it <= 30
+type TenthsLost = Int where 1 <= it <= 120
+type Gaps = List<(TenthsLogged, TenthsLost)> where 1 <= it.size <= 3
+
+test "no gaps on the way up change the apogee, if the log shows the top" (
+  rocket: Rocket,
+  is_fast: Bool,
+  gaps: Gaps,
+) {
+  var flown = simulated.fly(Plan { rocket, samples_per_second: if is_fast { 200 } else { 20 } })
+  var resumed = 4.5  // Liftoff is at 5 s.
+  for (logged, lost) in gaps {
+    from = resumed + F64(logged) / 10.0
+    resumed = min(from + F64(lost) / 10.0, flown.apogee_time - 1.0)
+    flown.file = simulated.with_gap(flown.file, from + 0.001, resumed - 0.001)
+  }
+
+  flown.rows = flown.file.lines().size - 1
+  expect_apogee_as_flown(flown)
 }
 
 // Three of the largest at once, and the filter's overshoot, stay under a third of the flight.
