@@ -21,6 +21,7 @@ None.
 - A spike ends a descent count, and doesn't just pause it.
 - The Mach lockout covers the 5 s after a filtered velocity of 200 m/s or more, since a transonic error can be too slow to be flagged. No descent counts in it.
 - Across a spike, the filter is given a straight line in place of the raw altitudes. An ejection charge that fires at apogee can cost about a meter that way.
+- After a gap in the log, the filter starts again, from the average velocity across it. A gap is over 10 s, or else over four times the shortest step so far and over half a second. That half second grows with the altitude, to 1 s at 10 km and 5 s at 32 km.
 - "Before that confirmation" leaves out the Nth sample itself. If altitudes tie, the earliest is the apogee.
 - A flight with no confirmed descent is kept, with no apogee and no marked row.
 - A spreadsheet whose saved points no longer match its flight gets 500, and isn't sent in part.

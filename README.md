@@ -98,7 +98,7 @@ Who may do what, on every route, including any that's added later:
 - An upload fails, and saves nothing, unless the filter's numbers stay finite.
 
 ### Only tested
-- That the altitudes and velocities are right. Simulated flights from 23 m to 32 km, with noise, spikes and ejection charges, get their apogee to within 1.5 m plus 0.1%. Flights after bad readings, gusts and walks uphill or downhill get theirs to within 1 m. No real altimeter's log has been tried.
+- That the altitudes and velocities are right. Simulated flights from 23 m to 32 km, with noise, spikes and ejection charges, get their apogee to within 1.5 m plus 0.1%. So do those with gaps in the log that end a second before apogee, at 20 and 200 samples a second. Flights after bad readings, gusts and walks uphill or downhill get theirs to within 1 m. No real altimeter's log has been tried.
 - That a sensor fault's high rows are all noted. That's tried with a sensor that sticks at any pressure for up to 3 s.
 - That a flight of 500,000 rows downloads whole: eight at a time from the built server, and with a 25th of the CPU time in a simulation.
 - That a stranger can't tell that a flight exists, even from a refusal, and that a member can delete their own.

@@ -4,7 +4,7 @@
 type Vector = [F64; 3]
 type Matrix = [Vector; 3]
 
-pub type Filter { state: Vector, covariance: Matrix }
+pub type Filter { state: Vector, covariance: Matrix, shortest_step: F64 = F64.infinity() }
 
 // The spectral density of the random jerk, in m²/s⁵. With more, the filter follows ignition and
 // burnout more closely, and its velocity is noisier. With this, it settles in about a second.
@@ -34,13 +34,22 @@ pub fn Filter.velocity(self) -> F64 { @state[1] }
 pub fn Filter.step(edit self, elapsed: F64, altitude: F64, error: F64) {
   require elapsed > 0.0, error > 0.0
 
-  if elapsed > longest_prediction {
-    self = Filter(altitude, error, velocity: (altitude - @altitude()) / elapsed)
+  @shortest_step = min(@shortest_step, elapsed)
+  if @is_gap(elapsed, error) {
+    restarted = Filter(altitude, error, velocity: (altitude - @altitude()) / elapsed)
+    self = Filter { ..restarted, shortest_step: @shortest_step }
     return
   }
 
   @predict(elapsed)
   @correct(altitude, error)
+}
+
+// Thrust and drag change so fast that a prediction across missing rows can make a climbing rocket
+// seem to fall. A slow logger's own steps aren't gaps. Where the readings are rougher, it takes
+// longer for the average velocity to be the better guess.
+fn Filter.is_gap(self, elapsed: F64, error: F64) -> Bool {
+  elapsed > longest_prediction or (elapsed > 4.0 * @shortest_step and elapsed > 0.5 * error.sqrt())
 }
 
 fn Filter.predict(edit self, dt: F64) {

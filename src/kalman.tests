@@ -40,6 +40,14 @@ test "after a long gap, the velocity is the average across it" {
   expect filter.altitude() == 400.0 and filter.velocity() == -6.0
 }
 
+test "a second is a gap in a fast log, but not in a slow one, or where the readings are rough" {
+  (usual_step, error, is_gap) = each((0.01, 1.0, true), (1.0, 1.0, false), (0.01, 100.0, false))
+  var filter = Filter(0.0, error)
+  filter.step(usual_step, 0.0, error)
+  filter.step(1.0, 30.0, error)
+  expect (filter.altitude() == 30.0 and filter.velocity() == 30.0) == is_gap
+}
+
 test "variances stay positive, however the gaps and the errors vary" (steps: List<(u8, u8, u16)>) {
   var filter = Filter(0.0, 1.0)
   for (gap, error, altitude) in steps {
