@@ -447,6 +447,14 @@ test "a gap in the log after burnout isn't taken for apogee" {
   })
 }
 
+test "a bad first reading doesn't shift a slow log's apogee" {
+  flown = simulated.fly(Plan { samples_per_second: 5 })
+  log = simulated.with_reading(flown.file, row: 0, pascals: 103_325)
+  with_server(() => {
+    _ = upload_expecting_apogee(log, flown.apogee, flown.apogee_time, samples: flown.rows)
+  })
+}
+
 test "a low flight gets its apogee" {
   with_server(() => {
     _ = upload_expecting_apogee(disturbed_log(low_flight, []), 20.0, 2.0)

@@ -71,6 +71,13 @@ pub fn fly(plan: Plan) -> Flown {
   }
 }
 
+// The first row after the header is number 0.
+pub fn with_reading(log: Str, row: Int, pascals: Int) -> Text {
+  var lines = log.lines().map(line => "{line}")
+  lines[row + 1] = "{lines[row + 1].cut(',').0},{pascals}"
+  lines.join("\n")
+}
+
 // The logger writes nothing between these two times.
 pub fn with_gap(log: Str, from: F64, to: F64) -> Text {
   log.lines()
