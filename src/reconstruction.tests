@@ -141,6 +141,28 @@ test "a bad first reading doesn't move the pad" {
   expect flight.points[3].raw_altitude == 0 and flight.points[3].altitude == 0
 }
 
+type SamplesPerSecond = Int where 1 <= it <= 20
+type EarlyRow = Int where 0 <= it <= 4
+
+// The noise can move any one reading by 1.5 m from another.
+test "no single bad reading on the pad shifts the other rows, at any rate of logging" (
+  samples_per_second: SamplesPerSecond,
+  row: EarlyRow,
+  pascals: StuckPressure,
+  seed: u64,
+) {
+  log = simulated.fly(Plan { samples_per_second, seed }).file
+  (clean, faulty) = (from_text(log), from_text(simulated.with_reading(log, row, pascals)))
+  for i, point in faulty.points {
+    expect i == row or (point.raw_altitude - clean.points[i].raw_altitude).abs() <= 1.5
+  }
+}
+
+test "a slow log that starts at liftoff is measured from there" {
+  plan = Plan { rocket: each(Rocket.all), samples_per_second: each(1, 2, 5), pad_seconds: 0.0 }
+  expect from_text(simulated.fly(plan).file).points[0].raw_altitude.abs() <= 1
+}
+
 test "a log in hectopascals is refused" {
   expect from_text("time_s,pressure_pa\n0,1013\n1,1012") fails WrongPadPressure {
     measured: 1_013,
