@@ -64,7 +64,7 @@ A claim about a result covers the calls that return, so none says that a request
 Reading a log:
 - Exactly which files are refused and which rows are kept, by the rules in NOTES.md. Every other row is counted as skipped.
 - A log within the row limit that has its header, and two or more readable rows in time order, keeps them all. In any log that's accepted, a readable row is kept if it's later than all of those before it, and no later than the next.
-- A log that has been read is refused only if the median pressure of its first quarter second doesn't suit the elevation.
+- A log that has been read is refused only if the median of its first readings, by the rule in NOTES.md, doesn't suit the elevation.
 - These stop at a cell's text. Turning that into a number is only tested, and so is splitting a row that has quotes or isn't plain ASCII.
 
 Reconstructing a flight:
@@ -99,6 +99,7 @@ Who may do what, on every route, including any that's added later:
 
 ### Only tested
 - That the altitudes and velocities are right. Simulated flights from 23 m to 32 km, with noise, spikes and ejection charges, get their apogee to within 1.5 m plus 0.1%. So do those with gaps in the log that end a second before apogee, at 20 and 200 samples a second. Flights after bad readings, gusts and walks uphill or downhill get theirs to within 1 m. No real altimeter's log has been tried.
+- That one bad reading among a log's first three on the pad doesn't shift its altitudes.
 - That a sensor fault's high rows are all noted. That's tried with a sensor that sticks at any pressure for up to 3 s.
 - That a flight of 500,000 rows downloads whole: eight at a time from the built server, and with a 25th of the CPU time in a simulation.
 - That a stranger can't tell that a flight exists, even from a refusal, and that a member can delete their own.

@@ -1,7 +1,7 @@
 // Turns a log's pressures into a flight: altitudes, velocities and an apogee.
 import ./apogee { Apogee, DescentSamples, Meters, MetersPerSecond, Point }
 import ./atmosphere
-import ./flight_log { FlightLog, Pressure, Sample, Seconds }
+import ./flight_log { FlightLog, Pascals, Pressure, Sample, Seconds }
 import ./kalman
 import ./spikes { RateLimit }
 
@@ -83,8 +83,16 @@ pub fn reconstruct(log: FlightLog, elevation: Elevation, tuning: Tuning) -> Reco
   Reconstruction { points, apogee: found }
 }
 
+// The first quarter second, and the first three samples if the third shows no climb.
 spec fn pad_samples(samples: [Sample]) -> [Sample] {
-  samples.filter(sample => sample.time - samples[0].time <= 0.25)
+  samples.filter(sample => {
+    sample.time - samples[0].time <= 0.25
+      or (starts_level(samples) and sample.time <= samples[2].time)
+  })
+}
+
+spec fn starts_level(samples: [Sample]) -> Bool {
+  samples.size >= 3 and any i in 0..2 { -25 <= samples[2].pressure - samples[i].pressure <= 25 }
 }
 
 spec fn suits(elevation: Elevation, pressure: Pressure) -> Bool {
@@ -190,6 +198,21 @@ fn raw_altitudes(samples: [Sample], elevation: Elevation) -> List<F64> {
 // This is short, because many altimeters keep only a moment from before the launch.
 const pad_time: Seconds = 0.25
 
+// Readings that are this close, about 2 m, are taken to be from the same height.
+const level_pressure: Pascals = 25
+
+// It takes three readings to outvote a bad one, and a slow log has fewer in `pad_time`. But it may
+// have left the pad by its third, so that only counts if it's level with one of the first two.
+fn last_time_on_pad(samples: [Sample]) -> Seconds {
+  proved require samples.size > 0
+
+  usual = samples[0].time + pad_time
+  [first, second, third, ..] = samples else return usual
+  is_level = (third.pressure - first.pressure).abs() <= level_pressure
+    or (third.pressure - second.pressure).abs() <= level_pressure
+  if is_level { max(usual, third.time) } else { usual }
+}
+
 // It's a median, so that a sensor's bad first reading doesn't shift the whole flight.
 fn pad_pressure(samples: [Sample]) -> Pressure {
   proved require samples.size > 0
@@ -198,7 +221,8 @@ fn pad_pressure(samples: [Sample]) -> Pressure {
   claim 2 * first.count(sample => sample.pressure < result) <= first.size
   claim 2 * first.count(sample => sample.pressure > result) <= first.size
 
-  on_pad = samples.filter(sample => sample.time - samples[0].time <= pad_time)
+  until = last_time_on_pad(samples)
+  on_pad = samples.filter(sample => sample.time <= until)
   pressures = on_pad.map(sample => sample.pressure).sorted()
   spec logged = on_pad.map(sample => sample.pressure)
   prove on_pad == first
