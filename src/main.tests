@@ -455,6 +455,13 @@ test "a bad first reading doesn't shift a slow log's apogee" {
   })
 }
 
+test "one corrupt time costs only its own row, in a log that repeats its times" {
+  log = disturbed_log(high_flight, []).replace("\n2.1,", "\n9999,99520\n2.0,99520\n2.1,")
+  with_server(() => {
+    expect upload_expecting_apogee(log, 550.0, 11.0).int_at("skipped_rows") == 2
+  })
+}
+
 test "a low flight gets its apogee" {
   with_server(() => {
     _ = upload_expecting_apogee(disturbed_log(low_flight, []), 20.0, 2.0)
