@@ -56,6 +56,19 @@ test "a corrupt first time doesn't cost the flight" {
   expect at_times([500, 1, 2]).whole_seconds() == [1, 2]
 }
 
+// How many rows have each time, as they do if a clock is coarser than the sampling.
+type Repeats = Int where 1 <= it <= 4
+type Ticks = List<Repeats> where it.size >= 2
+
+test "one corrupt time that jumps ahead costs no other row" (ticks: Ticks, position: u16) {
+  var times = List<Int>()
+  for time, repeats in ticks { times.grow_by(repeats, time) }
+
+  // After the last time has been logged, nothing shows that the clock didn't really jump.
+  times.insert(Int(position) % (times.size - ticks[ticks.size - 1] + 1), 1_000_000)
+  expect at_times(times).whole_seconds() == List.filled_by(ticks.size, time => time)
+}
+
 test "times since 1970 keep their microseconds" {
   log = with_rows(["1799307300.000001,90000", "1799307300.000002,90000"])
   expect log.samples[1].time - log.samples[0].time == 0.000001
