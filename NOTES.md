@@ -13,7 +13,7 @@ None.
 7. Once my descent is confirmed, no later row noted `spike` or `mach lockout` moves my apogee or takes it away, however high it reads.
 
 ## Other rules
-- A row is skipped if it can't be read, it's over 1 MiB, its pressure isn't from 1 to 120,000 Pa, or its time isn't later than the last accepted one. So is a row whose time jumps ahead of the next row's, if that one would fit. The first 20 are listed, by line.
+- A row is skipped if it can't be read, it's over 1 MiB, its pressure isn't from 1 to 120,000 Pa, or its time isn't later than the last accepted one. So is a row whose time jumps ahead of the next row's, if that one would fit. Rows that repeat the last accepted time don't count as the next. The first 20 are listed, by line.
 - Times are kept to a microsecond, and aren't shifted. Altitudes and velocities are rounded to hundredths before the lockout is judged and apogee is declared.
 - The pad's pressure is the median of the log's first quarter second. A slow log's first three readings all count, if the third is within 25 Pa of either of the others. Altitudes follow the standard atmosphere from the site's elevation, with no correction for the day's temperature.
 - A log is refused if it has fewer than two accepted samples, or if its pad's pressure is over 15% from the standard for the elevation, as it is in the wrong units.

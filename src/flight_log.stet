@@ -53,7 +53,7 @@ spec fn samples_on(rows: [[u8]], columns: Columns) -> [Sample] {
 }
 
 // Each sample is kept if it's later than the last one kept, unless the next one would fit between
-// them.
+// them. A repeat of the last one kept doesn't count as the next.
 spec fn kept(samples: [Sample], count: Int) -> [Sample] {
   require count <= samples.size
   claim every sample in result { samples[..max(count, 0)].has(sample) }
@@ -63,10 +63,10 @@ spec fn kept(samples: [Sample], count: Int) -> [Sample] {
   earlier = kept(samples, count - 1)
   sample = samples[count - 1]
   is_late = earlier.last() is some(last) and sample.time <= last.time
-  jumps_ahead = samples.get(count) is some(next)
+  is_ahead = samples[count..].first_where(later => later.time != earlier.last()?.time) is some(next)
     and next.time < sample.time
     and (earlier.size == 0 or earlier[earlier.size - 1].time < next.time)
-  if is_late or jumps_ahead { earlier } else { earlier + [sample] }
+  if is_late or is_ahead { earlier } else { earlier + [sample] }
 }
 
 // Whether it's later than all of those before it, and isn't later than the next.
@@ -259,7 +259,8 @@ fn accept_in_order(readings: [Reading], take skipped: List<Skipped>) -> FlightLo
     invariant samples == kept(given, i)
 
     previous = samples.last()?.time
-    if is_in_order(previous, reading.sample.time, readings.get(i + 1)?.sample.time) {
+    if comes_after(previous, reading.sample.time)
+        and not jumps_ahead(previous, reading.sample.time, readings[i + 1..]) {
       samples.push(reading.sample)
     } else {
       skipped.push(Skipped { line: reading.line, reason: :out_of_order })
@@ -272,10 +273,11 @@ fn accept_in_order(readings: [Reading], take skipped: List<Skipped>) -> FlightLo
 }
 
 // A time that jumps ahead of the next row's is refused too, if the next row would fit without it.
-// Otherwise one corrupt time would cost the rest of the flight.
-fn is_in_order(previous: Time?, time: Time, next: Time?) -> Bool {
-  jumps_ahead = next is some(later) and later < time and comes_after(previous, later)
-  comes_after(previous, time) and not jumps_ahead
+// Otherwise one corrupt time would cost the rest of the flight. A coarse clock repeats the previous
+// time, which shows nothing, so those rows are passed over.
+fn jumps_ahead(previous: Time?, time: Time, rest: [Reading]) -> Bool {
+  next = rest.first_where(reading => reading.sample.time != previous) else return false
+  next.sample.time < time and comes_after(previous, next.sample.time)
 }
 
 fn comes_after(previous: Time?, time: Time) -> Bool {

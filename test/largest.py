@@ -85,6 +85,7 @@ def check_downloads_in_turn_and_together():
 def check_refusals():
     for log, expected in [
         (HEADER + "x\n" * (MAX_ROWS + 1), (413, "too_many_rows")),
+        (HEADER + "0,101325,\n" * MAX_ROWS, (422, "too_few_samples")),
         (HEADER + "\n" * (MAX_BODY - 1000), (422, "too_few_samples")),
         (HEADER + "#\n" * (MAX_BODY // 2 - 1000), (422, "too_few_samples")),
         ("," * (MAX_BODY - 1000), (422, "no_header")),
