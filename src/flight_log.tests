@@ -42,6 +42,13 @@ test "bytes that aren't text are skipped" {
   expect log.whole_seconds() == [0, 2] and log.skipped.size == 1
 }
 
+// These are é and ° as Excel saves them on Windows.
+test "other columns are ignored, even if they aren't UTF-8" {
+  (e_acute, degree): ([u8; 1], [u8; 1]) = ([0xe9], [0xb0])
+  log = read(concat(["time_s,humidit", e_acute, ",pressure_pa\n0,,90000\n1,21", degree, ",90000"]))
+  expect log.whole_seconds() == [0, 1] and log.skipped.is_empty()
+}
+
 test "a row may have 1 MiB" {
   (longest, too_long) = ("1,90000,".pad_end(1 << 20, 'x'), "2,90000,".pad_end((1 << 20) + 1, 'x'))
   log = read("time_s,pressure_pa,remark\n0,90000,\n{longest}\n{too_long}")
