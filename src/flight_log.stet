@@ -180,8 +180,9 @@ fn cells_of(row: [u8]) -> List<Text> {
   }
 
   if row.size > max_row_bytes { return [] }
-  text = row.utf8() else return []
-  var table = csv.rows(text, ',') catch _ { return [] }
+
+  // The other columns may be in any encoding, as when a title has a degree sign.
+  var table = csv.rows(row.utf8_lossy(), ',') catch _ { return [] }
   table.pop() else []
 }
 
