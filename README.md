@@ -28,11 +28,11 @@ Or open http://127.0.0.1:8080/ and sign in with the token, for forms that do the
 | `GET /flights/:id/sheet` | Downloads CSV with the time, raw altitude, filtered altitude and velocity. One row says `APOGEE`, and a note shows spikes and the confirmation |
 | `DELETE /flights/:id` | Deletes your own flight, or anyone's if you're staff |
 | `POST /accounts` | For staff: adds a `member` or `staff` |
-| `POST /accounts/:id/token` | For staff: gives an account a token, and ends its last one |
+| `POST /accounts/:id/token` | For staff: gives an account a token, and ends its last one. Only changing the setting ends `ADMIN_TOKEN` |
 
-A log is CSV whose header names the columns `time_s` and `pressure_pa`. Other columns, and lines that begin with `#`, are ignored. It has to start on the pad, and may have 500,000 rows and 32 MiB.
+A log is CSV whose header names the columns `time_s` and `pressure_pa`. Other columns, and lines that begin with `#`, are ignored. It has to start on the pad, and may have 500,000 rows and 32 MiB. Every altitude is measured from its first few readings. One bad reading among those is outvoted, but two can shift the whole flight.
 
-One corrupt time that jumps ahead is skipped, but two in a row look like a clock that then restarted. After times of 1, 2, 9998 and 9999, the rows at 3, 4 and 5 are skipped instead, which can cost the flight its apogee. The reply counts the skipped rows, and lists the first 20. If that happens, remove the corrupt rows, which come just before the first of those, and upload the log again.
+One corrupt time that jumps ahead is skipped, but two in a row look like a clock that then restarted. After times of 1, 2, 9998 and 9999, the rows at 3, 4 and 5 are skipped instead, which can cost the flight its apogee. The reply counts the skipped rows, and lists the first 20. If that happens, remove the corrupt rows, which come just before the first of those, and upload the log again. If a clock really did restart, remove the rows from before that, or the two runs may be joined.
 
 A flight of any length can be downloaded. Downloads take turns at the database, and each may take 30 minutes. A spreadsheet stays in memory until its client has read it, which is about 13 MB for 500,000 rows. If unread ones fill a quarter of the server's memory, further downloads get 503 until there's room.
 
@@ -54,6 +54,7 @@ A log can't always show which rise was the flight, so the rule has limits:
 - A gust, a bad reading or a walk uphill before liftoff is ignored if its filtered altitude stays under a third of the highest trusted row's, or under the launch altitude. A higher one can be taken for the flight. If the log ends on the way up, only the trusted part of the climb counts, and a fast climb may have none.
 - A bump after the confirmed descent doesn't move the apogee, unless it has a trusted row that's over three times as high as the rocket had been before those N rows. Then the earlier rise is taken for a disturbance.
 - A sensor fault after the confirmed descent is ignored, however high it reads, while its rows are noted. One that outlasts those notes, or comes before the confirmation, can still be taken for the flight. A large spike's notes start half a second early, so one that close behind the confirmation counts as coming before it.
+- A pressure error that changes more slowly than the limit isn't a spike. Near the top, as when an ejection charge's pressure fades, it can add to the apogee.
 
 A saved flight keeps the apogee that it was given, so upload its log again to have an older one judged by this rule. NOTES.md has the finer rules.
 
@@ -98,7 +99,7 @@ Who may do what, on every route, including any that's added later:
 - An upload fails, and saves nothing, unless the filter's numbers stay finite.
 
 ### Only tested
-- That the altitudes and velocities are right. Simulated flights from 23 m to 32 km, with noise, spikes and ejection charges, get their apogee to within 1.5 m plus 0.1%. So do those with gaps in the log that end a second before apogee, at 20 and 200 samples a second. Flights after bad readings, gusts and walks uphill or downhill get theirs to within 1 m. No real altimeter's log has been tried.
+- That the altitudes and velocities are right. Simulated flights from 23 m to 32 km, with 3 Pa of noise, spikes and ejection charges of a tenth of a second, get their apogee to within 1.5 m plus 0.1%. So do those with gaps in the log that end a second before apogee, at 20 and 200 samples a second. Flights after bad readings, gusts and walks uphill or downhill get theirs to within 1 m. No real altimeter's log has been tried.
 - That one bad reading among a log's first three on the pad doesn't shift its altitudes.
 - That a sensor fault's high rows are all noted. That's tried with a sensor that sticks at any pressure for up to 3 s.
 - That a flight of 500,000 rows downloads whole: eight at a time from the built server, and with a 25th of the CPU time in a simulation.
