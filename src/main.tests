@@ -12,7 +12,10 @@ import server/scenarios {
 }
 import server/test_db
 import server/two_worlds
-import ./simulated { Disturbance, Plan, Spike, disturbed_log, high_flight, low_flight, with_fault }
+import ./simulated {
+  Disturbance, Plan, Spike, bench_run, disturbed_log, flight_run, high_flight, low_flight,
+  with_fault, with_zero_times,
+}
 
 with scenarios
 
@@ -466,6 +469,79 @@ test "a low flight gets its apogee" {
   with_server(() => {
     _ = upload_expecting_apogee(disturbed_log(low_flight, []), 20.0, 2.0)
   })
+}
+
+// ## A logger that restarts
+
+const log_header: Str = "time_s,pressure_pa\n"
+
+fn usual_log() -> Text { disturbed_log(high_flight, [], end: 60) }
+
+fn expect_restart(reply: Reply, line: Int) {
+  expect reply.status() == 422
+  expect reply.contains("clock restarts at line {line}.")
+  expect reply.contains("Keep only the run with your flight, and upload the log again.")
+  expect saved_flights_and_points() == (0, 0)
+}
+
+test "a run on the bench and then a flight is refused, until the first is removed" {
+  (bench, flight) = (bench_run(height: 0.0, end: 60), flight_run(liftoff: 20.0, end: 90))
+  with_server(() => {
+    reply = upload(admin(), Entry { log: "{log_header}{bench}{flight}" })
+    expect_restart(reply, line: 603)
+    expect reply.text_at("code") == "clock_restarted"
+    expect ids_in(admin().get("/flights")).is_empty()
+
+    again = upload_expecting_apogee("{log_header}{flight}", 550.0, 31.0)
+    expect again.int_at("accepted_samples") == 901
+  })
+}
+
+test "the page's form shows where the clock restarted, after a second header" {
+  (bench, flight) = (bench_run(height: 120.0, end: 60), flight_run(liftoff: 300.0, end: 370))
+  entry = Entry { log: "{log_header}{bench}{log_header}{flight}" }
+  with_server(() => {
+    page = send_form(admin(), entry.form(), "/upload")
+    expect_restart(page, line: 604)
+    expect page.body.contains("<p role='alert'>{upload(admin(), entry).text_at("error")}</p>")
+  })
+}
+
+test "ten rows that go back in time are a restart" {
+  log = with_zero_times(usual_log(), from: 200, rows: 10)
+  with_server(() => {
+    reply = upload(admin(), Entry { log })
+    expect_restart(reply, line: 802)
+    expect reply.text_at("code") == "clock_restarted"
+  })
+}
+
+test "a restart is reported ahead of the pad's pressure" {
+  log = with_zero_times(usual_log(), from: 200, rows: 10)
+  with_server(() => expect_restart(upload(admin(), Entry { log, elevation_m: "3900" }), line: 802))
+}
+
+fn upload_usual_flight(log: Text, accepted: Int, skipped: Int) -> Reply {
+  reply = upload_expecting_apogee(log, 550.0, 11.0, samples: accepted)
+  expect reply.int_at("accepted_samples") == accepted and reply.int_at("skipped_rows") == skipped
+  reply
+}
+
+test "nine rows that go back in time aren't a restart, even twice over" {
+  log = with_zero_times(with_zero_times(usual_log(), from: 200, rows: 9), from: 210, rows: 9)
+  with_server(() => { _ = upload_usual_flight(log, accepted: 1_183, skipped: 18) })
+}
+
+test "rows that repeat their time aren't a restart" {
+  log = log_header + usual_log().lines()[1..].map(row => "{row}\n".repeat(12)).join("")
+  with_server(() => {
+    _ = upload_usual_flight(log, accepted: 1_201, skipped: 13_211)
+  })
+}
+
+test "a later run that never passes the flight's last time is skipped" {
+  log = usual_log() + bench_run(height: 0.0, end: 30)
+  with_server(() => { _ = upload_usual_flight(log, accepted: 1_201, skipped: 301) })
 }
 
 // ## Searching

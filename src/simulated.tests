@@ -166,3 +166,33 @@ pub fn long_log(rows: Int) -> Text {
 
   file
 }
+
+// ## A logger that restarts
+
+// The rows that a logger adds to its file, ten a second, from when it's switched on until `end`.
+fn run_until(end: Int, height: fn(F64) -> F64) -> Text {
+  var rows = ""
+  for tenths in 0..=end * 10 {
+    time = F64(tenths) / 10.0
+    rows.add("{time.to_fixed(1)},{air_pressure(height(time)).to_fixed(0)}\n")
+  }
+
+  rows
+}
+
+pub fn bench_run(height: F64, end: Int) -> Text { run_until(end, _ => height) }
+
+// `high_flight`, and then the wait on the ground.
+pub fn flight_run(liftoff: F64, end: Int) -> Text {
+  run_until(end, time => max(high_flight(time - liftoff), 0.0))
+}
+
+// Some rows of a `disturbed_log` have a time of 0. `from` is in tenths of a second after liftoff.
+pub fn with_zero_times(log: Str, from: Int, rows: Int) -> Text {
+  var lines = log.lines().map(line => "{line}")
+  for i in from + 601..from + 601 + rows {
+    lines[i] = "0,{lines[i].cut(',').1 else panic("a row has two cells")}"
+  }
+
+  lines.join("\n")
+}
