@@ -76,6 +76,26 @@ spec fn is_in_place(samples: [Sample], at: Int) -> Bool {
     and (at + 1 == samples.size or samples[at].time <= samples[at + 1].time)
 }
 
+spec fn is_kept(samples: [Sample], at: Int) -> Bool {
+  0 <= at < samples.size and kept(samples, at + 1).size > kept(samples, at).size
+}
+
+// Whether these are one kept sample and the next, with ten or more between them that are earlier
+// than the first.
+spec fn restarts_between(samples: [Sample], from: Int, to: Int) -> Bool {
+  from < to
+    and is_kept(samples, from)
+    and is_kept(samples, to)
+    and every at in from + 1..to { not is_kept(samples, at) }
+    and samples[from + 1..to].count(sample => sample.time < samples[from].time) >= 10
+}
+
+spec fn restarts_before(samples: [Sample], end: Int) -> Bool {
+  any to in 0..end {
+    any from in 0..to { restarts_between(samples, from, to) }
+  }
+}
+
 pub fn read(file: [u8], row_limit: Size = max_rows) -> FlightLog {
   // Exactly which logs are refused, and which rows are kept.
   spec lines = rows_in(file)
@@ -104,6 +124,12 @@ pub fn read(file: [u8], row_limit: Size = max_rows) -> FlightLog {
     every at in 0..readable.size {
       if is_in_place(readable, at) { result.samples.has(readable[at]) }
     }
+  }
+
+  // No log is accepted with rows from both sides of a restart of its clock.
+  claim if succeeds and lines.size > 0 and header_on(lines[0]) is some(columns) {
+    readable = samples_on(lines[1..], columns)
+    not restarts_before(readable, readable.size)
   }
 
   // A good log is accepted whole.

@@ -59,6 +59,36 @@ test "a clock that restarts doesn't mix two flights" {
   expect at_times([1, 3, 5, 7, 0, 2, 4]).whole_seconds() == [1, 3, 5, 7]
 }
 
+// A logger is switched on at 0 s, and writes a row each second, up to `end`.
+type RunEnd = Int where 10 <= it <= 40
+type Runs = List<RunEnd> where it.size >= 1
+
+// What else may follow a row: a repeat of it, or a row that can't be used.
+type Extra = nothing | repeat | header | dropout
+
+// Each run has a pressure of its own, which shows where a sample came from.
+test "no log is made of two runs" (ends: Runs, extras: [Extra; 7]) {
+  var rows = List<Text>()
+  for run, end in ends {
+    for time in 0..=end {
+      rows.push("{time},{90_000 + run}")
+      match extras[time % 7] {
+        :nothing => {}
+        :repeat => rows.push("{time},{90_000 + run}")
+        :header => rows.push("time_s,pressure_pa")
+        :dropout => rows.push("{time},0")
+      }
+    }
+  }
+
+  log = read("time_s,pressure_pa\n{rows.join("\n")}") catch _ {
+    expect ends.any(end => end > ends[0])
+    return
+  }
+
+  expect log.samples.size == ends[0] + 1 and log.samples.all(sample => sample.pressure == 90_000)
+}
+
 test "a corrupt first time doesn't cost the flight" {
   expect at_times([500, 1, 2]).whole_seconds() == [1, 2]
 }
