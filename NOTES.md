@@ -1,11 +1,10 @@
 # Notes
 
 ## Open questions
-In the first five, the service follows its rules and gets the apogee wrong, or finds none. The figures are from simulated logs, with the default settings.
+In the first four, the service follows its rules and gets the apogee wrong, or finds none. The figures are from simulated logs, with the default settings.
 - **Should a noted row be allowed to be the apogee?** It is, as you ruled. So a sensor that sticks at 30,000 Pa for 2 s gives a 550 m flight over 11,000 m, if that's on the pad, on the way up, or up to half a second after the descent would have been confirmed. Taking liftoff and the apogee from the trusted rows alone should stop that, but changes the spec's "highest filtered altitude".
 - **Should a climb that's all noted rule out a gust?** It doesn't. A log that ends in a fast climb at 1,728 m, after a 25 m gust on the pad, gets an apogee of 26 m. The other choice is no apogee if a log ends in the lockout, which would also hit a fault in its last seconds.
 - **Should a spike last until the pressure has settled?** It ends half a second after its last too-fast change, and a slower one is never flagged. A 400 Pa drop at ejection that fades over a second, logged ten times a second, gives a 204 m flight 225 m. A longer spike would cut more off a true apogee.
-- **Should a log whose clock restarts be refused?** Its rows are skipped until the clock passes its old time, and the rest are joined on. After 60 s on the bench and a restart, a 550 m flight 20 s later gets 280 m, with 601 rows counted as skipped.
 - **Should the pressure limit allow for noise?** It's 5 Pa a sample at 1,000 samples a second, so 10 Pa of noise flags most rows, and the flight usually gets no apogee. Today the cure is a higher `MAX_PRESSURE_RATE`, for the whole club.
 - **Should one member's unread downloads be limited?** They aren't. On a server with 512 MB, ten stalled downloads of a 500,000-row flight made the next four get 503.
 - **Should account 1 be refused a stored token?** It can be given one, which doesn't end `ADMIN_TOKEN`, and isn't ended by changing it. So if that setting leaks, change it, and also give account 1 and any account that you don't recognize a new token. No route lists the accounts.
@@ -18,12 +17,15 @@ In the first five, the service follows its rules and gets the apogee wrong, or f
 5. Only club members see flights, and no other member can remove mine, unless they're staff.
 6. Nothing that happens before liftoff is declared as my apogee, if its filtered altitude stays under a third of the highest among the rows that aren't noted `spike` or `mach lockout`.
 7. Once my descent is confirmed, no later row noted `spike` or `mach lockout` moves my apogee or takes it away, however high it reads.
+8. No flight of mine is saved from rows on both sides of a restart of the clock, as the rule in README.md finds it.
+9. A log whose readable rows are in time order, with or without repeated times, is never refused for its clock.
 
 ## Other rules
 - A row is skipped if it can't be read, as when it has a stray quote or more or fewer cells than the header. It's also skipped if it's over 1 MiB, its pressure isn't from 1 to 120,000 Pa, or its time isn't later than the last accepted one. So is a row whose time jumps ahead of the next row's, if that one would fit. Rows that repeat the last accepted time don't count as the next. The first 20 are listed, by line.
 - Times are kept to a microsecond, and aren't shifted. Altitudes and velocities are rounded to hundredths before the lockout is judged and apogee is declared.
 - The pad's pressure is the median of the log's first quarter second. A slow log's first three readings all count, if the third is within 25 Pa of either of the others. Altitudes follow the standard atmosphere from the site's elevation, with no correction for the day's temperature.
 - A log is refused if it has fewer than two accepted samples, or if its pad's pressure is over 15% from the standard for the elevation, as it is in the wrong units.
+- If a log could be refused for several reasons, the first of these is given: its header, too many rows, a restart of its clock, and its pad's pressure.
 - A spike is large if a run of too-fast changes ever takes the pressure 100 Pa from where it began. It then also covers the half second on each side of every change in the run, whose time is that of the sample that it leads to. The first sample is flagged if the change to the second is too fast.
 - A spike ends a descent count, and doesn't just pause it.
 - The Mach lockout covers the 5 s after a filtered velocity of 200 m/s or more, since a transonic error can be too slow to be flagged. No descent counts in it.

@@ -27,13 +27,16 @@ pub spec fn is_in_time_order(samples: [Sample]) -> Bool {
   }
 }
 
-pub type Refusal = no_header | too_many_rows | too_few_samples
+pub type Refusal = no_header | too_many_rows | too_few_samples | clock_restarted(line: Int)
 
 // That's over 80 minutes at 100 samples a second.
 pub const max_rows = 500_000
 
 // Splitting a row into cells can take 45 times its size.
 const max_row_bytes = 1 << 20
+
+// Fewer rows than this that go back in time are taken to be corrupt, and not another run.
+const restart_rows = 10
 
 const byte_order_mark: Str = "\u{feff}"
 
@@ -106,6 +109,8 @@ pub fn read(file: [u8], row_limit: Size = max_rows) -> FlightLog {
       accepted = kept(readable, readable.size)
       if lines.size - 1 > row_limit {
         fails :too_many_rows
+      } else if restarts_before(readable, readable.size) {
+        fails :clock_restarted(_)
       } else if accepted.size < 2 {
         fails :too_few_samples
       } else {
@@ -130,6 +135,14 @@ pub fn read(file: [u8], row_limit: Size = max_rows) -> FlightLog {
   claim if succeeds and lines.size > 0 and header_on(lines[0]) is some(columns) {
     readable = samples_on(lines[1..], columns)
     not restarts_before(readable, readable.size)
+  }
+
+  // A log whose times never go back isn't refused for its clock, however often they repeat.
+  claim if lines.size > 0 and header_on(lines[0]) is some(columns) {
+    readable = samples_on(lines[1..], columns)
+    if every i in 1..readable.size { readable[i - 1].time <= readable[i].time } {
+      never fails :clock_restarted(_)
+    }
   }
 
   // A good log is accepted whole.
@@ -158,6 +171,12 @@ pub fn read(file: [u8], row_limit: Size = max_rows) -> FlightLog {
   spec given = samples_on(lines[1..], columns)
   prove if is_in_time_order(given) { kept(given, given.size) == given } by {
     keeps_all_in_order(given, given.size)
+  }
+
+  prove if every i in 1..given.size { given[i - 1].time <= given[i].time } {
+    not restarts_before(given, given.size)
+  } by {
+    never_goes_back(given, given.size)
   }
 
   prove every at in 0..given.size {
@@ -271,7 +290,9 @@ fn parse_number<D: Decimal>(cell: Str) -> D {
 // Rows aren't sorted, since that would shuffle two flights together if the clock had restarted.
 fn accept_in_order(readings: [Reading], take skipped: List<Skipped>) -> FlightLog {
   spec given = readings.map(reading => reading.sample)
-  claim if kept(given, given.size).size < 2 {
+  claim if restarts_before(given, given.size) {
+    fails :clock_restarted(_)
+  } else if kept(given, given.size).size < 2 {
     fails :too_few_samples
   } else {
     succeeds and result.samples == kept(given, given.size)
@@ -282,14 +303,37 @@ fn accept_in_order(readings: [Reading], take skipped: List<Skipped>) -> FlightLo
   }
 
   var samples = List<Sample>()
+
+  // The lines since the last accepted row that have an earlier time than it.
+  var behind = List<Int>()
+  spec var last_at = -1
   for i, reading in readings {
-    invariant samples == kept(given, i)
+    invariant samples == kept(given, i) and not restarts_before(given, i)
+    invariant -1 <= last_at < i and every at in last_at + 1..i { not is_kept(given, at) }
+    invariant if last_at < 0 {
+      samples.is_empty() and behind.is_empty()
+    } else {
+      is_kept(given, last_at)
+        and samples.last() == given[last_at]
+        and behind.size == given[last_at + 1..i].count(sample => sample.time < given[last_at].time)
+    }
 
     previous = samples.last()?.time
     if comes_after(previous, reading.sample.time)
         and not jumps_ahead(previous, reading.sample.time, readings[i + 1..]) {
+      prove is_kept(given, i)
+      prove (behind.size >= 10) == restarts_between(given, last_at, i)
+      prove every from in 0..i {
+        if restarts_between(given, from, i) { from == last_at }
+      }
+
+      if behind.size >= restart_rows { fail Refusal.clock_restarted(behind[0]) }
+      behind.clear()
+      spec last_at = i
       samples.push(reading.sample)
     } else {
+      prove not is_kept(given, i)
+      if previous is some(last) and reading.sample.time < last { behind.push(reading.line) }
       skipped.push(Skipped { line: reading.line, reason: :out_of_order })
     }
   }
@@ -325,4 +369,16 @@ proof fn keeps_all_in_order(samples: [Sample], count: Int) {
   decreases count
 
   if count > 0 { keeps_all_in_order(samples, count - 1) }
+}
+
+proof fn never_goes_back(samples: [Sample], count: Int) {
+  require 0 <= count <= samples.size
+  require every i in 1..samples.size { samples[i - 1].time <= samples[i].time }
+  claim every j in 0..count {
+    every i in 0..j { samples[i].time <= samples[j].time }
+  }
+
+  decreases count
+
+  if count > 0 { never_goes_back(samples, count - 1) }
 }

@@ -81,12 +81,42 @@ test "no log is made of two runs" (ends: Runs, extras: [Extra; 7]) {
     }
   }
 
-  log = read("time_s,pressure_pa\n{rows.join("\n")}") catch _ {
+  log = read("time_s,pressure_pa\n{rows.join("\n")}") catch refusal {
     expect ends.any(end => end > ends[0])
+    expect refusal is :clock_restarted(line) and rows.find("0,90001") == line - 2
     return
   }
 
   expect log.samples.size == ends[0] + 1 and log.samples.all(sample => sample.pressure == 90_000)
+}
+
+fn rows_at_zero(count: Size) -> Text { "0,90000\n".repeat(count) }
+
+test "other skipped rows neither count toward a restart, nor start the count again" {
+  other = each("50,90000", "junk", "0,0")
+  start = "time_s,pressure_pa\n49,90000\n50,90000\n{rows_at_zero(5)}{other}\n"
+
+  // A row only jumps ahead if the next would fit, so none can come in the middle.
+  end = "9999,90000\n51,90000"
+  expect read("{start}{rows_at_zero(5)}{end}") fails :clock_restarted(4)
+  expect read("{start}{rows_at_zero(4)}{end}").whole_seconds() == [49, 50, 51]
+}
+
+test "a restart's line is that of its first earlier row, counting every line of the file" {
+  file = "\u{feff}# a\r\ntime_s,pressure_pa\n4,90000\n5,90000\n\n5,90000\n# b\njunk\n0,0\n"
+  expect read("{file}{rows_at_zero(10)}6,90000") fails :clock_restarted(10)
+}
+
+test "the first place that meets the rule is the one that's reported" {
+  rows = "4,90000\n5,90000\n{rows_at_zero(9)}6,90000\n{rows_at_zero(10)}7,90000\n"
+  expect read("time_s,pressure_pa\n{rows}{rows_at_zero(20)}8,90000") fails :clock_restarted(14)
+}
+
+test "a restart is reported after a missing header and too many rows" {
+  rows = "4,90000\n5,90000\n{rows_at_zero(10)}6,90000\n7,90000"
+  expect read("time,pressure\n{rows}") fails :no_header
+  expect read("time_s,pressure_pa\n{rows}", row_limit: 13) fails :too_many_rows
+  expect read("time_s,pressure_pa\n{rows}", row_limit: 14) fails :clock_restarted(4)
 }
 
 test "a corrupt first time doesn't cost the flight" {

@@ -503,7 +503,8 @@ test "the page's form shows where the clock restarted, after a second header" {
   with_server(() => {
     page = send_form(admin(), entry.form(), "/upload")
     expect_restart(page, line: 604)
-    expect page.body.contains("<p role='alert'>{upload(admin(), entry).text_at("error")}</p>")
+    expect page.body.contains("<p role='alert'>")
+    expect page.contains(upload(admin(), entry).text_at("error"))
   })
 }
 

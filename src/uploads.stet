@@ -92,11 +92,17 @@ fn explain(refusal: Refusal) -> error.Error {
     :no_header => error.new(
       422,
       "The log's first row has to name the columns time_s and pressure_pa.",
-      code: "{refusal}",
+      code: "no_header",
     )
-    :too_few_samples => error.new(422, "The log has fewer than two usable rows.", code: "{refusal}")
+    :too_few_samples =>
+      error.new(422, "The log has fewer than two usable rows.", code: "too_few_samples")
     :too_many_rows =>
-      error.new(413, "The log has over {flight_log.max_rows} rows.", code: "{refusal}")
+      error.new(413, "The log has over {flight_log.max_rows} rows.", code: "too_many_rows")
+    :clock_restarted(line) => error.new(
+      422,
+      "The log's clock restarts at line {line}. Keep only the run with your flight, and upload the log again.",
+      code: "clock_restarted",
+    )
   }
 }
 

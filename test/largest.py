@@ -94,6 +94,13 @@ def check_refusals():
         assert (status, reply.get("code")) == expected, reply
 
 
+def check_longest_restart():
+    """Every row but the first two and the last goes back in time."""
+    behind = "".join(map(row, range(MAX_ROWS - 3)))
+    status, reply = upload(HEADER + row(MAX_ROWS) + row(MAX_ROWS + 1) + behind + row(MAX_ROWS + 2))
+    assert (status, reply.get("code")) == (422, "clock_restarted") and "line 4." in reply["error"], reply
+
+
 server = subprocess.Popen(
     [os.environ["PROGRAM"]], env={**os.environ, "ADMIN_TOKEN": TOKEN}, stdout=subprocess.PIPE, text=True
 )
@@ -102,6 +109,7 @@ try:
     check_largest_flight()
     check_downloads_in_turn_and_together()
     check_refusals()
+    check_longest_restart()
 finally:
     server.terminate()
     server.wait()
