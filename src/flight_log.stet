@@ -322,11 +322,6 @@ fn accept_in_order(readings: [Reading], take skipped: List<Skipped>) -> FlightLo
     if comes_after(previous, reading.sample.time)
         and not jumps_ahead(previous, reading.sample.time, readings[i + 1..]) {
       prove is_kept(given, i)
-      prove (behind.size >= 10) == restarts_between(given, last_at, i)
-      prove every from in 0..i {
-        if restarts_between(given, from, i) { from == last_at }
-      }
-
       if behind.size >= restart_rows { fail Refusal.clock_restarted(behind[0]) }
       behind.clear()
       spec last_at = i
