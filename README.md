@@ -107,6 +107,7 @@ Who may do what, on every route, including any that's added later:
 
 ### Only tested
 - That the altitudes and velocities are right. Simulated flights from 23 m to 32 km, with 3 Pa of noise, spikes and ejection charges of a tenth of a second, get their apogee to within 1.5 m plus 0.1%. So do those with gaps in the log that end a second before apogee, at 20 and 200 samples a second. Flights after bad readings, gusts and walks uphill or downhill get theirs to within 1 m. No real altimeter's log has been tried.
+- That a byte that isn't text makes a time or a pressure unreadable. Every such byte is tried at each place in both.
 - That one bad reading among a log's first three on the pad doesn't shift its altitudes.
 - That a sensor fault's high rows are all noted. That's tried with a sensor that sticks at any pressure for up to 3 s.
 - That a flight of 500,000 rows downloads whole: eight at a time from the built server, and with a 25th of the CPU time in a simulation.

@@ -42,6 +42,27 @@ test "bytes that aren't text are skipped" {
   expect log.whole_seconds() == [0, 2] and log.skipped.size == 1
 }
 
+// Without the byte, most of these rows would be samples, with or without one of their digits.
+test "a byte that isn't text makes a time or a pressure unreadable, wherever it falls" {
+  (start, cell, end) = each(
+    ("", "12.25", ",101325"),
+    ("12.25,", "101325", ""),
+    ("\"", "12.25", "\",101325"),
+    ("12.25,\"", "101325", "\""),
+  )
+  replaced = each(0, 1)
+  for code in 0..256 {
+    byte = u8(code)
+    if byte is ' '..='~' or byte.is_space() { continue }
+
+    for at in 0..=cell.size - replaced {
+      row = concat([start, cell.bytes[..at], [byte], cell.bytes[at + replaced..], end])
+      log = read(concat(["time_s,pressure_pa\n0,90000\n", row, "\n9999,90000"]))
+      expect log.skipped == [Skipped { line: 3, reason: :unreadable }]
+    }
+  }
+}
+
 // These are é and ° as Excel saves them on Windows.
 test "other columns are ignored, even if they aren't UTF-8" {
   (e_acute, degree): ([u8; 1], [u8; 1]) = ([0xe9], [0xb0])

@@ -376,6 +376,8 @@ fn upload_expecting_apogee(log: Text, meters: F64, seconds: F64, samples: Int = 
   uploaded
 }
 
+fn usual_log() -> Text { disturbed_log(high_flight, [], end: 60) }
+
 const gust = Disturbance { cause: :bump, size: 25.0, at: -15 }
 
 test "a bad reading or a gust on the pad isn't taken for the flight" {
@@ -465,6 +467,26 @@ test "one corrupt time costs only its own row, in a log that repeats its times" 
   })
 }
 
+test "a time or a pressure with a byte that isn't text costs only its own row" {
+  // The byte takes the place of a 3 in the pressure, or of the last 0 in the time.
+  (start, end) = each(("-30.0,101", "25"), ("-30.", ",101325"))
+  (earlier, later) = usual_log().cut_text("\n-30.0,101325\n")
+  log = concat([earlier, "\n{start}", [0xb0], "{end}\n", later else panic("the row is there")])
+  form = multipart.encode([
+    :field("motor_class", "C"),
+    :field("elevation_m", "0"),
+    :file("log", "flight.csv", "text/csv", log),
+  ])
+
+  with_server(() => {
+    reply = send_form(admin(), form)
+    expect reply.int_at("accepted_samples") == 1_200
+    expect reply.json_at("first_skipped") == `[{"line":302,"reason":"unreadable"}]`
+    expect is_near(reply, "apogee_altitude_m", 550.0, 1.0)
+    expect is_near(reply, "apogee_time_s", 11.0, 0.2)
+  })
+}
+
 test "a low flight gets its apogee" {
   with_server(() => {
     _ = upload_expecting_apogee(disturbed_log(low_flight, []), 20.0, 2.0)
@@ -474,8 +496,6 @@ test "a low flight gets its apogee" {
 // ## A logger that restarts
 
 const log_header: Str = "time_s,pressure_pa\n"
-
-fn usual_log() -> Text { disturbed_log(high_flight, [], end: 60) }
 
 fn expect_restart(reply: Reply, line: Int) {
   expect reply.status() == 422
