@@ -1,13 +1,7 @@
 # Notes
 
 ## Open questions
-In the first four, the service follows its rules and gets the apogee wrong, or finds none. The figures are from simulated logs, with the default settings.
-- **Should a noted row be allowed to be the apogee?** It is, as you ruled. So a sensor that sticks at 30,000 Pa for 2 s gives a 550 m flight over 11,000 m, if that's on the pad, on the way up, or up to half a second after the descent would have been confirmed. Taking liftoff and the apogee from the trusted rows alone should stop that, but changes the spec's "highest filtered altitude".
-- **Should a climb that's all noted rule out a gust?** It doesn't. A log that ends in a fast climb at 1,728 m, after a 25 m gust on the pad, gets an apogee of 26 m. The other choice is no apogee if a log ends in the lockout, which would also hit a fault in its last seconds.
-- **Should a spike last until the pressure has settled?** It ends half a second after its last too-fast change, and a slower one is never flagged. A 400 Pa drop at ejection that fades over a second, logged ten times a second, gives a 204 m flight 225 m. A longer spike would cut more off a true apogee.
-- **Should the pressure limit allow for noise?** It's 5 Pa a sample at 1,000 samples a second, so 10 Pa of noise flags most rows, and the flight usually gets no apogee. Today the cure is a higher `MAX_PRESSURE_RATE`, for the whole club.
-- **Should one member's unread downloads be limited?** They aren't. On a server with 512 MB, ten stalled downloads of a 500,000-row flight made the next four get 503.
-- **Should account 1 be refused a stored token?** It can be given one, which doesn't end `ADMIN_TOKEN`, and isn't ended by changing it. So if that setting leaks, change it, and also give account 1 and any account that you don't recognize a new token. No route lists the accounts.
+None.
 
 ## Rules that must always hold
 1. My apogee is declared only after the filtered velocity has been negative for N samples in a row, and never before my rocket has reached the launch altitude.

@@ -40,7 +40,7 @@ One corrupt time that jumps ahead is skipped, but two in a row look like a clock
 - If no row is accepted afterwards, nothing was joined, so the log isn't refused. A later run that never passes the first one's last time is skipped, and the flight is made from the first run. Remove that run if you meant the later one.
 - A flight that's already saved isn't checked again. To check one, upload its log again.
 
-A flight of any length can be downloaded. Downloads take turns at the database, and each may take 30 minutes. A spreadsheet stays in memory until its client has read it, which is about 13 MB for 500,000 rows. If unread ones fill a quarter of the server's memory, further downloads get 503 until there's room.
+A flight of any length can be downloaded. Downloads take turns at the database, and each may take 30 minutes. A spreadsheet stays in memory until its client has read it, which is about 13 MB for 500,000 rows. If unread ones fill a quarter of the server's memory, further downloads get 503 until there's room. There's no limit for each member, so one member's stalled downloads can do that: ten of the longest flight are enough on a server with 512 MB. Try again after a minute, since a client that reads nothing for that long is cut off. If it keeps happening, give the server more memory, or end that member's token.
 
 | Setting | Default | Meaning |
 |-|-|-|
@@ -50,6 +50,8 @@ A flight of any length can be downloaded. Downloads take turns at the database, 
 | `ADMIN_TOKEN` | | The first staff account's token, of at least 16 bytes |
 | `DATABASE_URL`, `HOST`, `PORT`, `HOSTS` | | The database, where to listen, and the names to answer to |
 
+Account 1 can be given a stored token as well. That doesn't end `ADMIN_TOKEN`, and changing the setting doesn't end the stored one. So if `ADMIN_TOKEN` leaks, change it, and also give a new token to account 1 and to any account that you don't recognize. No route lists the accounts, but their ids count up from 1.
+
 ## Which rise is the flight
 A row of the spreadsheet is *trusted* unless it's noted `spike` or `mach lockout`. **No descent counts until the filtered altitude has reached both the launch altitude and a third of the highest filtered altitude among the trusted rows.** If no row is trusted, there's no apogee. To check an apogee from its spreadsheet:
 1. Find the first row, trusted or not, whose `filtered_altitude_m` is at least the launch altitude, and at least a third of the highest trusted row's.
@@ -57,10 +59,13 @@ A row of the spreadsheet is *trusted* unless it's noted `spike` or `mach lockout
 3. The apogee is the highest row before that one, trusted or not, or the earliest of those that tie.
 
 A log can't always show which rise was the flight, so the rule has limits:
-- A gust, a bad reading or a walk uphill before liftoff is ignored if its filtered altitude stays under a third of the highest trusted row's, or under the launch altitude. A higher one can be taken for the flight. If the log ends on the way up, only the trusted part of the climb counts, and a fast climb may have none.
+- A gust, a bad reading or a walk uphill before liftoff is ignored if its filtered altitude stays under a third of the highest trusted row's, or under the launch altitude. A higher one can be taken for the flight.
+- If the log ends on the way up, only the trusted part of the climb counts, and a fast climb may have none. Then even a 25 m gust on the pad can be the apogee. Be wary of an apogee that's far below `highest_altitude_m`, and delete such a flight, since its log doesn't hold the real one.
 - A bump after the confirmed descent doesn't move the apogee, unless it has a trusted row that's over three times as high as the rocket had been before those N rows. Then the earlier rise is taken for a disturbance.
 - A sensor fault after the confirmed descent is ignored, however high it reads, while its rows are noted. One that outlasts those notes, or comes before the confirmation, can still be taken for the flight. A large spike's notes start half a second early, so one that close behind the confirmation counts as coming before it.
-- A pressure error that changes more slowly than the limit isn't a spike. Near the top, as when an ejection charge's pressure fades, it can add to the apogee.
+- A noted row can be the apogee. A sensor that sticks at 30,000 Pa for 2 s before the confirmation, even on the pad, can give a 550 m flight over 11,000 m. If the `APOGEE` row is noted, look at the raw altitudes around it. Remove any faulty rows from the log, and upload it again. If they covered the top, the apogee will be a little low.
+- A spike ends half a second after its last too-fast change at the latest, and a pressure error that changes more slowly than the limit isn't one. Near the top, that can add to the apogee: a 400 Pa drop at ejection that fades over a second can add 20 to 30 m. If the raw altitude jumps there and sinks back, remove those rows, and upload the log again.
+- The pressure limit makes no allowance for noise. At 1,000 samples a second it's 5 Pa a sample, so 10 Pa of noise flags most rows, and the flight often gets no apogee. Upload every tenth row instead, or raise `MAX_PRESSURE_RATE`, which applies to the whole club.
 
 A saved flight keeps the apogee that it was given, so upload its log again to have an older one judged by this rule. NOTES.md has the finer rules.
 
