@@ -32,12 +32,12 @@ Or open http://127.0.0.1:8080/ and sign in with the token, for forms that do the
 
 A log is CSV whose header names the columns `time_s` and `pressure_pa`. Other columns, and lines that begin with `#`, are ignored. It has to start on the pad, and may have 500,000 rows and 32 MiB. Every altitude is measured from its first few readings. One bad reading among those is outvoted, but two can shift the whole flight.
 
-One corrupt time that jumps ahead is skipped, but two in a row look like a clock that then restarted. After times of 1, 2, 9998 and 9999, the rows at 3, 4 and 5 are skipped instead, which can cost the flight its apogee. The reply counts the skipped rows, and lists the first 20. If that happens, remove the corrupt rows, which come just before the first of those, and upload the log again.
+One corrupt time that jumps ahead is skipped, but two in a row are accepted. After times of 1, 2, 9998 and 9999, the rows at 3, 4 and 5 are skipped instead, which can cost the flight its apogee. The reply counts the skipped rows, and lists the first 20. If that happens, remove the corrupt rows, which come just before the first of those, and upload the log again.
 
 **A log whose clock restarts is refused,** with 422 `clock_restarted`, since it can't show which run you meant. The clock has restarted if, between one accepted row and the next, ten or more rows have a time earlier than the first of those two. Repeats of that time, rows that jump ahead, and rows that are unreadable or out of range neither count nor start the count again. The message gives the line of the first row that was counted, at the first such place. Keep only the header and the run with your flight, and upload the log again. The rule has limits:
 - Two runs that overlap by fewer than ten such rows can still be joined. If the reply lists `out_of_order` rows, look at the log there, and keep only your flight's run.
 - A block of rows that was written twice can get a log refused. So can ten corrupt times that go back, or two that jump ahead to a time that the log then passes. Remove the copy or the corrupt rows, which start at the message's line or end just before it.
-- If no row is accepted afterwards, nothing was joined, so the log isn't refused. A later run that never passes the first one's last time is skipped, and the flight is made from the first run. Remove that run if you meant the later one.
+- If no row is accepted afterwards, nothing was joined, so the log isn't refused. That covers the times of 9998 and 9999 above. A later run that never passes the first one's last time is skipped, and the flight is made from the first run. If you meant the later one, remove the first.
 - A flight that's already saved isn't checked again. To check one, upload its log again.
 
 A flight of any length can be downloaded. Downloads take turns at the database, and each may take 30 minutes. A spreadsheet stays in memory until its client has read it, which is about 13 MB for 500,000 rows. If unread ones fill a quarter of the server's memory, further downloads get 503 until there's room. There's no limit for each member, so one member's stalled downloads can do that: ten of the longest flight are enough on a server with 512 MB. Try again after a minute, since a client that reads nothing for that long is cut off. If it keeps happening, give the server more memory, or end that member's token.
