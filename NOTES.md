@@ -1,7 +1,8 @@
 # Notes
 
 ## Open questions
-None.
+1. A first line such as `time_s<tab>,<tab>pressure_pa` has both default titles when it's split at tabs, and also at commas. Tabs come first by the rule for finding the table, but that would lose rows such as `0,101325`, which rule 12 keeps. Is it right that commas win there, if any row has numbers in both cells that way?
+2. Should a column's number be allowed over 100 digits? It's saved and shown as it was typed, so it gets 400 beyond that, as a title does.
 
 ## Rules that must always hold
 1. My apogee is declared only after the filtered velocity has been negative for N samples in a row, and never before my rocket has reached the launch altitude.
@@ -13,13 +14,19 @@ None.
 7. Once my descent is confirmed, no later row noted `spike` or `mach lockout` moves my apogee or takes it away, however high it reads.
 8. No flight of mine is saved from rows on both sides of a restart of the clock, as the rule in README.md finds it.
 9. A log whose readable rows are in time order, with or without repeated times, is never refused for its clock.
+10. The same times and pressures give me the same spreadsheet, whatever the titles, units, separator and lines above the table.
+11. If my log's heights are 0 on the pad, each raw altitude up to 30 km is the log's own height, to within 0.02 m.
+12. A log that was accepted before uploads had columns and units, and that's sent without those fields, gets the same flight, unless a row has the extra empty cell.
 
 ## Other rules
-- A row is skipped if it can't be read, as when it has a stray quote or more or fewer cells than the header. It's also skipped if it's over 1 MiB, its pressure isn't from 1 to 120,000 Pa, or its time isn't later than the last accepted one. So is a row whose time jumps ahead of the next row's, if that one would fit. Rows that repeat the last accepted time don't count as the next. The first 20 are listed, by line.
-- Times are kept to a microsecond, and aren't shifted. Altitudes and velocities are rounded to hundredths before the lockout is judged and apogee is declared.
+- If several of the four fields for columns and units are bad, the first in README.md's order is named. Whether the columns go together is checked last. Leading zeros don't change a column's number, and a title can't have a tab.
+- Titles are compared without regard to case in any alphabet, but accents count.
+- A separator at the end of the header, or of the first row if the columns are numbers, adds a cell that every row must then have. A line of nothing but tabs is blank.
+- A row is skipped if it can't be read, as when it has a stray quote, too few cells, or too many apart from one empty one at its end. It's also skipped if it's over 1 MiB, its pressure isn't from 1 to 120,000 Pa, or its time isn't later than the last accepted one. So is a row whose time jumps ahead of the next row's, if that one would fit. Rows that repeat the last accepted time don't count as the next. The first 20 are listed, by line.
+- Times are kept to a microsecond, and aren't shifted. Pressures are kept to a thousandth of a pascal, including those that heights stand for. Altitudes and velocities are rounded to hundredths before the lockout is judged and apogee is declared.
 - The pad's pressure is the median of the log's first quarter second. A slow log's first three readings all count, if the third is within 25 Pa of either of the others. Altitudes follow the standard atmosphere from the site's elevation, with no correction for the day's temperature.
-- A log is refused if it has fewer than two accepted samples, or if its pad's pressure is over 15% from the standard for the elevation, as it is in the wrong units.
-- If a log could be refused for several reasons, the first of these is given: its header, too many rows, a restart of its clock, and its pad's pressure.
+- A log is refused if it has fewer than two accepted samples, or if its pad's pressure is over 15% from the standard for the elevation, as it is in the wrong units. For heights, the test is instead whether the pad's reading is over 30 m from 0.
+- If a log could be refused for several reasons, the first of these is given: its header, too many rows, a restart of its clock, and its pad's pressure or height.
 - A spike is large if a run of too-fast changes ever takes the pressure 100 Pa from where it began. It then also covers the half second on each side of every change in the run, whose time is that of the sample that it leads to. The first sample is flagged if the change to the second is too fast.
 - A spike ends a descent count, and doesn't just pause it.
 - The Mach lockout covers the 5 s after a filtered velocity of 200 m/s or more, since a transonic error can be too slow to be flagged. No descent counts in it.
