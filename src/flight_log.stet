@@ -1,6 +1,6 @@
 // Reads an altimeter's log, and decides which of its rows are accepted as samples.
-import csv
 import json { Json }
+import ./log_table { Columns }
 
 // The range allows times since 1970, as well as since power-on or launch.
 pub type Seconds = Decimal(6)
@@ -32,23 +32,10 @@ pub type Refusal = no_header | too_many_rows | too_few_samples | clock_restarted
 // That's over 80 minutes at 100 samples a second.
 pub const max_rows = 500_000
 
-// Splitting a row into cells can take 45 times its size.
-const max_row_bytes = 1 << 20
-
 // Fewer rows than this that go back in time are taken to be corrupt, and not another run.
 const restart_rows = 10
 
-const byte_order_mark: Str = "\u{feff}"
-
-data Columns { time: Size, pressure: Size, count: Size }
-data Row { line: Int, text: [u8] }
 data Reading { line: Int, sample: Sample }
-
-// A file's header and rows, which are its lines apart from blank ones and comments.
-spec fn rows_in(file: [u8]) -> [[u8]] {
-  lines = (file.strip_prefix(byte_order_mark) else file).parts('\n').map(line => line.trim())
-  lines.filter(line => line.size > 0 and line[0] != '#')
-}
 
 // The samples on the rows that can be read, whatever their order.
 spec fn samples_on(rows: [[u8]], columns: Columns) -> [Sample] {
@@ -101,10 +88,10 @@ spec fn restarts_before(samples: [Sample], end: Int) -> Bool {
 
 pub fn read(file: [u8], row_limit: Size = max_rows) -> FlightLog {
   // Exactly which logs are refused, and which rows are kept.
-  spec lines = rows_in(file)
+  spec lines = log_table.rows_in(file)
   claim if lines.size == 0 { fails :no_header }
   claim if lines.size > 0 {
-    if header_on(lines[0]) is some(columns) {
+    if log_table.header_on(lines[0]) is some(columns) {
       readable = samples_on(lines[1..], columns)
       accepted = kept(readable, readable.size)
       if lines.size - 1 > row_limit {
@@ -124,7 +111,7 @@ pub fn read(file: [u8], row_limit: Size = max_rows) -> FlightLog {
   }
 
   // A row whose time is in its place is never lost, however bad the other rows are.
-  claim if succeeds and lines.size > 0 and header_on(lines[0]) is some(columns) {
+  claim if succeeds and lines.size > 0 and log_table.header_on(lines[0]) is some(columns) {
     readable = samples_on(lines[1..], columns)
     every at in 0..readable.size {
       if is_in_place(readable, at) { result.samples.has(readable[at]) }
@@ -132,13 +119,13 @@ pub fn read(file: [u8], row_limit: Size = max_rows) -> FlightLog {
   }
 
   // No log is accepted with rows from both sides of a restart of its clock.
-  claim if succeeds and lines.size > 0 and header_on(lines[0]) is some(columns) {
+  claim if succeeds and lines.size > 0 and log_table.header_on(lines[0]) is some(columns) {
     readable = samples_on(lines[1..], columns)
     not restarts_before(readable, readable.size)
   }
 
   // A log whose times never go back isn't refused for its clock, however often they repeat.
-  claim if lines.size > 0 and header_on(lines[0]) is some(columns) {
+  claim if lines.size > 0 and log_table.header_on(lines[0]) is some(columns) {
     readable = samples_on(lines[1..], columns)
     if every i in 1..readable.size { readable[i - 1].time <= readable[i].time } {
       never fails :clock_restarted(_)
@@ -146,15 +133,15 @@ pub fn read(file: [u8], row_limit: Size = max_rows) -> FlightLog {
   }
 
   // A good log is accepted whole.
-  claim if 0 < lines.size <= row_limit + 1 and header_on(lines[0]) is some(columns) {
+  claim if 0 < lines.size <= row_limit + 1 and log_table.header_on(lines[0]) is some(columns) {
     readable = samples_on(lines[1..], columns)
     if readable.size >= 2 and is_in_time_order(readable) { succeeds and result.samples == readable }
   }
 
   // That's the header, and one row more than is allowed.
-  rows = first_rows(file, row_limit + 2)
+  rows = log_table.first_rows(file, row_limit + 2)
   header = rows.first() else fail Refusal.no_header
-  columns = header_on(header.text) else fail Refusal.no_header
+  columns = log_table.header_on(header.text) else fail Refusal.no_header
   if rows.size - 1 > row_limit { fail Refusal.too_many_rows }
 
   var readings = List<Reading>(), skipped = List<Skipped>()
@@ -188,62 +175,6 @@ pub fn read(file: [u8], row_limit: Size = max_rows) -> FlightLog {
   accept_in_order(readings, skipped)
 }
 
-// Blank lines and comments aren't rows.
-fn first_rows(file: [u8], most: Int) -> List<Row> {
-  proved require most >= 0
-  claim result.size == min(rows_in(file).size, most)
-  claim every i, row in result { row.text == rows_in(file)[i] }
-
-  var rows = List<Row>(), line = 0
-  for part in (file.strip_prefix(byte_order_mark) else file).split('\n') {
-    invariant rows.size <= most
-    invariant rows.map(row => row.text) + _rest.remaining()
-        .map(each => each.trim())
-        .filter(each => each.size > 0 and each[0] != '#')
-      == rows_in(file)
-
-    if rows.size >= most { break }
-    line += 1
-    text = part.trim()
-    if text.size > 0 and text[0] != '#' { rows.push(Row { line, text }) }
-  }
-
-  rows
-}
-
-spec fn is_plain(row: [u8]) -> Bool {
-  1 <= row.size <= 1 << 20
-    and every byte in row { byte < 128 and byte != '"' and byte != '\r' and byte != '\n' }
-}
-
-// Each row is split by itself, or a stray quote would swallow all of those after it. One that isn't
-// CSV has no cells.
-fn cells_of(row: [u8]) -> List<Text> {
-  // A row with no quotes is split at its commas.
-  claim if is_plain(row) {
-    result.size == row.parts(',').size and every i, cell in result { cell == row.parts(',')[i] }
-  }
-
-  if row.size > max_row_bytes { return [] }
-
-  // The other columns may be in any encoding, as when a title has a degree sign.
-  var table = csv.rows(row.utf8_lossy(), ',') catch _ { return [] }
-  table.pop() else []
-}
-
-fn header_on(row: [u8]) -> Columns? {
-  spec titles = cells_of(row).map(cell => cell.trim().lower_ascii())
-  claim (result is not none) == (titles.has("time_s") and titles.has("pressure_pa"))
-  claim if result is some(Columns { time, pressure, count }) {
-    count == titles.size and titles.get(time) == "time_s" and titles.get(pressure) == "pressure_pa"
-  }
-
-  names = cells_of(row).map(cell => cell.trim().lower_ascii())
-  time = try names.find("time_s")
-  pressure = try names.find("pressure_pa")
-  Columns { time, pressure, count: names.size }
-}
-
 type Parsed = sample(Sample) | skip(SkipReason)
 
 // This is for claims, which can't call `parse_row` on each item of a list.
@@ -253,7 +184,7 @@ fn sample_on(row: [u8], columns: Columns) -> Sample? {
 
 fn parse_row(row: [u8], columns: Columns) -> Parsed {
   // A row gives a sample just if it has the header's columns, with a time and a pressure in range.
-  spec cells = cells_of(row)
+  spec cells = log_table.cells_of(row)
   claim if cells.size == columns.count
       and columns.time < cells.size
       and columns.pressure < cells.size
@@ -266,7 +197,7 @@ fn parse_row(row: [u8], columns: Columns) -> Parsed {
     result is :skip(_)
   }
 
-  :sample(parse_sample(cells_of(row), columns) catch reason { return :skip(reason) })
+  :sample(parse_sample(log_table.cells_of(row), columns) catch reason { return :skip(reason) })
 }
 
 fn parse_sample(cells: [Text], columns: Columns) -> Sample {

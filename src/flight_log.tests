@@ -1,3 +1,5 @@
+import ./log_table { Columns }
+
 fn with_rows(rows: [Str]) -> FlightLog { read("time_s,pressure_pa\n{rows.join("\n")}") }
 
 fn at_times(times: [Int]) -> FlightLog {
