@@ -1,6 +1,7 @@
 // Reads an altimeter's log, and decides which of its rows are accepted as samples.
+import csv { Separator }
 import json { Json }
-import ./log_table { Columns }
+import ./log_table { Columns, Table }
 
 // The range allows times since 1970, as well as since power-on or launch.
 pub type Seconds = Decimal(6)
@@ -16,7 +17,7 @@ pub type SkipReason = unreadable | out_of_range | out_of_order
 pub data Skipped { line: Int, reason: SkipReason }
 pub Skipped is Json
 
-// Each row after the header is in one of the two lists.
+// Each row of the table is in one of the two lists.
 pub type FlightLog { pub readonly samples: List<Sample>, pub readonly skipped: List<Skipped> }
   claim @samples.size >= 2
   claim is_in_time_order(@samples)
@@ -89,64 +90,63 @@ spec fn restarts_before(samples: [Sample], end: Int) -> Bool {
 pub fn read(file: [u8], row_limit: Size = max_rows) -> FlightLog {
   // Exactly which logs are refused, and which rows are kept.
   spec lines = log_table.rows_in(file)
-  claim if lines.size == 0 { fails :no_header }
-  claim if lines.size > 0 {
-    if log_table.header_on(lines[0]) is some(columns) {
-      readable = samples_on(lines[1..], columns)
-      accepted = kept(readable, readable.size)
-      if lines.size - 1 > row_limit {
-        fails :too_many_rows
-      } else if restarts_before(readable, readable.size) {
-        fails :clock_restarted(_)
-      } else if accepted.size < 2 {
-        fails :too_few_samples
-      } else {
-        succeeds
-          and result.samples == accepted
-          and result.skipped.size == lines.size - 1 - accepted.size
-      }
+  spec found = log_table.find(file)
+  claim if found is some(Table { columns, start }) {
+    readable = samples_on(lines[start..], columns)
+    accepted = kept(readable, readable.size)
+    if lines.size - start > row_limit {
+      fails :too_many_rows
+    } else if restarts_before(readable, readable.size) {
+      fails :clock_restarted(_)
+    } else if accepted.size < 2 {
+      fails :too_few_samples
     } else {
-      fails :no_header
+      succeeds
+        and result.samples == accepted
+        and result.skipped.size == lines.size - start - accepted.size
     }
+  } else {
+    fails :no_header
   }
 
   // A row whose time is in its place is never lost, however bad the other rows are.
-  claim if succeeds and lines.size > 0 and log_table.header_on(lines[0]) is some(columns) {
-    readable = samples_on(lines[1..], columns)
+  claim if succeeds and found is some(Table { columns, start }) {
+    readable = samples_on(lines[start..], columns)
     every at in 0..readable.size {
       if is_in_place(readable, at) { result.samples.has(readable[at]) }
     }
   }
 
   // No log is accepted with rows from both sides of a restart of its clock.
-  claim if succeeds and lines.size > 0 and log_table.header_on(lines[0]) is some(columns) {
-    readable = samples_on(lines[1..], columns)
+  claim if succeeds and found is some(Table { columns, start }) {
+    readable = samples_on(lines[start..], columns)
     not restarts_before(readable, readable.size)
   }
 
   // A log whose times never go back isn't refused for its clock, however often they repeat.
-  claim if lines.size > 0 and log_table.header_on(lines[0]) is some(columns) {
-    readable = samples_on(lines[1..], columns)
+  claim if found is some(Table { columns, start }) {
+    readable = samples_on(lines[start..], columns)
     if every i in 1..readable.size { readable[i - 1].time <= readable[i].time } {
       never fails :clock_restarted(_)
     }
   }
 
   // A good log is accepted whole.
-  claim if 0 < lines.size <= row_limit + 1 and log_table.header_on(lines[0]) is some(columns) {
-    readable = samples_on(lines[1..], columns)
+  claim if found is some(Table { columns, start }) and lines.size - start <= row_limit {
+    readable = samples_on(lines[start..], columns)
     if readable.size >= 2 and is_in_time_order(readable) { succeeds and result.samples == readable }
   }
 
-  // That's the header, and one row more than is allowed.
-  rows = log_table.first_rows(file, row_limit + 2)
-  header = rows.first() else fail Refusal.no_header
-  columns = log_table.header_on(header.text) else fail Refusal.no_header
-  if rows.size - 1 > row_limit { fail Refusal.too_many_rows }
+  Table { columns, start } = log_table.find(file) else fail Refusal.no_header
+
+  // That's one row more than is allowed.
+  rows = log_table.first_rows(file, start + row_limit + 1)
+  if rows.size - start > row_limit { fail Refusal.too_many_rows }
 
   var readings = List<Reading>(), skipped = List<Skipped>()
-  for i, row in rows[1..] {
-    invariant readings.map(reading => reading.sample) == samples_on(lines[1..i + 1], columns)
+  for i, row in rows[start..] {
+    invariant readings.map(reading => reading.sample)
+      == samples_on(lines[start..start + i], columns)
     invariant readings.size + skipped.size == i
 
     match parse_row(row.text, columns) {
@@ -155,7 +155,7 @@ pub fn read(file: [u8], row_limit: Size = max_rows) -> FlightLog {
     }
   }
 
-  spec given = samples_on(lines[1..], columns)
+  spec given = samples_on(lines[start..], columns)
   prove if is_in_time_order(given) { kept(given, given.size) == given } by {
     keeps_all_in_order(given, given.size)
   }
@@ -183,38 +183,42 @@ fn sample_on(row: [u8], columns: Columns) -> Sample? {
 }
 
 fn parse_row(row: [u8], columns: Columns) -> Parsed {
-  // A row gives a sample just if it has the header's columns, with a time and a pressure in range.
-  spec cells = log_table.cells_of(row)
-  claim if cells.size == columns.count
+  // A row gives a sample just if it has the table's columns, with a time and a pressure in range.
+  spec cells = log_table.cells_of(row, columns.separator)
+  claim if (cells.size == columns.count
+        or (cells.size == columns.count + 1 and cells[columns.count] == ""))
       and columns.time < cells.size
-      and columns.pressure < cells.size
-      and parse_number<Seconds>(cells[columns.time]) returns time
+      and columns.reading < cells.size
+      and parse_number<Seconds>(cells[columns.time], columns.separator) returns time
       and -10_000_000_000 <= time <= 10_000_000_000
-      and parse_number<Pascals>(cells[columns.pressure]) returns pressure
+      and parse_number<Pascals>(cells[columns.reading], columns.separator) returns pressure
       and 1 <= pressure <= 120_000 {
     result is :sample(sample) and sample.time == time and sample.pressure == pressure
   } else {
     result is :skip(_)
   }
 
-  :sample(parse_sample(log_table.cells_of(row), columns) catch reason { return :skip(reason) })
+  :sample(parse_sample(log_table.cells_of(row, columns.separator), columns) catch reason {
+    return :skip(reason)
+  })
 }
 
 fn parse_sample(cells: [Text], columns: Columns) -> Sample {
-  // In a row that was cut short or run into the next, the cells can't be trusted.
-  if cells.size != columns.count { fail SkipReason.unreadable }
+  // In a row that was cut short or run into the next, the cells can't be trusted. But some loggers
+  // end each row with a separator.
+  has_spare_cell = cells.size == columns.count + 1 and cells[columns.count].is_empty()
+  if cells.size != columns.count and not has_spare_cell { fail SkipReason.unreadable }
 
-  time = Time.of(parse_number<Seconds>(cells[columns.time]))
-  pressure = Pressure.of(parse_number<Pascals>(cells[columns.pressure]))
+  time = Time.of(parse_number<Seconds>(cells[columns.time], columns.separator))
+  pressure = Pressure.of(parse_number<Pascals>(cells[columns.reading], columns.separator))
   Sample {
     time: time else fail SkipReason.out_of_range,
     pressure: pressure else fail SkipReason.out_of_range,
   }
 }
 
-// This goes by way of a float, because loggers print exponents and more places than are kept.
-fn parse_number<D: Decimal>(cell: Str) -> D {
-  number = cell.trim().to_float() else fail SkipReason.unreadable
+fn parse_number<D: Decimal>(cell: Str, separator: Separator) -> D {
+  number = log_table.number_in(cell, separator) else fail SkipReason.unreadable
   D.from_float(number, :half_even) else fail SkipReason.out_of_range
 }
 

@@ -177,7 +177,7 @@ test "skipped rows count toward the limit" {
 
 // The proofs stop at a cell's text, so this is what checks the numbers.
 test "a time and a pressure are read as they're written" (time: Time, pressure: Pressure) {
-  columns = Columns { time: 1, pressure: 0, count: 2 }
+  columns = Columns { separator: ',', time: 1, reading: 0, count: 2 }
   sample = sample_on("{pressure},{time}", columns) else panic("the row was skipped")
   expect sample.pressure == pressure
 
@@ -200,4 +200,104 @@ test "each row is accepted or skipped, whatever it holds" (rows: List<List<u8>>)
 
   log = read(file)
   expect log.samples.size + log.skipped.size == rows.size + 2
+}
+
+// ## Finding the table
+
+fn FlightLog.skipped_lines(self) -> List<Int> { @skipped.map(row => row.line) }
+
+test "the header is the first line with both titles, and lines above it aren't rows" {
+  separator = each("\t", ";", ",")
+  table = "pressure_pa|time_s|TIME_S\n90000|0|7\njunk\n90000|1|8".replace("|", separator)
+  file = "Flight \"7\n\n# a\ntime_s{separator}60\n5{separator}90000\n{table}"
+  log = read(file, row_limit: 3)
+  expect log.whole_seconds() == [0, 1] and log.skipped_lines() == [8]
+  expect read(file, row_limit: 2) fails :too_many_rows
+}
+
+test "the header has to be among the first 1,000 lines that aren't blank or comments" {
+  (above, table) = ("summary\n\n# a\n".repeat(999), "time_s,pressure_pa\n0,90000\n1,90000")
+  expect read("{above}{table}").whole_seconds() == [0, 1]
+  expect read("{above}summary\n{table}") fails :no_header
+}
+
+test "tabs are tried before semicolons and commas, and every row is split as the header is" {
+  (first, later) = each(("\t", ";"), ("\t", ","), (";", ","))
+  lines = ["time_s|pressure_pa|a/time_s/pressure_pa", "0|90000|", "a/1/90000", "2|90000|"]
+  log = read("title\n{lines.join("\n").replace("|", first).replace("/", later)}")
+  expect log.whole_seconds() == [0, 2] and log.skipped_lines() == [4]
+}
+
+test "a header that splits at tabs and at commas is split at commas, if rows have numbers that way" {
+  expect read("time_s\t,\tpressure_pa\n0,90000\n1,90000").whole_seconds() == [0, 1]
+  expect read("time_s\t,\tpressure_pa\n0\t\t90000\n1\t\t90000").whole_seconds() == [0, 1]
+}
+
+test "a tab at either end of a row marks an empty cell" {
+  log = read("a\ttime_s\tpressure_pa\tb\r\n\t0\t90000\t\r\n\t\t\t\n\t1\t90000\r\n\t2\t90000\tx\r\n")
+  expect log.whole_seconds() == [0, 2] and log.skipped_lines() == [4]
+}
+
+test "a row may have one cell too many, if its last is empty" {
+  file = "time_s|pressure_pa\n0|90000|\n1|90000||\n2|90000|5\n3|90000| \r\n|4|90000\n5|\n6|90000"
+  log = read(file.replace("|", each("\t", ";", ",")))
+  expect log.whole_seconds() == [0, 3, 6] and log.skipped_lines() == [3, 4, 6, 7]
+}
+
+test "a decimal point may be a comma with semicolons alone, and thousands have no separator" {
+  rows = "time_s|pressure_pa\n0|90000\n\"0,5\"|\"90000,25\"\n0.75|90.000,25\n1.5|90000.5"
+  log = read(rows.replace("|", ";"))
+  expect log.samples[1] == Sample { time: 0.5, pressure: 90_000.25 } and log.skipped_lines() == [4]
+  expect read(rows.replace("|", each("\t", ","))).skipped_lines() == [3, 4]
+}
+
+// How a line was split when every log had commas, and its header first.
+fn cells_as_before(line: Str) -> List<Text> {
+  var rows = csv.rows(line.trim(), ',') catch _ { return [] }
+  (rows.pop() else []).map(cell => cell.trim().lower_ascii())
+}
+
+table Margin      | text: Str {
+  nothing         | ""
+  space           | " "
+  tab             | "\t"
+  carriage_return | "\r"
+}
+
+table Remark            | text: Str {
+  empty                 | ""
+  quoted                | "\"a,b\""
+  titles_in_tabs        | "\tpressure_pa\ttime_s\t"
+  titles_in_semicolons  | ";pressure_pa;time_s;"
+  numbers_in_semicolons | ";80000;5;"
+  wide_title            | "\u{a0}time_s"
+  long_s                | "time_\u{17f}"
+}
+
+data Line { remark: Remark, margins: [Margin; 5], is_quoted: Bool }
+
+fn Line.text(self, time: Str, pressure: Str) -> Text {
+  [a, b, c, d, e] = @margins.map(margin => margin.text) else panic("there are five")
+  quote = if @is_quoted { "\"" } else { "" }
+  "{a}{@remark.text},{b}{time}{c},{d}{quote}{pressure}{quote}{e}"
+}
+
+test "a log that begins with the usual header keeps the samples that it always had" (
+  header: Line,
+  lines: List<Line>,
+) {
+  var file = header.text("time_s", "pressure_pa"), times = List<Int>()
+  titles = cells_as_before(file)
+  if titles.size != 3 or titles[1..] != ["time_s", "pressure_pa"] { return }
+
+  for time, line in lines {
+    row = line.text("{time}", "90000")
+    file.add("\n{row}")
+    if cells_as_before(row) is [_, _, pressure] and pressure == "90000" { times.push(time) }
+  }
+
+  if times.size < 2 { return }
+  log = read(file)
+  expect log.whole_seconds() == times and log.samples.all(sample => sample.pressure == 90_000)
+  expect log.skipped.size == lines.size - times.size
 }

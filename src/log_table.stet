@@ -1,18 +1,27 @@
 // Finds the table in an altimeter's file, and splits its rows into cells.
-import csv
+import csv { Separator }
+import ./flight_log
 
 // Splitting a row into cells can take 45 times its size.
 const max_row_bytes = 1 << 20
 
+// The table has to begin within this many rows.
+pub const rows_searched = 1_000
+
 const byte_order_mark: Str = "\u{feff}"
 
-pub data Columns { time: Size, pressure: Size, count: Size }
+// How a row is split, and which of its cells are read.
+pub data Columns { separator: Separator, time: Size, reading: Size, count: Size }
+
+// `start` is how many rows come before the first that may hold a sample.
+pub data Table { columns: Columns, start: Size }
+
 pub data Row { line: Int, text: [u8] }
 
-// A file's header and rows, which are its lines apart from blank ones and comments.
+// A file's lines, apart from blank ones and comments.
 pub spec fn rows_in(file: [u8]) -> [[u8]] {
-  lines = (file.strip_prefix(byte_order_mark) else file).parts('\n').map(line => line.trim())
-  lines.filter(line => line.size > 0 and line[0] != '#')
+  lines = (file.strip_prefix(byte_order_mark) else file).parts('\n')
+  lines.filter(line => line.trim().size > 0 and line.trim()[0] != '#')
 }
 
 // Blank lines and comments aren't rows.
@@ -22,20 +31,75 @@ pub fn first_rows(file: [u8], most: Int) -> List<Row> {
   claim every i, row in result { row.text == rows_in(file)[i] }
 
   var rows = List<Row>(), line = 0
-  for part in (file.strip_prefix(byte_order_mark) else file).split('\n') {
+  for text in (file.strip_prefix(byte_order_mark) else file).split('\n') {
     invariant rows.size <= most
-    invariant rows.map(row => row.text) + _rest.remaining()
-        .map(each => each.trim())
-        .filter(each => each.size > 0 and each[0] != '#')
+    invariant rows.map(row => row.text)
+        + _rest.remaining().filter(each => each.trim().size > 0 and each.trim()[0] != '#')
       == rows_in(file)
 
     if rows.size >= most { break }
     line += 1
-    text = part.trim()
-    if text.size > 0 and text[0] != '#' { rows.push(Row { line, text }) }
+    trimmed = text.trim()
+    if trimmed.size > 0 and trimmed[0] != '#' { rows.push(Row { line, text }) }
   }
 
   rows
+}
+
+pub fn find(file: [u8]) -> Table? {
+  found = first_table(file)
+  usual = usual_table(file) else return found
+
+  // A header such as "time_s\t,\tpressure_pa" also splits at tabs, but its rows may not. Such a log
+  // has always been accepted, and has to keep its flight.
+  if found != usual and has_data(file, usual.columns) { usual } else { found }
+}
+
+fn first_table(file: [u8]) -> Table? {
+  for i, row in first_rows(file, rows_searched) {
+    if columns_on(row.text) is some(columns) { return Table { columns, start: i + 1 } }
+  }
+
+  none
+}
+
+fn columns_on(row: [u8]) -> Columns? {
+  header_on(row, '\t') else header_on(row, ';') else header_on(row, ',')
+}
+
+fn header_on(row: [u8], separator: Separator) -> Columns? {
+  spec titles = cells_of(row, separator).map(cell => cell.trim().lower_ascii())
+  claim (result is not none) == (titles.has("time_s") and titles.has("pressure_pa"))
+  claim if result is some(Columns { time, reading, count, .. }) {
+    count == titles.size and titles.get(time) == "time_s" and titles.get(reading) == "pressure_pa"
+  }
+
+  names = cells_of(row, separator).map(cell => cell.trim().lower_ascii())
+  time = try names.find("time_s")
+  reading = try names.find("pressure_pa")
+  Columns { separator, time, reading, count: names.size }
+}
+
+// The usual log's first row names time_s and pressure_pa, between commas.
+fn usual_table(file: [u8]) -> Table? {
+  rows = first_rows(file, 1)
+  Table { columns: try header_on((try rows.first()).text, ','), start: 1 }
+}
+
+fn has_data(file: [u8], columns: Columns) -> Bool {
+  first_rows(file, flight_log.max_rows + 1)
+    .any(row => has_numbers(cells_of(row.text, columns.separator), columns))
+}
+
+fn has_numbers(cells: [Text], columns: Columns) -> Bool {
+  [columns.time, columns.reading].all(at => {
+    cells.get(at) is some(cell) and number_in(cell, columns.separator) is not none
+  })
+}
+
+// This is a float, because loggers print exponents and more places than are kept.
+pub fn number_in(cell: Str, separator: Separator) -> F64? {
+  if separator == ';' { cell.trim().replace(",", ".").to_float() } else { cell.trim().to_float() }
 }
 
 spec fn is_plain(row: [u8]) -> Bool {
@@ -45,28 +109,25 @@ spec fn is_plain(row: [u8]) -> Bool {
 
 // Each row is split by itself, or a stray quote would swallow all of those after it. One that isn't
 // CSV has no cells.
-pub fn cells_of(row: [u8]) -> List<Text> {
-  // A row with no quotes is split at its commas.
-  claim if is_plain(row) {
-    result.size == row.parts(',').size and every i, cell in result { cell == row.parts(',')[i] }
+pub fn cells_of(row: [u8], separator: Separator) -> List<Text> {
+  // A row with no quotes is split at its separators.
+  spec bare = without_margins(row, separator)
+  claim if is_plain(bare) {
+    result.size == bare.parts(separator).size
+      and every i, cell in result { cell == bare.parts(separator)[i] }
   }
 
-  if row.size > max_row_bytes { return [] }
+  text = without_margins(row, separator)
+  if text.size > max_row_bytes { return [] }
 
   // The other columns may be in any encoding, as when a title has a degree sign.
-  var table = csv.rows(row.utf8_lossy(), ',') catch _ { return [] }
+  var table = csv.rows(text.utf8_lossy(), separator) catch _ { return [] }
   table.pop() else []
 }
 
-pub fn header_on(row: [u8]) -> Columns? {
-  spec titles = cells_of(row).map(cell => cell.trim().lower_ascii())
-  claim (result is not none) == (titles.has("time_s") and titles.has("pressure_pa"))
-  claim if result is some(Columns { time, pressure, count }) {
-    count == titles.size and titles.get(time) == "time_s" and titles.get(pressure) == "pressure_pa"
-  }
+const spaces_but_tab = ascii_set(" \r\u{c}")
 
-  names = cells_of(row).map(cell => cell.trim().lower_ascii())
-  time = try names.find("time_s")
-  pressure = try names.find("pressure_pa")
-  Columns { time, pressure, count: names.size }
+// Between tabs, one at either end of a row marks an empty cell.
+fn without_margins(row: [u8], separator: Separator) -> [u8] {
+  if separator == '\t' { row.trim_chars(spaces_but_tab) } else { row.trim() }
 }

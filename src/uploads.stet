@@ -16,6 +16,7 @@ import ./findings { Findings }
 import ./flight_log { Refusal, Skipped }
 import ./flights { Flight }
 import ./reconstruction { Elevation, Reconstruction, Tuning, WrongPadPressure }
+import ./log_table
 
 pub const limits = http.Options {
   max_body: 32 << 20,
@@ -91,7 +92,7 @@ fn explain(refusal: Refusal) -> error.Error {
   match refusal {
     :no_header => error.new(
       422,
-      "The log's first row has to name the columns time_s and pressure_pa.",
+      "None of the log's first {log_table.rows_searched} lines names the columns time_s and pressure_pa.",
       code: "no_header",
     )
     :too_few_samples =>
