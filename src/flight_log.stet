@@ -1,6 +1,7 @@
 // Reads an altimeter's log, and decides which of its rows are accepted as samples.
 import csv { Separator }
 import json { Json }
+import ./layout { Layout }
 import ./log_table { Columns, Table }
 
 // The range allows times since 1970, as well as since power-on or launch.
@@ -87,10 +88,10 @@ spec fn restarts_before(samples: [Sample], end: Int) -> Bool {
   }
 }
 
-pub fn read(file: [u8], row_limit: Size = max_rows) -> FlightLog {
+pub fn read(file: [u8], layout: Layout = Layout {}, row_limit: Size = max_rows) -> FlightLog {
   // Exactly which logs are refused, and which rows are kept.
   spec lines = log_table.rows_in(file)
-  spec found = log_table.find(file)
+  spec found = log_table.find(file, layout.choice())
   claim if found is some(Table { columns, start }) {
     readable = samples_on(lines[start..], columns)
     accepted = kept(readable, readable.size)
@@ -137,7 +138,7 @@ pub fn read(file: [u8], row_limit: Size = max_rows) -> FlightLog {
     if readable.size >= 2 and is_in_time_order(readable) { succeeds and result.samples == readable }
   }
 
-  Table { columns, start } = log_table.find(file) else fail Refusal.no_header
+  Table { columns, start } = log_table.find(file, layout.choice()) else fail Refusal.no_header
 
   // That's one row more than is allowed.
   rows = log_table.first_rows(file, start + row_limit + 1)

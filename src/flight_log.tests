@@ -1,3 +1,4 @@
+import ./layout { Column }
 import ./log_table { Columns }
 
 fn with_rows(rows: [Str]) -> FlightLog { read("time_s,pressure_pa\n{rows.join("\n")}") }
@@ -300,4 +301,36 @@ test "a log that begins with the usual header keeps the samples that it always h
   log = read(file)
   expect log.whole_seconds() == times and log.samples.all(sample => sample.pressure == 90_000)
   expect log.skipped.size == lines.size - times.size
+}
+
+// ## Choosing the columns
+
+fn in_columns(time_column: Column, reading_column: Column) -> Layout {
+  Layout { time_column, reading_column }
+}
+
+test "titles match in any case and alphabet, and the first of two counts" {
+  file = "time_s,pressure_pa\n5,90000\n\" LUFTDRÜCK \";Время;luftdrück\n90000;0;1\n90000;1;1"
+  log = read(file, in_columns("ВРЕМЯ", "Luftdrück"))
+  expect log.whole_seconds() == [0, 1] and log.samples.all(sample => sample.pressure == 90_000)
+  expect read(file, in_columns("Время", "Luftdruck")) fails :no_header
+}
+
+test "with numbers, the table starts at the first line with a number in both cells" {
+  rows = "Serial|7\n1|2|n/a\n0|a|0|x\n90000|a|1|x\n90000|a|2\n90000|a|3|x|\n90000|a|4|x|y"
+  (file, columns) = (rows.replace("|", each("\t", ";", ",")), in_columns("03", "1"))
+  log = read(file, columns, row_limit: 5)
+  expect log.whole_seconds() == [1, 3] and log.skipped_lines() == [3, 5, 7]
+  expect read(file, columns, row_limit: 4) fails :too_many_rows
+}
+
+test "a first row with decimal commas is split at its semicolons" {
+  log = read("0,5;90000,5\n1,5;90000,5", in_columns("1", "2"))
+  expect log.samples[0] == Sample { time: 0.5, pressure: 90_000.5 } and log.samples.size == 2
+}
+
+test "the first row has to be among the first 1,000 lines that aren't blank or comments" {
+  (above, table) = ("summary\n\n# 1,2\n".repeat(999), "0,90000\n1,90000")
+  expect read("{above}{table}", in_columns("1", "2")).whole_seconds() == [0, 1]
+  expect read("{above}summary\n{table}", in_columns("1", "2")) fails :no_header
 }

@@ -1,12 +1,13 @@
 // Finds the table in an altimeter's file, and splits its rows into cells.
 import csv { Separator }
 import ./flight_log
+import ./layout { Choice }
 
 // Splitting a row into cells can take 45 times its size.
 const max_row_bytes = 1 << 20
 
 // The table has to begin within this many rows.
-pub const rows_searched = 1_000
+const rows_searched = 1_000
 
 const byte_order_mark: Str = "\u{feff}"
 
@@ -46,8 +47,9 @@ pub fn first_rows(file: [u8], most: Int) -> List<Row> {
   rows
 }
 
-pub fn find(file: [u8]) -> Table? {
-  found = first_table(file)
+pub fn find(file: [u8], choice: Choice) -> Table? {
+  found = first_table(file, choice)
+  if choice is not :titles("time_s", "pressure_pa") { return found }
   usual = usual_table(file) else return found
 
   // A header such as "time_s\t,\tpressure_pa" also splits at tabs, but its rows may not. Such a log
@@ -55,35 +57,56 @@ pub fn find(file: [u8]) -> Table? {
   if found != usual and has_data(file, usual.columns) { usual } else { found }
 }
 
-fn first_table(file: [u8]) -> Table? {
+fn first_table(file: [u8], choice: Choice) -> Table? {
   for i, row in first_rows(file, rows_searched) {
-    if columns_on(row.text) is some(columns) { return Table { columns, start: i + 1 } }
+    if columns_on(row.text, choice) is some(columns) {
+      return Table { columns, start: if choice is :titles(_, _) { i + 1 } else { i } }
+    }
   }
 
   none
 }
 
-fn columns_on(row: [u8]) -> Columns? {
-  header_on(row, '\t') else header_on(row, ';') else header_on(row, ',')
+fn columns_on(row: [u8], choice: Choice) -> Columns? {
+  columns_at('\t', row, choice) else columns_at(';', row, choice) else columns_at(',', row, choice)
 }
 
-fn header_on(row: [u8], separator: Separator) -> Columns? {
-  spec titles = cells_of(row, separator).map(cell => cell.trim().lower_ascii())
+fn columns_at(separator: Separator, row: [u8], choice: Choice) -> Columns? {
+  cells = cells_of(row, separator)
+  match choice {
+    :titles(time, reading) => {
+      keys = cells.map(cell => layout.title_key(cell))
+      Columns {
+        separator,
+        time: try keys.find(time),
+        reading: try keys.find(reading),
+        count: cells.size,
+      }
+    }
+    :positions(time, reading) => {
+      columns = Columns { separator, time, reading, count: cells.size }
+      if has_numbers(cells, columns) { columns } else { none }
+    }
+  }
+}
+
+// The usual log's first row names time_s and pressure_pa, in ASCII and between commas.
+fn usual_table(file: [u8]) -> Table? {
+  rows = first_rows(file, 1)
+  Table { columns: try usual_header_on((try rows.first()).text), start: 1 }
+}
+
+fn usual_header_on(row: [u8]) -> Columns? {
+  spec titles = cells_of(row, ',').map(cell => cell.trim().lower_ascii())
   claim (result is not none) == (titles.has("time_s") and titles.has("pressure_pa"))
   claim if result is some(Columns { time, reading, count, .. }) {
     count == titles.size and titles.get(time) == "time_s" and titles.get(reading) == "pressure_pa"
   }
 
-  names = cells_of(row, separator).map(cell => cell.trim().lower_ascii())
+  names = cells_of(row, ',').map(cell => cell.trim().lower_ascii())
   time = try names.find("time_s")
   reading = try names.find("pressure_pa")
-  Columns { separator, time, reading, count: names.size }
-}
-
-// The usual log's first row names time_s and pressure_pa, between commas.
-fn usual_table(file: [u8]) -> Table? {
-  rows = first_rows(file, 1)
-  Table { columns: try header_on((try rows.first()).text, ','), start: 1 }
+  Columns { separator: ',', time, reading, count: names.size }
 }
 
 fn has_data(file: [u8], columns: Columns) -> Bool {

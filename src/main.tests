@@ -59,6 +59,7 @@ data Entry {
   site: Text = "",
   elevation_m: Text = "0",
   flown_on: Text = "",
+  layout: List<(Text, Text)> = [],  // The fields for columns and units that are sent.
 }
 
 // This climbs to about 120 m. Line 4 is damaged, and line 7 repeats a time.
@@ -78,15 +79,15 @@ const short_log: Text = """
   """
 
 fn Entry.form(self) -> multipart.EncodedForm {
-  multipart.encode([
+  var parts: List<multipart.Part> = [
     :field("motor_class", @motor_class),
     :field("site", @site),
     :file("log", "flight.csv", "text/csv", @log.bytes),
     :field("elevation_m", @elevation_m),
     :field("flown_on", @flown_on),
-  ]) catch e {
-    panic("the form can be encoded: {e}")
-  }
+  ]
+  for (name, value) in @layout { parts.push(:field(name, value)) }
+  multipart.encode(parts) catch e { panic("the form can be encoded: {e}") }
 }
 
 fn send_form(client: TestClient, form: multipart.EncodedForm, path: Str = "/flights") -> Reply {
@@ -563,6 +564,69 @@ test "rows that repeat their time aren't a restart" {
 test "a later run that never passes the flight's last time is skipped" {
   log = usual_log() + bench_run(height: 0.0, end: 30)
   with_server(() => { _ = upload_usual_flight(log, accepted: 1_201, skipped: 301) })
+}
+
+// ## An altimeter's own file
+
+fn columns(time: Str, reading: Str) -> List<(Text, Text)> {
+  [("time_column", time), ("reading_column", reading)]
+}
+
+fn sheet_text(uploaded: Reply) -> Text {
+  reply = admin().get("/flights/{uploaded.int_at("id")}/sheet")
+  expect reply.status() == 200
+  reply.body
+}
+
+test "columns can be chosen by title or by number" {
+  (longest, rows) = ("é".repeat(100), usual_log().trim_prefix(log_header))
+  with_server(() => {
+    usual = sheet_text(upload(admin(), Entry { log: usual_log() }))
+    for layout in [columns(" -1 ", longest), columns("1", " 02 ")] {
+      expect sheet_text(upload(admin(), Entry { log: "-1,{longest}\n{rows}", layout })) == usual
+    }
+  })
+}
+
+test "a bad column is refused by its field's name" {
+  cases: List<(List<(Text, Text)>, Text)> = [
+    (columns("0", "2"), "time_column"),
+    (columns("x".repeat(101), "0"), "time_column"),
+    (columns("a\nb", ""), "time_column"),
+    (columns("1", "00"), "reading_column"),
+    (columns("", "a\u{0}b"), "reading_column"),
+    ([("reading_column", "TIME_S")], "reading_column"),
+    (columns("Höhe", " HÖHE"), "reading_column"),
+    (columns("2", "02"), "reading_column"),
+    ([("time_column", "1")], "reading_column"),
+    (columns("T", "2"), "reading_column"),
+  ]
+  with_server(() => {
+    for (layout, field) in cases {
+      entry = Entry { log: usual_log(), layout }
+      (reply, page) = (upload(admin(), entry), send_form(admin(), entry.form(), "/upload"))
+      expect reply.status() == 400 and reply.text_at("field") == field
+      expect page.status() == 400 and page.contains(reply.text_at("error"))
+    }
+
+    expect saved_flights_and_points() == (0, 0)
+  })
+}
+
+test "if no table is found, the message gives both columns as they were typed" {
+  (time, reading) = each(
+    (`<b>"Zeit"`, `{wanted} \ Höhe`),
+    ("1", "30"),
+    ("99999999999999999998", "99999999999999999999"),
+  )
+  entry = Entry { layout: columns(time, reading) }
+  with_server(() => {
+    (reply, page) = (upload(admin(), entry), send_form(admin(), entry.form(), "/upload"))
+    message = reply.text_at("error")
+    expect reply.status() == 422 and reply.text_at("code") == "no_header"
+    expect message.contains(time) and message.contains(reading)
+    expect page.status() == 422 and page.contains(message) and not page.body.contains("<b>")
+  })
 }
 
 // ## Searching

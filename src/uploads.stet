@@ -16,7 +16,7 @@ import ./findings { Findings }
 import ./flight_log { Refusal, Skipped }
 import ./flights { Flight }
 import ./reconstruction { Elevation, Reconstruction, Tuning, WrongPadPressure }
-import ./log_table
+import ./layout { Column, Layout }
 
 pub const limits = http.Options {
   max_body: 32 << 20,
@@ -44,7 +44,13 @@ type Site = Text
 data Launch { motor_class: Text, site: Site?, elevation: Elevation, flown_on: Date }
 
 // Its fields are private, so that no other module can alter one on its way to `save`.
-pub type Upload { launch: Launch, tuning: Tuning, flight: Reconstruction, skipped: List<Skipped> }
+pub type Upload {
+  launch: Launch,
+  layout: Layout,
+  tuning: Tuning,
+  flight: Reconstruction,
+  skipped: List<Skipped>,
+}
   claim @flight.apogee
     == apogee.find(@flight.points, @tuning.descent_samples, @tuning.launch_altitude)
 
@@ -57,26 +63,27 @@ pub fn prepare(
   // What's passed on to be saved is the analysis of the form's whole log.
   claim if succeeds {
     form.file("log") is some(log)
-      and analyze(log.content, result.launch, result.tuning) returns upload
+      and analyze(log.content, result.launch, result.layout, result.tuning) returns upload
       and upload.flight == result.flight
   }
 
   launch = read_launch(form.fields, today: time.date(Clock.now()))
+  layout = read_layout(form.fields)
   file = error.check_field("log", form.file("log"), "must be an altimeter's log file")
   tuning = settings.Given<Tuning>.get()
-  request.compute(() => Frozen.of(analyze(file.content, launch, tuning)))
+  request.compute(() => Frozen.of(analyze(file.content, launch, layout, tuning)))
 }
 
-fn analyze(file: [u8], launch: Launch, tuning: Tuning) -> Upload {
+fn analyze(file: [u8], launch: Launch, layout: Layout, tuning: Tuning) -> Upload {
   // No log is refused for any other reason, and its reconstruction isn't altered.
-  claim if flight_log.read(file) returns log
+  claim if flight_log.read(file, layout) returns log
       and reconstruction.reconstruct(log, launch.elevation, tuning) returns flight {
-    succeeds and result == Upload { launch, tuning, flight, skipped: log.skipped }
+    succeeds and result == Upload { launch, layout, tuning, flight, skipped: log.skipped }
   } else {
     fails
   }
 
-  log = flight_log.read(file) catch refusal { fail explain(refusal) }
+  log = flight_log.read(file, layout) catch refusal { fail explain(refusal, layout) }
   flight = reconstruction.reconstruct(log, launch.elevation, tuning) catch wrong {
     fail error.new(
       422,
@@ -85,16 +92,12 @@ fn analyze(file: [u8], launch: Launch, tuning: Tuning) -> Upload {
     )
   }
 
-  Upload { launch, tuning, flight, skipped: log.skipped }
+  Upload { launch, layout, tuning, flight, skipped: log.skipped }
 }
 
-fn explain(refusal: Refusal) -> error.Error {
+fn explain(refusal: Refusal, layout: Layout) -> error.Error {
   match refusal {
-    :no_header => error.new(
-      422,
-      "None of the log's first {log_table.rows_searched} lines names the columns time_s and pressure_pa.",
-      code: "no_header",
-    )
+    :no_header => no_header(layout)
     :too_few_samples =>
       error.new(422, "The log has fewer than two usable rows.", code: "too_few_samples")
     :too_many_rows =>
@@ -105,6 +108,29 @@ fn explain(refusal: Refusal) -> error.Error {
       code: "clock_restarted",
     )
   }
+}
+
+// An error's own message is logged, so it can't have what the flier typed. `missing_columns` adds
+// that to the reply.
+fn no_header(layout: Layout) -> error.Error {
+  (time, reading) = (layout.time_column, layout.reading_column)
+  wanted = match layout.choice() {
+    :titles(_, _) => "both of the titles \"{time}\" and \"{reading}\""
+    :positions(_, _) => "a number in both of the columns {time} and {reading}"
+  }
+
+  error.with_sentence(
+    error.new(422, code: "no_header"),
+    `None of the log's first 1,000 lines has {wanted}.`,
+    [("wanted", wanted)],
+  )
+}
+
+// Returns the message for the flier, if their log's table wasn't found.
+pub fn missing_columns(failure: error.Error) -> Text? {
+  (sentence, values) = try failure.sentence()
+  [("wanted", wanted)] = values else return none
+  sentence.replace(`{wanted}`, wanted)
 }
 
 fn read_launch(fields: multipart.Fields, today: Date) -> Launch {
@@ -130,6 +156,25 @@ fn read_launch(fields: multipart.Fields, today: Date) -> Launch {
   }
 
   launch
+}
+
+fn read_layout(fields: multipart.Fields) -> Layout {
+  var layout = Layout {}
+  if read_column(fields, "time_column") is some(column) { layout.time_column = column }
+  if read_column(fields, "reading_column") is some(column) { layout.reading_column = column }
+  error.check_field(
+    "reading_column",
+    if layout.has_two_columns() { some(layout) } else { none },
+    "must differ from the time's column, and the two must be both titles or both numbers",
+  )
+}
+
+fn read_column(fields: multipart.Fields, name: Str) -> Column? {
+  error.check_field(
+    name,
+    Column.of(try filled_in(fields, name)),
+    "must be a number from 1, or a title on one line, of up to 100 characters",
+  )
 }
 
 // A browser sends a field even if it was left blank.
@@ -187,7 +232,7 @@ pub fn save(flier: SignedIn<Text>, edit tx: Tx, upload: Upload) -> Flight {
     and Tx.insert.calls.size <= 1
     and Tx.insert_all.calls.size <= 1
 
-  Upload { launch, tuning, flight, skipped } = upload
+  Upload { launch, tuning, flight, skipped, .. } = upload
   id = row.required(tx.execute_one<Int>("select nextval('flight_id_seq')"))
   tx.insert(access.own_flights(flier), NewFlight {
     id,

@@ -1,0 +1,37 @@
+// What a flier says about their altimeter's file: which columns to read.
+import unicode
+
+// A title, or a number from 1, as it was typed.
+pub type Column = Text
+  where 1 <= it.char_count() <= 100
+    and not it.char_list().any(c => c.is_unsafe_to_print())
+    and it.parse_size_clamped() != 0
+
+pub data Layout { time_column: Column = "time_s", reading_column: Column = "pressure_pa" }
+
+// Titles are given by their keys, and positions count from 0.
+pub type Choice = titles(time: Text, reading: Text) | positions(time: Size, reading: Size)
+
+pub fn Layout.choice(self) -> Choice {
+  if position(@time_column) is some(time) and position(@reading_column) is some(reading) {
+    :positions(time, reading)
+  } else {
+    :titles(title_key(@time_column), title_key(@reading_column))
+  }
+}
+
+// Whether they're two different titles, or two different numbers.
+pub fn Layout.has_two_columns(self) -> Bool {
+  match (position(@time_column), position(@reading_column)) {
+    (none, none) => title_key(@time_column) != title_key(@reading_column)
+    // Numbers that are too large for a Size have the same position, so this goes by their digits.
+    (some(_), some(_)) =>
+      @time_column.trim_start_chars("0") != @reading_column.trim_start_chars("0")
+    else => false
+  }
+}
+
+// Two spellings with the same key are the same title.
+pub fn title_key(title: Str) -> Text { unicode.name_key(title) }
+
+fn position(column: Column) -> Size? { Size.of(try column.parse_size_clamped() - 1) }
