@@ -1,7 +1,7 @@
 // Reads an altimeter's log, and decides which of its rows are accepted as samples.
 import csv { Separator }
 import json { Json }
-import ./layout { Layout }
+import ./layout { Layout, ReadingUnit, TimeUnit }
 import ./log_table { Columns, Table }
 
 // The range allows times since 1970, as well as since power-on or launch.
@@ -11,6 +11,9 @@ pub type Time = Seconds where -10_000_000_000 <= it <= 10_000_000_000
 // From about 80 km up to below the Dead Sea. A sensor that drops out reads 0.
 pub type Pascals = Decimal(3)
 pub type Pressure = Pascals where 1 <= it <= 120_000
+
+type Atmospheres = Decimal(18)
+const one_atmosphere: Pascals = 101_325
 
 pub data Sample { time: Time, pressure: Pressure }
 
@@ -37,11 +40,16 @@ pub const max_rows = 500_000
 // Fewer rows than this that go back in time are taken to be corrupt, and not another run.
 const restart_rows = 10
 
+data Units { time: TimeUnit, reading: ReadingUnit }
 data Reading { line: Int, sample: Sample }
 
 // The samples on the rows that can be read, whatever their order.
-spec fn samples_on(rows: [[u8]], columns: Columns) -> [Sample] {
-  rows.filter_map(row => if row.size <= Size.max_items() { sample_on(row, columns) } else { none })
+spec fn samples_on(rows: [[u8]], columns: Columns, units: Units) -> [Sample] {
+  rows.filter_map(row => if row.size <= Size.max_items() {
+    sample_on(row, columns, units)
+  } else {
+    none
+  })
 }
 
 // Each sample is kept if it's later than the last one kept, unless the next one would fit between
@@ -92,8 +100,9 @@ pub fn read(file: [u8], layout: Layout = Layout {}, row_limit: Size = max_rows) 
   // Exactly which logs are refused, and which rows are kept.
   spec lines = log_table.rows_in(file)
   spec found = log_table.find(file, layout.choice())
+  spec units = Units { time: layout.time_unit, reading: layout.reading_unit }
   claim if found is some(Table { columns, start }) {
-    readable = samples_on(lines[start..], columns)
+    readable = samples_on(lines[start..], columns, units)
     accepted = kept(readable, readable.size)
     if lines.size - start > row_limit {
       fails :too_many_rows
@@ -112,7 +121,7 @@ pub fn read(file: [u8], layout: Layout = Layout {}, row_limit: Size = max_rows) 
 
   // A row whose time is in its place is never lost, however bad the other rows are.
   claim if succeeds and found is some(Table { columns, start }) {
-    readable = samples_on(lines[start..], columns)
+    readable = samples_on(lines[start..], columns, units)
     every at in 0..readable.size {
       if is_in_place(readable, at) { result.samples.has(readable[at]) }
     }
@@ -120,13 +129,13 @@ pub fn read(file: [u8], layout: Layout = Layout {}, row_limit: Size = max_rows) 
 
   // No log is accepted with rows from both sides of a restart of its clock.
   claim if succeeds and found is some(Table { columns, start }) {
-    readable = samples_on(lines[start..], columns)
+    readable = samples_on(lines[start..], columns, units)
     not restarts_before(readable, readable.size)
   }
 
   // A log whose times never go back isn't refused for its clock, however often they repeat.
   claim if found is some(Table { columns, start }) {
-    readable = samples_on(lines[start..], columns)
+    readable = samples_on(lines[start..], columns, units)
     if every i in 1..readable.size { readable[i - 1].time <= readable[i].time } {
       never fails :clock_restarted(_)
     }
@@ -134,7 +143,7 @@ pub fn read(file: [u8], layout: Layout = Layout {}, row_limit: Size = max_rows) 
 
   // A good log is accepted whole.
   claim if found is some(Table { columns, start }) and lines.size - start <= row_limit {
-    readable = samples_on(lines[start..], columns)
+    readable = samples_on(lines[start..], columns, units)
     if readable.size >= 2 and is_in_time_order(readable) { succeeds and result.samples == readable }
   }
 
@@ -144,19 +153,20 @@ pub fn read(file: [u8], layout: Layout = Layout {}, row_limit: Size = max_rows) 
   rows = log_table.first_rows(file, start + row_limit + 1)
   if rows.size - start > row_limit { fail Refusal.too_many_rows }
 
+  given_in = Units { time: layout.time_unit, reading: layout.reading_unit }
   var readings = List<Reading>(), skipped = List<Skipped>()
   for i, row in rows[start..] {
     invariant readings.map(reading => reading.sample)
-      == samples_on(lines[start..start + i], columns)
+      == samples_on(lines[start..start + i], columns, units)
     invariant readings.size + skipped.size == i
 
-    match parse_row(row.text, columns) {
+    match parse_row(row.text, columns, given_in) {
       :sample(sample) => readings.push(Reading { line: row.line, sample })
       :skip(reason) => skipped.push(Skipped { line: row.line, reason })
     }
   }
 
-  spec given = samples_on(lines[start..], columns)
+  spec given = samples_on(lines[start..], columns, units)
   prove if is_in_time_order(given) { kept(given, given.size) == given } by {
     keeps_all_in_order(given, given.size)
   }
@@ -179,47 +189,67 @@ pub fn read(file: [u8], layout: Layout = Layout {}, row_limit: Size = max_rows) 
 type Parsed = sample(Sample) | skip(SkipReason)
 
 // This is for claims, which can't call `parse_row` on each item of a list.
-fn sample_on(row: [u8], columns: Columns) -> Sample? {
-  if parse_row(row, columns) is :sample(sample) { sample } else { none }
+fn sample_on(row: [u8], columns: Columns, units: Units) -> Sample? {
+  if parse_row(row, columns, units) is :sample(sample) { sample } else { none }
 }
 
-fn parse_row(row: [u8], columns: Columns) -> Parsed {
+fn parse_row(row: [u8], columns: Columns, units: Units) -> Parsed {
   // A row gives a sample just if it has the table's columns, with a time and a pressure in range.
   spec cells = log_table.cells_of(row, columns.separator)
   claim if (cells.size == columns.count
         or (cells.size == columns.count + 1 and cells[columns.count] == ""))
       and columns.time < cells.size
       and columns.reading < cells.size
-      and parse_number<Seconds>(cells[columns.time], columns.separator) returns time
+      and parse_time(cells[columns.time], columns.separator, units) returns time
       and -10_000_000_000 <= time <= 10_000_000_000
-      and parse_number<Pascals>(cells[columns.reading], columns.separator) returns pressure
+      and parse_pressure(cells[columns.reading], columns.separator, units) returns pressure
       and 1 <= pressure <= 120_000 {
     result is :sample(sample) and sample.time == time and sample.pressure == pressure
   } else {
     result is :skip(_)
   }
 
-  :sample(parse_sample(log_table.cells_of(row, columns.separator), columns) catch reason {
+  :sample(parse_sample(log_table.cells_of(row, columns.separator), columns, units) catch reason {
     return :skip(reason)
   })
 }
 
-fn parse_sample(cells: [Text], columns: Columns) -> Sample {
+fn parse_sample(cells: [Text], columns: Columns, units: Units) -> Sample {
   // In a row that was cut short or run into the next, the cells can't be trusted. But some loggers
   // end each row with a separator.
   has_spare_cell = cells.size == columns.count + 1 and cells[columns.count].is_empty()
   if cells.size != columns.count and not has_spare_cell { fail SkipReason.unreadable }
 
-  time = Time.of(parse_number<Seconds>(cells[columns.time], columns.separator))
-  pressure = Pressure.of(parse_number<Pascals>(cells[columns.reading], columns.separator))
+  time = Time.of(parse_time(cells[columns.time], columns.separator, units))
+  pressure = Pressure.of(parse_pressure(cells[columns.reading], columns.separator, units))
   Sample {
     time: time else fail SkipReason.out_of_range,
     pressure: pressure else fail SkipReason.out_of_range,
   }
 }
 
-fn parse_number<D: Decimal>(cell: Str, separator: Separator) -> D {
-  number = log_table.number_in(cell, separator) else fail SkipReason.unreadable
+fn parse_time(cell: Str, separator: Separator, units: Units) -> Seconds {
+  rounded<Seconds>(parse_number(cell, separator, units.time.power_of_ten))
+}
+
+fn parse_pressure(cell: Str, separator: Separator, units: Units) -> Pascals {
+  match units.reading {
+    :pa => rounded<Pascals>(parse_number(cell, separator))
+    :hpa | :mbar => rounded<Pascals>(parse_number(cell, separator, power_of_ten: 2))
+    :kpa => rounded<Pascals>(parse_number(cell, separator, power_of_ten: 3))
+    :atm => {
+      // The product is exact. A float's would round some ties the other way from a log in pascals.
+      atmospheres = rounded<Atmospheres>(parse_number(cell, separator))
+      one_atmosphere.mul(atmospheres, :half_even) else fail SkipReason.out_of_range
+    }
+  }
+}
+
+fn parse_number(cell: Str, separator: Separator, power_of_ten: Int = 0) -> F64 {
+  log_table.scaled_number_in(cell, separator, power_of_ten) else fail SkipReason.unreadable
+}
+
+fn rounded<D: Decimal>(number: F64) -> D {
   D.from_float(number, :half_even) else fail SkipReason.out_of_range
 }
 

@@ -179,7 +179,8 @@ test "skipped rows count toward the limit" {
 // The proofs stop at a cell's text, so this is what checks the numbers.
 test "a time and a pressure are read as they're written" (time: Time, pressure: Pressure) {
   columns = Columns { separator: ',', time: 1, reading: 0, count: 2 }
-  sample = sample_on("{pressure},{time}", columns) else panic("the row was skipped")
+  sample = sample_on("{pressure},{time}", columns, Units { time: :s, reading: :pa })
+    else panic("the row was skipped")
   expect sample.pressure == pressure
 
   // They're read as floats, which can tell every microsecond apart up to 2^33 s, in the year 2242.
@@ -333,4 +334,57 @@ test "the first row has to be among the first 1,000 lines that aren't blank or c
   (above, table) = ("summary\n\n# 1,2\n".repeat(999), "0,90000\n1,90000")
   expect read("{above}{table}", in_columns("1", "2")).whole_seconds() == [0, 1]
   expect read("{above}summary\n{table}", in_columns("1", "2")) fails :no_header
+}
+
+// ## Units
+
+fn in_units(row: Str, time: TimeUnit, reading: ReadingUnit) -> Parsed {
+  columns = Columns { separator: ';', time: 0, reading: 1, count: 2 }
+  parse_row(row, columns, Units { time, reading })
+}
+
+test "a time and a pressure are converted before they're rounded or checked" {
+  cases: List<(Text, TimeUnit, ReadingUnit, Sample)> = [
+    ("-1500,5;1013,25678", :ms, :hpa, Sample { time: -1.5005, pressure: 101_325.678 }),
+    ("1799307300000001;0.01", :us, :mbar, Sample { time: 1_799_307_300.000001, pressure: 1 }),
+    ("2.5E+3;+1.2e000000000000000000000002", :us, :kpa, Sample { time: 0.0025, pressure: 120_000 }),
+    ("1e-99999999999999999999;0,5", :ms, :atm, Sample { time: 0, pressure: 50_662.5 }),
+    ("1e13;.99998", :ms, :atm, Sample { time: 10_000_000_000, pressure: 101_322.974 }),
+  ]
+  for (row, time, reading, sample) in cases {
+    expect in_units(row, time, reading) == :sample(sample)
+  }
+
+  for row in ["1;120.000001", "1;0.0009", "1;1e308", "1.1e13;100"] {
+    expect in_units(row, :ms, :kpa) == :skip(:out_of_range)
+  }
+
+  expect in_units(each("1;1.2", "1;10", "1;-1"), :s, :atm) == :skip(:out_of_range)
+  expect in_units(each("1e;1", ";1", "1;1e1e1", "1;1hPa"), :ms, :hpa) == :skip(:unreadable)
+}
+
+// Writes `digits` over 10 to the power of `places`.
+fn with_places(digits: Int, places: Size) -> Text {
+  padded = digits.zero_pad(places + 1)
+  "{padded[..padded.size - places]},{padded[padded.size - places..]}"
+}
+
+type Nanoseconds = Int where 0 <= it <= 2_000_000_000_000_000_000
+type Millionths = Int where 10 <= it <= 1_184_000
+
+// These have more places than are kept, and many are ties.
+test "the same time and pressure give the same sample in every unit" (
+  nanoseconds: Nanoseconds,
+  of_an_atmosphere: Millionths,
+) {
+  for step in 0..100 {
+    (ticks, millionths) = (nanoseconds + step * 50, of_an_atmosphere + step)
+    micropascals = millionths * 101_325
+    usual = in_units("{with_places(ticks, 9)};{with_places(micropascals, 6)}", :s, :pa)
+    expect usual is :sample(_)
+    expect in_units("{with_places(ticks, 6)};{with_places(micropascals, 8)}", :ms, :hpa) == usual
+    expect in_units("{with_places(ticks, 3)};{with_places(micropascals, 8)}", :us, :mbar) == usual
+    expect in_units("{ticks}e-3;{with_places(micropascals, 9)}", :us, :kpa) == usual
+    expect in_units("{ticks}E-6;{with_places(millionths, 6)}", :ms, :atm) == usual
+  }
 }

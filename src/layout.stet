@@ -1,4 +1,4 @@
-// What a flier says about their altimeter's file: which columns to read.
+// What a flier says about their altimeter's file: which columns to read, and their units.
 import unicode
 
 // A title, or a number from 1, as it was typed.
@@ -7,7 +7,30 @@ pub type Column = Text
     and not it.char_list().any(c => c.is_unsafe_to_print())
     and it.parse_size_clamped() != 0
 
-pub data Layout { time_column: Column = "time_s", reading_column: Column = "pressure_pa" }
+pub table TimeUnit | power_of_ten: Int {
+  s                | 0
+  ms               | -3
+  us               | -6
+}
+
+pub table ReadingUnit | symbol: Str {
+  pa                  | "Pa"
+  hpa                 | "hPa"
+  mbar                | "mbar"
+  kpa                 | "kPa"
+  atm                 | "atm"
+}
+
+pub fn ReadingUnit.read(text: Str) -> ReadingUnit? {
+  ReadingUnit.all.first_where(unit => unit.symbol.equals_no_case_ascii(text))
+}
+
+pub data Layout {
+  time_column: Column = "time_s",
+  time_unit: TimeUnit = :s,
+  reading_column: Column = "pressure_pa",
+  reading_unit: ReadingUnit = :pa,
+}
 
 // Titles are given by their keys, and positions count from 0.
 pub type Choice = titles(time: Text, reading: Text) | positions(time: Size, reading: Size)

@@ -125,6 +125,21 @@ pub fn number_in(cell: Str, separator: Separator) -> F64? {
   if separator == ';' { cell.trim().replace(",", ".").to_float() } else { cell.trim().to_float() }
 }
 
+const exponent_marks = ascii_set("eE")
+
+// Returns a cell's number times a power of ten. That's done to its text, since multiplying a float
+// would round it, and the same amount in another unit could then give another sample.
+pub fn scaled_number_in(cell: Str, separator: Separator, power_of_ten: Int) -> F64? {
+  number = try number_in(cell, separator)
+  if power_of_ten == 0 or number == 0.0 { return number }
+
+  (digits, written) = cell.trim().cut_in(exponent_marks)
+  exponent = (written else "0").to_int() else panic("a cell's digits can't offset a huge exponent")
+
+  // It's still a number if it has become too large for a float.
+  number_in("{digits}e{exponent + power_of_ten}", separator) else number * F64.infinity()
+}
+
 spec fn is_plain(row: [u8]) -> Bool {
   1 <= row.size <= 1 << 20
     and every byte in row { byte < 128 and byte != '"' and byte != '\r' and byte != '\n' }

@@ -588,7 +588,7 @@ test "columns can be chosen by title or by number" {
   })
 }
 
-test "a bad column is refused by its field's name" {
+test "a bad column or unit is refused by its field's name" {
   cases: List<(List<(Text, Text)>, Text)> = [
     (columns("0", "2"), "time_column"),
     (columns("x".repeat(101), "0"), "time_column"),
@@ -600,6 +600,8 @@ test "a bad column is refused by its field's name" {
     (columns("2", "02"), "reading_column"),
     ([("time_column", "1")], "reading_column"),
     (columns("T", "2"), "reading_column"),
+    ([("time_unit", "min")], "time_unit"),
+    ([("reading_unit", "psi")], "reading_unit"),
   ]
   with_server(() => {
     for (layout, field) in cases {
@@ -626,6 +628,49 @@ test "if no table is found, the message gives both columns as they were typed" {
     expect reply.status() == 422 and reply.text_at("code") == "no_header"
     expect message.contains(time) and message.contains(reading)
     expect page.status() == 422 and page.contains(message) and not page.body.contains("<b>")
+  })
+}
+
+fn entry_in_hpa(reading_column: Str = "Druck", reading_unit: Str = "HPA") -> Entry {
+  Entry {
+    log: simulated.log_in_hpa(),
+    layout: columns("zeit (ms)", reading_column)
+      + [("time_unit", "ms"), ("reading_unit", reading_unit)],
+  }
+}
+
+fn upload_high_flight(entry: Entry, accepted: Int = 1_201, skipped: Str = "[]") -> Reply {
+  reply = upload(admin(), entry)
+  expect reply.int_at("accepted_samples") == accepted and reply.json_at("first_skipped") == skipped
+  expect reply.int_at("skipped_rows") == 1_201 - accepted
+  expect is_near(reply, "apogee_altitude_m", 550.0, 1.0)
+    and is_near(reply, "apogee_time_s", 11.0, 0.2)
+  reply
+}
+
+test "a log in hPa and milliseconds, below a summary, gets the usual log's sheet" {
+  expect entry_in_hpa().log.lines()[4] == "-60000;21,5;1013,25;"
+  with_server(() => {
+    (own, usual) =
+      (upload_high_flight(entry_in_hpa()), upload_high_flight(Entry { log: usual_log() }))
+    expect sheet_text(own) == sheet_text(usual)
+  })
+}
+
+test "a log in hPa is refused for a restart, the wrong unit or the wrong title" {
+  var restarted = entry_in_hpa()
+  for time in 20_000..21_000 by 100 { restarted.log = restarted.log.replace("\n{time};", "\n0;") }
+  with_server(() => {
+    reply = upload(admin(), restarted)
+    expect_restart(reply, line: 805)
+    expect reply.text_at("code") == "clock_restarted"
+
+    in_pa = upload(admin(), entry_in_hpa(reading_unit: "Pa"))
+    expect in_pa.status() == 422 and in_pa.text_at("code") == "wrong_pad_pressure"
+
+    untitled = upload(admin(), entry_in_hpa(reading_column: "Pressure"))
+    expect untitled.status() == 422 and untitled.text_at("code") == "no_header"
+    expect untitled.contains("zeit (ms)") and untitled.contains("Pressure")
   })
 }
 

@@ -196,3 +196,16 @@ pub fn with_zero_times(log: Str, from: Int, rows: Int) -> Text {
 
   lines.join("\n")
 }
+
+// ## An altimeter's own file
+
+// `high_flight` from -60 s to 60 s, in milliseconds and hectopascals, below a summary.
+pub fn log_in_hpa() -> Text {
+  var file = "Flight 7\nSerial;1234\n\nZeit (ms);Temp;Druck\n"
+  for tenths in -600..=600 {
+    pascals = air_pressure(high_flight(F64(tenths) / 10.0)).round()
+    file.add("{tenths * 100};21,5;{(pascals / 100.0).to_fixed(2).replace(".", ",")};\n")
+  }
+
+  file
+}

@@ -16,7 +16,7 @@ import ./findings { Findings }
 import ./flight_log { Refusal, Skipped }
 import ./flights { Flight }
 import ./reconstruction { Elevation, Reconstruction, Tuning, WrongPadPressure }
-import ./layout { Column, Layout }
+import ./layout { Column, Layout, ReadingUnit, TimeUnit }
 
 pub const limits = http.Options {
   max_body: 32 << 20,
@@ -161,7 +161,17 @@ fn read_launch(fields: multipart.Fields, today: Date) -> Launch {
 fn read_layout(fields: multipart.Fields) -> Layout {
   var layout = Layout {}
   if read_column(fields, "time_column") is some(column) { layout.time_column = column }
+  if filled_in(fields, "time_unit") is some(unit) {
+    layout.time_unit =
+      error.check_field("time_unit", TimeUnit.from_name(unit.lower_ascii()), "must be s, ms or us")
+  }
+
   if read_column(fields, "reading_column") is some(column) { layout.reading_column = column }
+  if filled_in(fields, "reading_unit") is some(unit) {
+    layout.reading_unit =
+      error.check_field("reading_unit", ReadingUnit.read(unit), "must be Pa, hPa, mbar, kPa or atm")
+  }
+
   error.check_field(
     "reading_column",
     if layout.has_two_columns() { some(layout) } else { none },
