@@ -1,8 +1,10 @@
 // Reads an altimeter's log, and decides which of its rows are accepted as samples.
 import csv { Separator }
 import json { Json }
+import ./atmosphere
 import ./layout { Layout, ReadingUnit, TimeUnit }
 import ./log_table { Columns, Table }
+import ./reconstruction { Elevation }
 
 // The range allows times since 1970, as well as since power-on or launch.
 pub type Seconds = Decimal(6)
@@ -14,6 +16,7 @@ pub type Pressure = Pascals where 1 <= it <= 120_000
 
 type Atmospheres = Decimal(18)
 const one_atmosphere: Pascals = 101_325
+const meters_per_foot = 0.3048
 
 pub data Sample { time: Time, pressure: Pressure }
 
@@ -40,7 +43,9 @@ pub const max_rows = 500_000
 // Fewer rows than this that go back in time are taken to be corrupt, and not another run.
 const restart_rows = 10
 
-data Units { time: TimeUnit, reading: ReadingUnit }
+// Heights are measured from the pad's elevation.
+data Units { time: TimeUnit, reading: ReadingUnit, elevation: Elevation }
+
 data Reading { line: Int, sample: Sample }
 
 // The samples on the rows that can be read, whatever their order.
@@ -96,11 +101,16 @@ spec fn restarts_before(samples: [Sample], end: Int) -> Bool {
   }
 }
 
-pub fn read(file: [u8], layout: Layout = Layout {}, row_limit: Size = max_rows) -> FlightLog {
+pub fn read(
+  file: [u8],
+  layout: Layout = Layout {},
+  elevation: Elevation = 0,
+  row_limit: Size = max_rows,
+) -> FlightLog {
   // Exactly which logs are refused, and which rows are kept.
   spec lines = log_table.rows_in(file)
   spec found = log_table.find(file, layout.choice())
-  spec units = Units { time: layout.time_unit, reading: layout.reading_unit }
+  spec units = Units { time: layout.time_unit, reading: layout.reading_unit, elevation }
   claim if found is some(Table { columns, start }) {
     readable = samples_on(lines[start..], columns, units)
     accepted = kept(readable, readable.size)
@@ -153,7 +163,7 @@ pub fn read(file: [u8], layout: Layout = Layout {}, row_limit: Size = max_rows) 
   rows = log_table.first_rows(file, start + row_limit + 1)
   if rows.size - start > row_limit { fail Refusal.too_many_rows }
 
-  given_in = Units { time: layout.time_unit, reading: layout.reading_unit }
+  given_in = Units { time: layout.time_unit, reading: layout.reading_unit, elevation }
   var readings = List<Reading>(), skipped = List<Skipped>()
   for i, row in rows[start..] {
     invariant readings.map(reading => reading.sample)
@@ -242,7 +252,14 @@ fn parse_pressure(cell: Str, separator: Separator, units: Units) -> Pascals {
       atmospheres = rounded<Atmospheres>(parse_number(cell, separator))
       one_atmosphere.mul(atmospheres, :half_even) else fail SkipReason.out_of_range
     }
+    :m => pressure_above(units.elevation, parse_number(cell, separator))
+    :ft => pressure_above(units.elevation, parse_number(cell, separator) * meters_per_foot)
   }
+}
+
+// The pressure that a height above the pad stands for.
+pub fn pressure_above(elevation: Elevation, meters: F64) -> Pascals {
+  rounded<Pascals>(atmosphere.pressure_at(F64(elevation) + meters))
 }
 
 fn parse_number(cell: Str, separator: Separator, power_of_ten: Int = 0) -> F64 {

@@ -179,7 +179,7 @@ test "skipped rows count toward the limit" {
 // The proofs stop at a cell's text, so this is what checks the numbers.
 test "a time and a pressure are read as they're written" (time: Time, pressure: Pressure) {
   columns = Columns { separator: ',', time: 1, reading: 0, count: 2 }
-  sample = sample_on("{pressure},{time}", columns, Units { time: :s, reading: :pa })
+  sample = sample_on("{pressure},{time}", columns, Units { time: :s, reading: :pa, elevation: 0 })
     else panic("the row was skipped")
   expect sample.pressure == pressure
 
@@ -340,7 +340,7 @@ test "the first row has to be among the first 1,000 lines that aren't blank or c
 
 fn in_units(row: Str, time: TimeUnit, reading: ReadingUnit) -> Parsed {
   columns = Columns { separator: ';', time: 0, reading: 1, count: 2 }
-  parse_row(row, columns, Units { time, reading })
+  parse_row(row, columns, Units { time, reading, elevation: 0 })
 }
 
 test "a time and a pressure are converted before they're rounded or checked" {
@@ -387,4 +387,9 @@ test "the same time and pressure give the same sample in every unit" (
     expect in_units("{ticks}e-3;{with_places(micropascals, 9)}", :us, :kpa) == usual
     expect in_units("{ticks}E-6;{with_places(millionths, 6)}", :ms, :atm) == usual
   }
+}
+
+test "a height is skipped if its pressure is out of range" {
+  height = each("-1e308", "-99999", "-5000", "270000", "999999", "1e308")
+  expect in_units("1;{height}", :s, each(ReadingUnit.m, :ft)) == :skip(:out_of_range)
 }

@@ -13,12 +13,14 @@ pub table TimeUnit | power_of_ten: Int {
   us               | -6
 }
 
-pub table ReadingUnit | symbol: Str {
-  pa                  | "Pa"
-  hpa                 | "hPa"
-  mbar                | "mbar"
-  kpa                 | "kPa"
-  atm                 | "atm"
+pub table ReadingUnit | symbol: Str | is_height: Bool {
+  pa                  | "Pa"        | false
+  hpa                 | "hPa"       | false
+  mbar                | "mbar"      | false
+  kpa                 | "kPa"       | false
+  atm                 | "atm"       | false
+  m                   | "m"         | true
+  ft                  | "ft"        | true
 }
 
 pub fn ReadingUnit.read(text: Str) -> ReadingUnit? {

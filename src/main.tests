@@ -674,6 +674,62 @@ test "a log in hPa is refused for a restart, the wrong unit or the wrong title" 
   })
 }
 
+fn entry_in_feet(added: Int = 0) -> Entry {
+  Entry {
+    log: simulated.log_in_feet(added),
+    elevation_m: "1190",
+    layout: columns("T", "Alt") + [("reading_unit", "ft")],
+  }
+}
+
+test "a log in feet keeps its own heights as the raw altitudes" {
+  expect entry_in_feet().log.contains("\n11.0\t1804\t\n")
+  with_server(() => {
+    row = sheet_of(admin(), upload_high_flight(entry_in_feet()))[710]
+    expect row.time_s == 11.0 and row.raw_altitude_m == 549.86
+  })
+}
+
+// The last of these is also too far from the elevation's pressure.
+test "heights are refused if the pad's is over 30 m from 0" {
+  (added, meters) = each((99, 30), (-99, -30), (3_904, 1_190), (10_000, 3_048))
+  entry = entry_in_feet(added)
+  with_server(() => {
+    (reply, page) = (upload(admin(), entry), send_form(admin(), entry.form(), "/upload"))
+    expect reply.status() == 422 and reply.text_at("code") == "wrong_pad_height"
+    expect reply.contains(" {meters} m.")
+    expect reply.contains("must be above the pad, and not above sea level")
+    expect page.status() == 422 and page.contains(reply.text_at("error"))
+    expect ids_in(admin().get("/flights")).is_empty()
+    _ = upload_high_flight(entry_in_feet(added: 98))
+  })
+}
+
+test "a bad height is skipped or noted, as its pressure would be" {
+  var entry = entry_in_feet()
+  entry.log = entry.log
+    .replace("\n-30.0\t0\t", "\n-30.0\t999999\t")
+    .replace("\n5.0\t1214\t", "\n5.0\t214\t")
+    .replace("\n40.0\t869\t", "\n40.0\t-99999\t")
+  skipped = `[{"line":302,"reason":"out_of_range"},{"line":1002,"reason":"out_of_range"}]`
+  with_server(() => {
+    rows = sheet_of(admin(), upload_high_flight(entry, accepted: 1_199, skipped))
+    expect rows.first_where(row => row.time_s == 5.0)?.note == "spike"
+  })
+}
+
+test "a log with no titles is read by its columns' numbers" {
+  entry = Entry {
+    log: simulated.untitled_log_in_feet(),
+    elevation_m: "1190",
+    layout: columns("1", "2") + [("reading_unit", "ft")],
+  }
+
+  with_server(() => {
+    _ = upload_high_flight(entry, accepted: 1_200, skipped: `[{"line":903,"reason":"unreadable"}]`)
+  })
+}
+
 // ## Searching
 
 fn ids_in(page: Reply) -> List<Int> {

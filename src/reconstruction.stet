@@ -19,6 +19,31 @@ pub data Reconstruction { points: List<Point>, apogee: Apogee? }
 // No weather could give the pad this pressure. The log is probably in other units.
 pub data WrongPadPressure { measured: Int, expected: Int }
 
+// The log's heights aren't measured from the pad. They may be from sea level.
+pub data WrongPadHeight { meters: Int }
+
+// In meters, on either side of 0.
+const max_pad_height = 30.0
+
+// This is for a log of heights. It compares the pressures that they stand for, so that a pad at
+// exactly the limit isn't put over it by rounding.
+pub fn check_pad_height(log: FlightLog, elevation: Elevation) {
+  claim succeeds
+    == (standard_pressure(elevation, 30.0)
+      <= pad_pressure(log.samples)
+      <= standard_pressure(elevation, -30.0))
+
+  pad = pad_pressure(log.samples)
+  if pad < standard_pressure(elevation, max_pad_height)
+      or pad > standard_pressure(elevation, -max_pad_height) {
+    fail WrongPadHeight { meters: whole(atmosphere.altitude_at(F64(pad)) - F64(elevation)) }
+  }
+}
+
+fn standard_pressure(elevation: Elevation, meters: F64) -> Pascals {
+  flight_log.pressure_above(elevation, meters) catch _ { panic("there's air near any pad") }
+}
+
 pub fn reconstruct(log: FlightLog, elevation: Elevation, tuning: Tuning) -> Reconstruction {
   // The readings on the pad decide whether a log is accepted, and nothing later can spoil it.
   claim if every sample in pad_samples(log.samples) { suits(elevation, sample.pressure) } {
@@ -189,7 +214,7 @@ fn raw_altitudes(samples: [Sample], elevation: Elevation) -> List<F64> {
 
   (measured, expected) = (F64(pad_pressure(samples)), atmosphere.pressure_at(F64(elevation)))
   if not 0.85 <= measured / expected <= 1.15 {
-    fail WrongPadPressure { measured: whole_pascals(measured), expected: whole_pascals(expected) }
+    fail WrongPadPressure { measured: whole(measured), expected: whole(expected) }
   }
 
   samples.map(sample => atmosphere.altitude_at(F64(sample.pressure) * expected / measured))
@@ -246,8 +271,8 @@ fn pad_pressure(samples: [Sample]) -> Pressure {
 // In meters. A sensor's noise is a fixed pressure, which stands for more height in thinner air.
 fn sensor_error(altitude: F64) -> F64 { (altitude / 7_000.0).exp() }
 
-fn whole_pascals(pressure: F64) -> Int {
-  pressure.round().to_int() else panic("a pressure is in range")
+fn whole(value: F64) -> Int {
+  value.round().to_int() else panic("a pressure is in range, and so is its altitude")
 }
 
 fn rounded<D: Decimal>(value: F64) -> D {

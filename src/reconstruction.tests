@@ -1,3 +1,4 @@
+import ./layout { Layout }
 import ./simulated {
   Cause, Disturbance, Flown, Plan, Rocket, Shape, Spike, disturbed_log, high_flight, low_flight,
 }
@@ -181,4 +182,59 @@ test "any log that starts on the pad can be filtered" (
   }
 
   expect from_text(file, tuning: Tuning { max_pressure_rate: limit }).points.size == steps.size + 2
+}
+
+// ## Heights
+
+// The log has a row each second.
+fn of_heights(heights: [F64], elevation: Elevation, in_feet: Bool = false) -> FlightLog {
+  var file = ""
+  for time, height in heights { file.add("{time},{height}\n") }
+  reading_unit: layout.ReadingUnit = if in_feet { :ft } else { :m }
+  flight_log.read(file, Layout { time_column: "1", reading_column: "2", reading_unit }, elevation)
+}
+
+fn expect_own_heights(meters: [F64], elevation: Elevation, in_feet: Bool) {
+  heights = [0.0, 0.0, 0.0] + meters
+  log = of_heights(
+    heights.map(height => if in_feet { height / 0.3048 } else { height }),
+    elevation,
+    in_feet,
+  )
+  check_pad_height(log, elevation)
+  points = reconstruct(log, elevation, Tuning {}).points
+  expect points.size == heights.size
+  for i, point in points { expect (F64(point.raw_altitude) - heights[i]).abs() <= 0.02 }
+}
+
+type Millimeters = Int where -500_000 <= it <= 30_000_000
+
+test "a raw altitude is the log's own height, if the pad's is 0" (
+  heights: List<Millimeters>,
+  elevation: Elevation,
+  in_feet: Bool,
+) {
+  expect_own_heights(heights.map(height => F64(height) / 1_000.0), elevation, in_feet)
+}
+
+// A thousandth of a pascal is the most height at the top.
+test "that holds where the atmosphere's layers meet, and at 30 km above the highest site" {
+  elevation: Elevation = each(-500, 1_190.37, 6_000)
+  altitude =
+    each(11_000.0, 20_000.0, min(32_000.0, F64(elevation) + 30_000.0), F64(elevation) + 29_999.0)
+  heights = List.filled_by(2_000, i => altitude - F64(elevation) + F64(i - 1_000) / 1_000.0)
+  expect_own_heights(heights, elevation, each(false, true))
+}
+
+test "the pad may read 30 m from 0, and no more" (elevation: Elevation) {
+  for sign in [1, -1] {
+    (limit, over) = (F64(sign) * 30.0, F64(sign) * 30.001)
+    log = of_heights([900.0, limit, limit, 900.0], elevation)
+    check_pad_height(log, elevation)
+    expect reconstruct(log, elevation, Tuning {}).points[1].raw_altitude == 0
+    expect check_pad_height(
+      of_heights([0.0, over, over, 0.0], elevation),
+      elevation,
+    ) fails WrongPadHeight { meters } and meters == sign * 30
+  }
 }

@@ -209,3 +209,28 @@ pub fn log_in_hpa() -> Text {
 
   file
 }
+
+// The same flight's times, and its heights in whole feet.
+fn rows_in_feet(row: fn(Str, Int) -> Text) -> Text {
+  var rows = ""
+  for tenths in -600..=600 {
+    time = F64(tenths) / 10.0
+    feet = (high_flight(time) / 0.3048).round().to_int() else panic("a height is finite")
+    rows.add("{row(time.to_fixed(1), feet)}\n")
+  }
+
+  rows
+}
+
+pub fn log_in_feet(added: Int) -> Text {
+  "T\tAlt\tEvent\n" + rows_in_feet((time, feet) => {
+    "{time}\t{feet + added}\t{if time == "12.0" { "Drogue" } else { "" }}"
+  })
+}
+
+// The row at 30 s is cut short.
+pub fn untitled_log_in_feet() -> Text {
+  "Apogee: 1804 ft\nData: (Time, Altitude, Temperature)\n" + rows_in_feet((time, feet) => {
+    if time == "30.0" { "{time}, {feet}" } else { "{time}, {feet}, 74.1F" }
+  })
+}

@@ -76,14 +76,29 @@ pub fn prepare(
 
 fn analyze(file: [u8], launch: Launch, layout: Layout, tuning: Tuning) -> Upload {
   // No log is refused for any other reason, and its reconstruction isn't altered.
-  claim if flight_log.read(file, layout) returns log
+  claim if flight_log.read(file, layout, launch.elevation) returns log
+      and (not layout.reading_unit.is_height
+        or reconstruction.check_pad_height(log, launch.elevation) returns _)
       and reconstruction.reconstruct(log, launch.elevation, tuning) returns flight {
     succeeds and result == Upload { launch, layout, tuning, flight, skipped: log.skipped }
   } else {
     fails
   }
 
-  log = flight_log.read(file, layout) catch refusal { fail explain(refusal, layout) }
+  log = flight_log.read(file, layout, launch.elevation) catch refusal {
+    fail explain(refusal, layout)
+  }
+
+  if layout.reading_unit.is_height {
+    reconstruction.check_pad_height(log, launch.elevation) catch wrong {
+      fail error.new(
+        422,
+        "The log's height on the pad is {wrong.meters} m. Heights must be above the pad, and not above sea level.",
+        code: "wrong_pad_height",
+      )
+    }
+  }
+
   flight = reconstruction.reconstruct(log, launch.elevation, tuning) catch wrong {
     fail error.new(
       422,
@@ -168,8 +183,11 @@ fn read_layout(fields: multipart.Fields) -> Layout {
 
   if read_column(fields, "reading_column") is some(column) { layout.reading_column = column }
   if filled_in(fields, "reading_unit") is some(unit) {
-    layout.reading_unit =
-      error.check_field("reading_unit", ReadingUnit.read(unit), "must be Pa, hPa, mbar, kPa or atm")
+    layout.reading_unit = error.check_field(
+      "reading_unit",
+      ReadingUnit.read(unit),
+      "must be Pa, hPa, mbar, kPa, atm, m or ft",
+    )
   }
 
   error.check_field(
