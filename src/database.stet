@@ -65,5 +65,15 @@ pub Migrations is db.Schema {
         create index flight_by_motor_class on flight (motor_class, flown_on, id)
         """,
     ),
+    db.step(
+      "add_flight_layout",
+      """
+        alter table flight
+          add column time_column text not null default 'time_s',
+          add column time_unit text not null default 's',
+          add column reading_column text not null default 'pressure_pa',
+          add column reading_unit text not null default 'Pa'
+        """,
+    ),
   ]
 }

@@ -1,5 +1,6 @@
 // What's kept about each flight, and the routes that show and remove it.
 import error
+import format
 import json { Json }
 import sql { Row }
 import time { Date }
@@ -11,6 +12,7 @@ import server/verbs { Verbs }
 import ./access { Flights }
 import ./apogee { Meters }
 import ./flight_log { Seconds, Skipped }
+import ./layout { Layout }
 
 pub fn add_routes(edit router: http.Router<Text>) {
   router.read("GET /flights/:id", find)
@@ -39,6 +41,9 @@ pub data Flight {
   accepted_samples: Int,
   skipped_rows: Int,
   first_skipped: json.AsText<List<Skipped>>,
+
+  // The columns and units that the log was read in.
+  layout: format.Flat<Layout>,
 
   // The settings at the time of the upload.
   descent_samples: Int,

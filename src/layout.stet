@@ -1,4 +1,6 @@
 // What a flier says about their altimeter's file: which columns to read, and their units.
+import json { Json }
+import sql
 import unicode
 
 // A title, or a number from 1, as it was typed.
@@ -23,8 +25,15 @@ pub table ReadingUnit | symbol: Str | is_height: Bool {
   ft                  | "ft"        | true
 }
 
-pub fn ReadingUnit.read(text: Str) -> ReadingUnit? {
-  ReadingUnit.all.first_where(unit => unit.symbol.equals_no_case_ascii(text))
+pub ReadingUnit is Shown {
+  fn text(self) -> Text { @symbol }
+}
+
+// So it's saved and shown by its symbol.
+pub ReadingUnit is FromText {
+  fn read(text: Str) -> ReadingUnit? {
+    ReadingUnit.all.first_where(unit => unit.symbol.equals_no_case_ascii(text))
+  }
 }
 
 pub data Layout {
@@ -33,6 +42,9 @@ pub data Layout {
   reading_column: Column = "pressure_pa",
   reading_unit: ReadingUnit = :pa,
 }
+
+pub Layout is Json
+pub Layout is sql.Row
 
 // Titles are given by their keys, and positions count from 0.
 pub type Choice = titles(time: Text, reading: Text) | positions(time: Size, reading: Size)

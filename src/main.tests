@@ -730,6 +730,57 @@ test "a log with no titles is read by its columns' numbers" {
   })
 }
 
+const layout_fields: List<Text> = ["time_column", "time_unit", "reading_column", "reading_unit"]
+const default_layout: List<Text> = ["time_s", "s", "pressure_pa", "Pa"]
+
+fn layout_of(values: [Text]) -> List<(Text, Text)> {
+  List.filled_by(4, i => (layout_fields[i], values[i]))
+}
+
+fn expect_layout(uploaded: Reply, values: [Text]) {
+  expect layout_fields.map(field => uploaded.json_at(field))
+    == values.map(value => json.quote(value))
+  expect admin().get("/flights/{uploaded.int_at("id")}").body == uploaded.body
+  expect admin().get("/flights").json_at("items.0") == uploaded.body
+}
+
+test "a flight shows its columns as they were typed, and its units as they're spelled" {
+  with_server(() => {
+    expect_layout(upload(admin(), entry_in_hpa()), ["zeit (ms)", "ms", "Druck", "hPa"])
+    expect_layout(upload(admin(), Entry { log: usual_log() }), default_layout)
+    for (unit, pad) in [
+      ("Pa", "101325"),
+      ("mbar", "1013"),
+      ("kPa", "101"),
+      ("atm", "1"),
+      ("m", "0"),
+      ("ft", "0"),
+    ] {
+      layout = layout_of([" 01 ", " US ", "2", " {unit.upper_ascii()} "])
+      expect_layout(upload(admin(), Entry { log: "0,{pad}\n1,{pad}", layout }), [
+        "01",
+        "us",
+        "2",
+        unit,
+      ])
+    }
+  })
+}
+
+test "a flight that was saved before there were columns and units shows the defaults" {
+  saved: Sql = """
+    insert into flight (flier_id, motor_class, elevation_m, flown_on, highest_altitude_m,
+      accepted_samples, skipped_rows, first_skipped, descent_samples, max_pressure_rate, launch_altitude_m)
+    values (1, 'C', 0, '2026-09-19', 7, 2, 0, '[]', 10, 5000, 10);
+    insert into point values (1, 0, 0, 0, 0, false, false), (1, 1, 7, 7, 7, false, false)
+    """
+  test_db.run(main, database.Migrations.steps[..5], inserts: [saved], () => {
+    flight = admin().get("/flights/1")
+    expect_layout(flight, default_layout)
+    expect sheet_of(admin(), flight).map(row => row.raw_altitude_m) == [0.0, 7.0]
+  })
+}
+
 // ## Searching
 
 fn ids_in(page: Reply) -> List<Int> {

@@ -71,6 +71,10 @@ fn flights_table(member: SignedIn<Text>) -> db_query.Table {
       db_query.column("accepted_samples", :int),
       db_query.column("skipped_rows", :int),
       db_query.column("first_skipped", :text),
+      db_query.column("time_column", :text),
+      db_query.column("time_unit", :text),
+      db_query.column("reading_column", :text),
+      db_query.column("reading_unit", :text),
       db_query.column("descent_samples", :int),
       db_query.column("max_pressure_rate", :int),
       db_query.column("launch_altitude_m", :decimal),

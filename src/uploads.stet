@@ -230,6 +230,7 @@ data NewFlight {
   findings: Findings,
   skipped_rows: Int,
   first_skipped: json.AsText<List<Skipped>>,
+  layout: Layout,
 }
 
 NewFlight is sql.Row
@@ -238,6 +239,11 @@ pub fn save(flier: SignedIn<Text>, edit tx: Tx, upload: Upload) -> Flight {
   // The apogee that's saved is the one that was found.
   claim before Tx.insert<Flights, sql.OneOwner, NewFlight>(_, _, new) {
     new.findings.describes(upload.flight, upload.tuning)
+  }
+
+  // So are the columns and units that it was read in.
+  claim before Tx.insert<Flights, sql.OneOwner, NewFlight>(_, _, new) {
+    new.layout == upload.layout
   }
 
   // All of its points are saved as they are, under that flight.
@@ -260,7 +266,7 @@ pub fn save(flier: SignedIn<Text>, edit tx: Tx, upload: Upload) -> Flight {
     and Tx.insert.calls.size <= 1
     and Tx.insert_all.calls.size <= 1
 
-  Upload { launch, tuning, flight, skipped, .. } = upload
+  Upload { launch, layout, tuning, flight, skipped } = upload
   id = row.required(tx.execute_one<Int>("select nextval('flight_id_seq')"))
   tx.insert(access.own_flights(flier), NewFlight {
     id,
@@ -272,6 +278,7 @@ pub fn save(flier: SignedIn<Text>, edit tx: Tx, upload: Upload) -> Flight {
     findings: Findings.of(flight, tuning),
     skipped_rows: skipped.size,
     first_skipped: json.AsText(copy skipped.first_items(skipped_rows_listed)),
+    layout,
   })
 
   _ = tx.insert_all(access.own_points(flier, id), flight.points)
