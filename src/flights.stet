@@ -64,6 +64,12 @@ pub fn find(member: SignedIn<Text>, id: Int) -> Flight {
   )
 }
 
+// That of the member's latest upload that's still saved, whatever its date, or else the defaults.
+pub fn last_layout(member: SignedIn<Text>) -> Layout {
+  own = access.own_flights(member).read_only()
+  db.one<Layout>("select * from {own} order by id desc limit 1") else Layout {}
+}
+
 // Its points go with it. Another member's flight gets 404.
 fn remove(user: MaybeStaff<Text>, edit tx: Tx, id: Int) { access.delete_flight(user, edit tx, id) }
 

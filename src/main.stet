@@ -43,6 +43,7 @@ claim never uses Db.read except [
   accounts.add_account,
   accounts.replace_token,
   flights.find,
+  flights.last_layout,
   search.find_flights,
   spreadsheet.download,
   uploads.save,

@@ -958,3 +958,64 @@ test "the page's link to older flights keeps the search" {
     expect [1, 2, 3].filter(id => older.contains("/flights/{id}/sheet")) == [1]
   })
 }
+
+fn between(text: Str, start: Str, end: Str) -> Text {
+  (text.cut_text(start).1 else panic("{start} is missing")).cut_text(end).0
+}
+
+// What the upload form's four fields start with, as it's written in the page.
+fn layout_in_form(client: TestClient) -> List<Text> {
+  page = client.get("/").body
+  layout_fields.map(field => {
+    if field.ends_with("column") {
+      return between(page, "<input name=\"{field}\" value=\"", "\"")
+    }
+
+    between(between(page, "<select name=\"{field}\">", "</select>"), `<option selected="">`, "<")
+  })
+}
+
+test "the page's form starts with the columns and units of the member's last upload" {
+  with_server(() => {
+    (ann, bo) = (add_member("ann"), add_member("bo"))
+    expect upload(ann, Entry { ..entry_in_hpa(), flown_on: "2026-09-19" }).status() == 201
+    in_feet = Entry { ..entry_in_feet(), flown_on: "2026-05-02" }
+    expect send_form(ann, in_feet.form(), "/upload").status() == 303
+    expect upload(ann, entry_in_hpa(reading_unit: "Pa")).status() == 422
+    expect layout_in_form(ann) == ["T", "s", "Alt", "ft"]
+    expect layout_in_form(bo) == default_layout and layout_in_form(admin()) == default_layout
+
+    expect ann.delete("/flights/2").status() == 204
+    expect layout_in_form(ann) == ["zeit (ms)", "ms", "Druck", "hPa"]
+
+    blank = Entry { log: usual_log(), layout: layout_of(["", "", " ", " "]) }
+    expect send_form(ann, blank.form(), "/upload").status() == 303
+    expect layout_in_form(ann) == default_layout
+  })
+}
+
+test "the page's form offers every unit, and a title can't add to its markup" {
+  with_server(() => {
+    _ = upload(admin(), Entry {
+      log: "t;\"a\"\"><b>\"\n0;101325\n1;101325",
+      layout: columns("t", `a"><b>`),
+    })
+
+    expect layout_in_form(admin())[2] == "a&quot;&gt;&lt;b&gt;"
+    page = admin().get("/").body
+    for unit in ["s", "ms", "us", "Pa", "hPa", "mbar", "kPa", "atm", "m", "ft"] {
+      expect page.contains(">{unit}</option>")
+    }
+  })
+}
+
+test "members who upload at the same time each get their own form" {
+  with_server(() => {
+    fliers = ["ann", "bo"].map(name => add_member(name))
+    _ = tasks.map_index(
+      2,
+      i => upload(fliers[i], if i == 0 { entry_in_hpa() } else { entry_in_feet() }),
+    )
+    expect fliers.map(flier => layout_in_form(flier)[3]) == ["hPa", "ft"]
+  })
+}

@@ -9,6 +9,7 @@ import server/rate
 import server/verbs { Verbs }
 import ./access
 import ./flights { Flight }
+import ./layout { Layout, ReadingUnit, TimeUnit }
 import ./search { Paging, Search }
 import ./uploads { Upload }
 
@@ -65,7 +66,8 @@ fn upload(flier: SignedIn<Text>, edit tx: Tx, prepared: Upload) -> http.Response
 
 fn home(member: SignedIn<Text>, wanted: Search, paging: Paging) -> http.Response {
   found = search.find_flights(member, wanted, paging)
-  framed(200, "{upload_form()}{search_form(wanted)}{results(found, wanted)}{sign_out_form}")
+  last = flights.last_layout(member)
+  framed(200, "{upload_form(last)}{search_form(wanted)}{results(found, wanted)}{sign_out_form}")
 }
 
 const style: Html = embed "style.html"
@@ -89,15 +91,22 @@ const sign_in_form: Html = """
 const sign_out_form: Html =
   "<form method='post' action='/sign-out'><button>Sign out</button></form>"
 
-fn upload_form() -> Html {
+fn upload_form(last: Layout) -> Html {
+  usual = Layout {}
+  time_units = TimeUnit.all.map(unit => option(unit.name, unit == last.time_unit))
+  reading_units = ReadingUnit.all.map(unit => option(unit.symbol, unit == last.reading_unit))
   """
     <h2>Upload a log</h2>
     <form method="post" action="/upload" enctype="multipart/form-data">
-      <label>CSV with time_s and pressure_pa <input name="log" type="file" required></label>
+      <label>Altimeter's log <input name="log" type="file" required></label>
       <label>Motor class <select name="motor_class" required>{motor_options(none)}</select></label>
       <label>Site <input name="site" maxlength="100"></label>
       <label>Site's elevation (m) <input name="elevation_m" type="number" step="any" required></label>
       <label>Date <input name="flown_on" type="date"></label>
+      <label>Time column (title or number) <input name="time_column" value="{last.time_column}" placeholder="{usual.time_column}" maxlength="100"></label>
+      <label>Time unit <select name="time_unit">{time_units}</select></label>
+      <label>Pressure or height column (title or number) <input name="reading_column" value="{last.reading_column}" placeholder="{usual.reading_column}" maxlength="100"></label>
+      <label>Pressure or height unit <select name="reading_unit">{reading_units}</select></label>
       <button>Upload</button>
     </form>
     """
@@ -118,12 +127,12 @@ fn search_form(wanted: Search) -> Html {
 
 fn motor_options(chosen: Text?) -> List<Html> {
   var options: List<Html> = ["<option></option>"]
-  for class in flights.motor_classes {
-    options.push("<option selected={chosen == class}>{class}</option>")
-  }
+  for class in flights.motor_classes { options.push(option(class, chosen == class)) }
 
   options
 }
+
+fn option(text: Str, is_chosen: Bool) -> Html { "<option selected={is_chosen}>{text}</option>" }
 
 fn results(found: Page<Flight>, wanted: Search) -> Html {
   if found.items.is_empty() { return "<p>No flights were found.</p>" }
