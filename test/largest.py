@@ -24,8 +24,9 @@ def call(method, path, body=None, headers={}):
     return reply.status, text
 
 
-def upload(log):
+def upload(log, **layout):
     parts = [('name="motor_class"', "J"), ('name="elevation_m"', "0"), ('name="log"; filename="a.csv"', log)]
+    parts += [(f'name="{name}"', value) for name, value in layout.items()]
     body = "".join(f"--edge\r\nContent-Disposition: form-data; {name}\r\n\r\n{value}\r\n" for name, value in parts)
     headers = {"content-type": "multipart/form-data; boundary=edge"}
     status, text = call("POST", "/flights", (body + "--edge--\r\n").encode(), headers)
@@ -101,6 +102,36 @@ def check_longest_restart():
     assert (status, reply.get("code")) == (422, "clock_restarted") and "line 4." in reply["error"], reply
 
 
+def check_largest_own_files():
+    """The lines above the table don't count toward the row limit."""
+    summary = "Serial;1234\n" * 999
+    samples = [row(i).split(",")[:2] for i in range(MAX_ROWS)]
+
+    rows = "".join(f"{i};{float(pascals) / 100:.5f};{'x' * 46};\n" for i, (_, pascals) in enumerate(samples))
+    in_hpa = summary + "Zeit;Druck;Rest\n" + rows.replace(".", ",")
+    feet = [(1 - (float(pascals) / 101325) ** (1 / 5.255876)) * 44330.77 / 0.3048 for _, pascals in samples]
+    in_feet = summary + "".join(f"{i * 1000}\t{height:.3f}\t{'x' * 45}\n" for i, height in enumerate(feet))
+
+    for log, layout in [
+        (in_hpa, dict(time_column="Zeit", time_unit="ms", reading_column="Druck", reading_unit="hPa")),
+        (in_feet, dict(time_column="1", time_unit="us", reading_column="2", reading_unit="ft")),
+    ]:
+        assert 0.95 * MAX_BODY < len(log) < MAX_BODY, len(log)
+        status, flight = upload(log, **layout)
+        assert status == 201 and flight["accepted_samples"] == MAX_ROWS, flight
+        assert abs(flight["apogee_altitude_m"] - 1960) < 0.1, flight
+        assert upload(log + "x\n", **layout)[1].get("code") == "too_many_rows"
+
+
+def check_longest_search():
+    """Each line is as long as a row may be, and is split in all three ways."""
+    for cells in [",", "a,", "\t;,", "É\tÉ;É,"]:
+        log = (cells * ((1 << 20) // len(cells.encode()) - 50) + "x\n") * 32
+        for layout in [{}, dict(time_column="1", reading_column="2")]:
+            status, reply = upload(log, **layout)
+            assert (status, reply.get("code")) == (422, "no_header"), reply
+
+
 server = subprocess.Popen(
     [os.environ["PROGRAM"]], env={**os.environ, "ADMIN_TOKEN": TOKEN}, stdout=subprocess.PIPE, text=True
 )
@@ -110,6 +141,8 @@ try:
     check_downloads_in_turn_and_together()
     check_refusals()
     check_longest_restart()
+    check_largest_own_files()
+    check_longest_search()
 finally:
     server.terminate()
     server.wait()
