@@ -48,6 +48,17 @@ pub fn first_rows(file: [u8], most: Int) -> List<Row> {
 }
 
 pub fn find(file: [u8], choice: Choice) -> Table? {
+  // A log that begins with the usual header keeps that table, if any row has numbers under it.
+  spec lines = rows_in(file)
+  claim if choice is :titles("time_s", "pressure_pa")
+      and lines.size > 0
+      and usual_header_on(lines[0]) is some(columns)
+      and any i in 0..min(lines.size, 500_001) { has_numbers(cells_of(lines[i], ','), columns) } {
+    result == Table { columns, start: 1 }
+  } else {
+    result == first_table(file, choice)
+  }
+
   found = first_table(file, choice)
   if choice is not :titles("time_s", "pressure_pa") { return found }
   usual = usual_table(file) else return found
@@ -58,7 +69,20 @@ pub fn find(file: [u8], choice: Choice) -> Table? {
 }
 
 fn first_table(file: [u8], choice: Choice) -> Table? {
+  // It's at the first line that will do, among the first 1,000. A header isn't one of its rows.
+  spec lines = rows_in(file)
+  claim if result is some(Table { columns, start }) {
+    at = if choice is :titles(_, _) { start - 1 } else { start }
+    0 <= at < min(lines.size, 1_000)
+      and columns_on(lines[at], choice) == columns
+      and every i in 0..at { columns_on(lines[i], choice) is none }
+  } else {
+    every i in 0..min(lines.size, 1_000) { columns_on(lines[i], choice) is none }
+  }
+
   for i, row in first_rows(file, rows_searched) {
+    invariant every earlier in 0..i { columns_on(lines[earlier], choice) is none }
+
     if columns_on(row.text, choice) is some(columns) {
       return Table { columns, start: if choice is :titles(_, _) { i + 1 } else { i } }
     }
@@ -72,6 +96,35 @@ fn columns_on(row: [u8], choice: Choice) -> Columns? {
 }
 
 fn columns_at(separator: Separator, row: [u8], choice: Choice) -> Columns? {
+  spec given = cells_of(row, separator)
+  claim if result is some(columns) {
+    columns.separator == separator and columns.count == given.size
+  }
+
+  // A header has both titles, and the first of each counts.
+  claim if choice is :titles(time, reading) {
+    titles = given.map(cell => layout.title_key(cell))
+    if result is some(columns) {
+      titles.get(columns.time) == time
+        and titles.get(columns.reading) == reading
+        and not titles[..columns.time].has(time)
+        and not titles[..columns.reading].has(reading)
+    } else {
+      not titles.has(time) or not titles.has(reading)
+    }
+  }
+
+  // A first row has a number in both cells.
+  claim if choice is :positions(time, reading) {
+    if max(time, reading) < given.size
+        and number_in(given[time], separator) is not none
+        and number_in(given[reading], separator) is not none {
+      result is some(columns) and columns.time == time and columns.reading == reading
+    } else {
+      result is none
+    }
+  }
+
   cells = cells_of(row, separator)
   match choice {
     :titles(time, reading) => {
