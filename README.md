@@ -1,6 +1,6 @@
 # Rocket apogee reconstruction
 
-An HTTP service for one rocketry club, with its data in Postgres. A flier uploads a barometric altimeter's log. The service turns its pressures into altitudes above the pad, smooths them with a Kalman filter, and declares apogee after a confirmed descent, ignoring transonic spikes. Members search the club's flights, and download each as a spreadsheet.
+An HTTP service for one rocketry club, with its data in Postgres. A flier uploads a barometric altimeter's log. The service turns its pressures or heights into altitudes above the pad, smooths them with a Kalman filter, and declares apogee after a confirmed descent, ignoring transonic spikes. Members search the club's flights, and download each as a spreadsheet.
 
 ## Running it
 With Postgres 14 or later installed, this builds the service and serves it on a development database:
@@ -18,19 +18,42 @@ In another shell that has the same ADMIN_TOKEN, add a member, and then use their
     curl '127.0.0.1:8080/flights?motor_class=J&site=rock&from=2026-01-01' -H "Authorization: Bearer $TOKEN"
     curl 127.0.0.1:8080/flights/1/sheet -H "Authorization: Bearer $TOKEN"
 
+This uploads an altimeter's own file, which has heights in feet below a summary:
+
+    curl 127.0.0.1:8080/flights -H "Authorization: Bearer $TOKEN" -F log=@examples/heights.txt \
+      -F motor_class=G -F elevation_m=1190 -F time_column=Time -F reading_column=Altitude -F reading_unit=ft
+
 Or open http://127.0.0.1:8080/ and sign in with the token, for forms that do the same.
 
 | Route | What it does |
 |-|-|
-| `POST /flights` | Takes a multipart form with `log`, `motor_class` and `elevation_m`, and optionally `site` and `flown_on` |
+| `POST /flights` | Takes a multipart form with `log`, `motor_class` and `elevation_m`, and optionally `site`, `flown_on` and the four fields below |
 | `GET /flights` | Searches by `motor_class`, `site`, `date`, `from` and `to`, newest first. Pass a page's `next` as `after` |
-| `GET /flights/:id` | Shows a flight's apogee, the first rows that were skipped, and the settings that were used |
+| `GET /flights/:id` | Shows a flight's apogee, the first rows that were skipped, and the columns, units and settings that were used |
 | `GET /flights/:id/sheet` | Downloads CSV with the time, raw altitude, filtered altitude and velocity. One row says `APOGEE`, and a note shows spikes and the confirmation |
 | `DELETE /flights/:id` | Deletes your own flight, or anyone's if you're staff |
 | `POST /accounts` | For staff: adds a `member` or `staff` |
 | `POST /accounts/:id/token` | For staff: gives an account a token, and ends its last one. Only changing the setting ends `ADMIN_TOKEN` |
 
-A log is CSV whose header names the columns `time_s` and `pressure_pa`. Other columns, and lines that begin with `#`, are ignored. It has to start on the pad, and may have 500,000 rows and 32 MiB. Every altitude is measured from its first few readings. One bad reading among those is outvoted, but two can shift the whole flight.
+A log is a table of times and of pressures or heights. Four fields say which columns to read, and their units. One that's missing or blank has its default, and case and surrounding spaces don't matter.
+
+| Field | Values | Default |
+|-|-|-|
+| `time_column` | A title, or a number from 1 | `time_s` |
+| `time_unit` | `s`, `ms`, `us` | `s` |
+| `reading_column` | A title, or a number from 1 | `pressure_pa` |
+| `reading_unit` | `Pa`, `hPa`, `mbar`, `kPa`, `atm`, `m`, `ft` | `Pa` |
+
+Digits alone are a number, and a title is one line of up to 100 characters. The columns must differ, and be both titles or both numbers. A bad value gets 400, naming its field. Each flight's JSON shows all four, and the page's form starts with those of your last upload that's still saved.
+- With titles, the header is the first line that has both, when split at tabs, or else semicolons, or else commas. Every row is split that way. If a title comes twice, the first counts. NOTES.md has one exception, which keeps older logs' flights the same.
+- With numbers, there's no header. The first row is the first line with a number in both of those cells, split likewise, and it sets how many cells a row has. So a summary line with numbers there is taken for it, and has to be removed. Use numbers if a title isn't in UTF-8, or the header has a stray quote.
+- Other columns, blank lines and lines that begin with `#` are ignored. If none of the first 1,000 other lines will do, the upload gets 422 `no_header`. Lines above the table aren't rows, but reported line numbers count every line.
+- A row may have one cell too many, if its last is empty.
+- With semicolons, a decimal point may be a comma. **Thousands separators aren't supported,** so remove them first: between semicolons, `1,804` and `1.804` are both read as less than 2.
+- Times and readings are converted before they're rounded or checked. An atm is 101,325 Pa, and a foot is 0.3048 m. Replies and spreadsheets are always in seconds and meters.
+- A height is above the pad, and not above sea level. It stands for the standard atmosphere's pressure at the site's elevation plus that height, and is then treated like any pressure. If the pad's reading is over 30 m from 0, the upload gets 422 `wrong_pad_height`.
+
+A log has to start on the pad, and may have 500,000 rows and 32 MiB. Every altitude is measured from its first few readings. One bad reading among those is outvoted, but two can shift the whole flight.
 
 One corrupt time that jumps ahead is skipped, but two in a row are accepted. After times of 1, 2, 9998 and 9999, the rows at 3, 4 and 5 are skipped instead, which can cost the flight its apogee. The reply counts the skipped rows, and lists the first 20. If that happens, remove the corrupt rows, which come just before the first of those, and upload the log again.
 
@@ -74,11 +97,12 @@ A saved flight keeps the apogee that it was given, so upload its log again to ha
 A claim about a result covers the calls that return, so none says that a request finishes within its limits.
 
 Reading a log:
-- Exactly which files are refused and which rows are kept, by the rules above and in NOTES.md. Every other row is counted as skipped.
+- The table is at the first of the first 1,000 lines that has both titles, or a number in both cells, and the first of a repeated title counts. But a log that begins with the usual header keeps that table, if a row has numbers under it. The order of the separators, and which spellings are the same title, are only tested.
+- Given that table, exactly which files are refused and which rows are kept, by the rules above and in NOTES.md. Every other row of the table is counted as skipped.
 - No log is accepted with rows from both sides of a restart of its clock, as the rule above finds it. One whose readable rows are in time order, with or without repeated times, is never refused for its clock. The refusal's status, message and line are only tested.
 - A log within the row limit that has its header, and two or more readable rows in time order, keeps them all. In any log that's accepted, a readable row is kept if it's later than all of those before it, and no later than the next.
-- A log that has been read is refused only if the median of its first readings, by the rule in NOTES.md, doesn't suit the elevation.
-- These stop at a cell's text. Turning that into a number is only tested, and so is splitting a row that has quotes or isn't plain ASCII.
+- A log that has been read is refused only if the median of its first readings, by the rule in NOTES.md, doesn't suit the elevation, or if it's a log of heights and that median is outside the pressures that 30 m above and below the pad stand for.
+- These stop at a cell's text. Turning that into a number and converting its unit are only tested, and so is splitting a row that has quotes or isn't plain ASCII.
 
 Reconstructing a flight:
 - There's exactly one point for each accepted sample, and their times strictly increase.
@@ -92,7 +116,7 @@ Reconstructing a flight:
 - These take the filter's numbers as they come. That those are right is only tested.
 
 Saving it, and writing its spreadsheet:
-- The apogee, the confirmation and the points that are sent to the database are those that were found in the uploaded log.
+- The apogee, the confirmation and the points that are sent to the database are those that were found in the uploaded log. The columns and units that are sent are those that it was read in.
 - A spreadsheet is written as its header and then one row for each point, in order. Its altitudes and velocities are exactly the points'.
 - If the database gives back what it was sent, only the apogee's row is marked. A row is noted `spike` just if it's in one, `mach lockout` just if it's in that and not in a spike, and `descent confirmed` just if it confirmed the descent.
 - On the same condition, the three steps above lead to the marked row. If they find no descent, no row is marked.
@@ -112,10 +136,13 @@ Who may do what, on every route, including any that's added later:
 
 ### Only tested
 - That the altitudes and velocities are right. Simulated flights from 23 m to 32 km, with 3 Pa of noise, spikes and ejection charges of a tenth of a second, get their apogee to within 1.5 m plus 0.1%. So do those with gaps in the log that end a second before apogee, at 20 and 200 samples a second. Flights after bad readings, gusts and walks uphill or downhill get theirs to within 1 m. No real altimeter's log has been tried.
+- That the same times and pressures give the same samples in every unit, ties included, and with each separator and any lines above the table.
+- That a log of heights that reads 0 on the pad has those heights as its raw altitudes, to within 0.02 m, up to 30 km above any site.
+- That a log with the usual header keeps the rows that it had before there were columns and units, and that older flights show the defaults.
 - That a byte that isn't text makes a time or a pressure unreadable. Every such byte is tried at each place in both.
 - That one bad reading among a log's first three on the pad doesn't shift its altitudes.
 - That a sensor fault's high rows are all noted. That's tried with a sensor that sticks at any pressure for up to 3 s.
 - That a flight of 500,000 rows downloads whole: eight at a time from the built server, and with a 25th of the CPU time in a simulation.
 - That a stranger can't tell that a flight exists, even from a refusal, and that a member can delete their own.
-- The form's other fields, the settings, the list of skipped rows, and that a retried upload is saved once.
+- The form's other fields, the values that it starts with, the settings, the list of skipped rows, and that a retried upload is saved once.
 - Searching, showing a flight, and the page.
