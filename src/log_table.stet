@@ -202,7 +202,7 @@ spec fn is_plain(row: [u8]) -> Bool {
 // CSV has no cells.
 pub fn cells_of(row: [u8], separator: Separator) -> List<Text> {
   // A row with no quotes is split at its separators.
-  spec bare = without_margins(row, separator)
+  spec bare = if separator == '\t' { row.trim_chars(spaces_but_tab) } else { row.trim() }
   claim if is_plain(bare) {
     result.size == bare.parts(separator).size
       and every i, cell in result { cell == bare.parts(separator)[i] }
