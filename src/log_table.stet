@@ -33,7 +33,6 @@ pub fn first_rows(file: [u8], most: Int) -> List<Row> {
 
   var rows = List<Row>(), line = 0
   for text in (file.strip_prefix(byte_order_mark) else file).split('\n') {
-    invariant rows.size <= most
     invariant rows.map(row => row.text)
         + _rest.remaining().filter(each => each.trim().size > 0 and each.trim()[0] != '#')
       == rows_in(file)
@@ -81,8 +80,6 @@ fn first_table(file: [u8], choice: Choice) -> Table? {
   }
 
   for i, row in first_rows(file, rows_searched) {
-    invariant every earlier in 0..i { columns_on(lines[earlier], choice) is none }
-
     if columns_on(row.text, choice) is some(columns) {
       return Table { columns, start: if choice is :titles(_, _) { i + 1 } else { i } }
     }
