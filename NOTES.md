@@ -1,9 +1,5 @@
 # Notes
 
-## Open questions
-1. A first line such as `time_s<tab>,<tab>pressure_pa` has both default titles when it's split at tabs, and also at commas. Tabs come first by the rule for finding the table, but that would lose rows such as `0,101325`, which rule 12 keeps. Is it right that commas win there, if any row has numbers in both cells that way?
-2. Should a column's number be allowed over 100 digits? It's saved and shown as it was typed, so it gets 400 beyond that, as a title does.
-
 ## Rules that must always hold
 1. My apogee is declared only after the filtered velocity has been negative for N samples in a row, and never before my rocket has reached the launch altitude.
 2. My apogee's altitude is the highest filtered altitude before that confirmation.
@@ -19,8 +15,9 @@
 12. A log that was accepted before uploads had columns and units, and that's sent without those fields, gets the same flight, unless a row has the extra empty cell.
 
 ## Other rules
-- If several of the four fields for columns and units are bad, the first in README.md's order is named. Whether the columns go together is checked last. Leading zeros don't change a column's number, and a title can't have a tab.
+- If several of the four fields for columns and units are bad, the first in README.md's order is named. Whether the columns go together is checked last. Leading zeros don't change a column's number, one of over 100 digits gets 400, and a title can't have a tab.
 - Titles are compared without regard to case in any alphabet, but accents count. If the first line has the default titles in plain ASCII, between commas, those win over any other spelling of them, for rule 12.
+- A first line such as `time_s<tab>,<tab>pressure_pa` has both default titles at tabs and at commas. Commas win there, if any row has numbers in both cells that way, for rule 12.
 - A separator at the end of the header, or of the first row if the columns are numbers, adds a cell that every row must then have. A line of nothing but tabs is blank.
 - A row is skipped if it can't be read, as when it has a stray quote, too few cells, or too many apart from one empty one at its end. It's also skipped if it's over 1 MiB, its pressure isn't from 1 to 120,000 Pa, or its time isn't later than the last accepted one. So is a row whose time jumps ahead of the next row's, if that one would fit. Rows that repeat the last accepted time don't count as the next. The first 20 are listed, by line.
 - Times are kept to a microsecond, and aren't shifted. Pressures are kept to a thousandth of a pascal, including those that heights stand for. Altitudes and velocities are rounded to hundredths before the lockout is judged and apogee is declared.
