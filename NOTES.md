@@ -1,5 +1,8 @@
 # Notes
 
+## Open questions
+1. Two decimals can't tell apart samples that round to the same hundredth, as in any log of over 100 samples a second. Their rows would repeat a time, which rule 4 and SPEC.md forbid, so just those rows keep their own times, such as `11.001` and `11.002`. Is that right for a contest entry? Two decimals on every row would mean giving up either the strictly increasing times or the row for each sample.
+
 ## Rules that must always hold
 1. My apogee is declared only after the filtered velocity has been negative for N samples in a row, and never before my rocket has reached the launch altitude.
 2. My apogee's altitude is the highest filtered altitude before that confirmation.
@@ -13,6 +16,8 @@
 10. The same times and pressures give me the same spreadsheet, whatever the titles, units, separator and lines above the table.
 11. If my log's heights are 0 on the pad, each raw altitude up to 30 km is the log's own height, to within 0.02 m.
 12. A log that was accepted before uploads had columns and units, and that's sent without those fields, gets the same flight, unless a row has the extra empty cell.
+13. A time that I'm shown is never more than 0.005 s from the sample's own.
+14. How times are shown never changes my flight's JSON, or any altitude, velocity, mark or note in its spreadsheet.
 
 ## Other rules
 - If several of the four fields for columns and units are bad, the first in README.md's order is named. Whether the columns go together is checked last. Leading zeros don't change a column's number, one of over 100 digits gets 400, and a title can't have a tab.
@@ -21,6 +26,7 @@
 - A separator at the end of the header, or of the first row if the columns are numbers, adds a cell that every row must then have. A line of nothing but tabs is blank.
 - A row is skipped if it can't be read, as when it has a stray quote, too few cells, or too many apart from one empty one at its end. It's also skipped if it's over 1 MiB, its pressure isn't from 1 to 120,000 Pa, or its time isn't later than the last accepted one. So is a row whose time jumps ahead of the next row's, if that one would fit. Rows that repeat the last accepted time don't count as the next. The first 20 are listed, by line.
 - Times are kept to a microsecond, and aren't shifted. Pressures are kept to a thousandth of a pascal, including those that heights stand for. Altitudes and velocities are rounded to hundredths before the lockout is judged and apogee is declared.
+- The spreadsheet and the page show times with two decimals, also for flights that are already saved. A tie goes away from zero, and zero has no minus sign. For rule 4, a row that would get the same time as the row before or after it has its own time instead, with two to six decimals. The page always rounds.
 - The pad's pressure is the median of the log's first quarter second. A slow log's first three readings all count, if the third is within 25 Pa of either of the others. Altitudes follow the standard atmosphere from the site's elevation, with no correction for the day's temperature.
 - A log is refused if it has fewer than two accepted samples, or if its pad's pressure is over 15% from the standard for the elevation, as it is in the wrong units. For heights, the test is instead whether the pad's reading is over 30 m from 0.
 - If a log could be refused for several reasons, the first of these is given: its header, too many rows, a restart of its clock, and its pad's pressure or height.
