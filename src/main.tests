@@ -781,6 +781,32 @@ test "a flight that was saved before there were columns and units shows the defa
   })
 }
 
+// ## Times in hundredths
+
+// The usual log with its times in microseconds, and this many added to each.
+fn shifted_entry(added: Int) -> Entry {
+  var log = "{log_header}"
+  for i, row in usual_log().lines()[1..] {
+    log.add("{(i - 600) * 100_000 + added},{row.cut(',').1 else panic("a row has two cells")}\n")
+  }
+
+  Entry { log, layout: [("time_unit", "us")] }
+}
+
+test "the page rounds the apogee's time, and the JSON gives it in full" {
+  (added, in_full, shown) = each(
+    (0, "11.000000", "11.00"),
+    (4_999, "11.004999", "11.00"),
+    (5_000, "11.005000", "11.01"),
+    (-4_000, "10.996000", "11.00"),
+    (-11_004_000, "-0.004000", "0.00"),
+  )
+  with_server(() => {
+    expect upload(admin(), shifted_entry(added)).json_at("apogee_time_s") == in_full
+    expect admin().get("/").body.contains("<td>550.01 m at {shown} s<")
+  })
+}
+
 // ## Searching
 
 fn ids_in(page: Reply) -> List<Int> {
@@ -939,7 +965,7 @@ test "the page's form uploads a log, and leads to its apogee" {
       send_form(browser, Entry { site: "<b>Lake</b>", flown_on: "2026-09-19" }.form(), "/upload")
     expect saved.status() == 303
     shown = browser.get(saved.header("location")).body
-    expect shown.contains("120.06 m at 4 s") and shown.contains(`href="/flights/1/sheet"`)
+    expect shown.contains("120.06 m at 4.00 s") and shown.contains(`href="/flights/1/sheet"`)
     expect shown.contains("&lt;b&gt;Lake") and not shown.contains("<b>")
 
     refused = send_form(browser, Entry { log: "t,p" }.form(), "/upload")

@@ -11,6 +11,7 @@ import ./access
 import ./flights { Flight }
 import ./layout { Layout, ReadingUnit, TimeUnit }
 import ./search { Paging, Search }
+import ./shown_time
 import ./uploads { Upload }
 
 pub fn add_routes(edit router: http.Router<Text>) {
@@ -156,7 +157,7 @@ fn results(found: Page<Flight>, wanted: Search) -> Html {
 
 fn flight_row(flight: Flight) -> Html {
   apogee = if flight.apogee_altitude_m is some(meters) and flight.apogee_time_s is some(seconds) {
-    "{meters} m at {seconds.text().without_trailing_zeros()} s"
+    "{meters} m at {shown_time.rounded(seconds)} s"
   } else {
     "No descent was confirmed"
   }
