@@ -12,6 +12,9 @@ import server/scenarios {
 }
 import server/test_db
 import server/two_worlds
+import ./apogee { Point }
+import ./flight_log
+import ./reconstruction
 import ./simulated {
   Disturbance, Plan, Spike, bench_run, disturbed_log, flight_run, high_flight, low_flight,
   with_fault, with_zero_times,
@@ -222,7 +225,7 @@ test "a sheet has one row for each accepted sample, and no mark if there's no ap
     reply = bo.get("/flights/2/sheet")
     expect reply.header("content-type") == "text/csv; charset=utf-8"
     expect reply.header("content-disposition").contains("flight-2.csv")
-    expect reply.body.lines()[1] == "-1,0.00,0.00,0.00,,"
+    expect reply.body.lines()[1] == "-1.00,0.00,0.00,0.00,,"
     expect anonymous().get("/flights/2/sheet").status() == 401
     expect bo.get("/flights/3/sheet").status() == 404
   })
@@ -804,6 +807,113 @@ test "the page rounds the apogee's time, and the JSON gives it in full" {
   with_server(() => {
     expect upload(admin(), shifted_entry(added)).json_at("apogee_time_s") == in_full
     expect admin().get("/").body.contains("<td>550.01 m at {shown} s<")
+  })
+}
+
+fn times_in(sheet: Str) -> List<Text> { sheet.lines()[1..].map(row => "{row.cut(',').0}") }
+
+fn times_marked(sheet: Str, mark: Str) -> List<Text> {
+  sheet.lines().filter(row => row.contains(mark)).map(row => "{row.cut(',').0}")
+}
+
+fn without_times(sheet: Str) -> List<Text> {
+  sheet.lines().map(row => "{row.cut(',').1 else panic("a row has six cells")}")
+}
+
+test "a sheet's times have two decimals, and a clock that's under 0.005 s off doesn't show" {
+  with_server(() => {
+    sheet = sheet_text(upload(admin(), Entry { log: usual_log() }))
+    times = times_in(sheet)
+    expect sheet.lines()[0]
+      == "time_s,raw_altitude_m,filtered_altitude_m,velocity_m_per_s,apogee,note"
+    expect times == List.filled_by(1_201, i => (F64(i - 600) / 10.0).to_fixed(2))
+    expect [times[0], times[1], times[600], times[1_200]] == ["-60.00", "-59.90", "0.00", "60.00"]
+    expect times_marked(sheet, "APOGEE") == ["11.00"]
+    expect times_marked(sheet, "descent confirmed") == ["11.90"]
+    for added in [4_999, -4_000] {
+      expect sheet_text(upload(admin(), shifted_entry(added))) == sheet
+    }
+  })
+}
+
+test "a sheet's time that's halfway goes away from zero, and its other cells don't change" {
+  with_server(() => {
+    sheet = sheet_text(upload(admin(), shifted_entry(5_000)))
+    times = times_in(sheet)
+    expect [times[0], times[599], times[600], times[1_200]] == ["-60.00", "-0.10", "0.01", "60.01"]
+    expect times_marked(sheet, "APOGEE") == ["11.01"]
+    expect without_times(sheet) == without_times(sheet_text(upload(admin(), shifted_entry(0))))
+  })
+}
+
+test "a sheet rounds times since 1970" {
+  with_server(() => {
+    sheet = sheet_text(upload(admin(), shifted_entry(1_799_336_400_126_000)))
+    expect times_in(sheet)[0] == "1799336340.13"
+    expect times_marked(sheet, "APOGEE") == ["1799336411.13"]
+  })
+}
+
+test "a flight with no descent has no time on the page, and no marked row" {
+  with_server(() => {
+    sheet = sheet_text(upload(admin(), Entry { log: disturbed_log(high_flight, [], end: 6) }))
+    expect times_in(sheet).size == 661 and times_in(sheet)[660] == "6.00"
+    expect not sheet.contains("APOGEE") and admin().get("/").contains("No descent was confirmed")
+  })
+}
+
+test "a flight that was saved before times were rounded is shown in hundredths" {
+  flight = reconstruction.reconstruct(flight_log.read(usual_log()), 0, reconstruction.Tuning {})
+  findings: Sql = """
+    insert into flight (flier_id, motor_class, elevation_m, flown_on, apogee_altitude_m, apogee_time_s,
+      confirmed_time_s, highest_altitude_m, accepted_samples, skipped_rows, first_skipped,
+      descent_samples, max_pressure_rate, launch_altitude_m)
+    values (1, 'C', 0, '2026-09-19', 550.01, 11, 11.9, 550.01, 1201, 0, '[]', 10, 5000, 10)
+    """
+  var saved: List<Sql> = [findings]
+  for Point { time, raw_altitude, altitude, velocity, in_spike, in_lockout } in flight.points {
+    saved.push(
+      "insert into point values (1, {time}, {raw_altitude}, {altitude}, {velocity}, {in_spike}, {in_lockout})"
+    )
+  }
+
+  test_db.run(main, database.Migrations.steps, inserts: saved, () => {
+    expect admin().get("/").contains("550.01 m at 11.00 s")
+    expect sheet_text(admin().get("/flights/1"))
+      == sheet_text(upload(admin(), Entry { log: usual_log() }))
+  })
+}
+
+test "a fast log's rows keep their own times, so that they increase and one is the apogee" {
+  set_time_limit(120s)
+
+  // The slower log ends at 21.356 s, and no other row is rounded to that hundredth.
+  (samples_per_second, last) = each((500, 21.36), (1_000, 21.356))
+  flown = simulated.fly(Plan { samples_per_second, noise_pascals: 0.0 })
+  logged = times_in(flown.file).filter_map(time => time.to_float())
+  with_server(() => {
+    uploaded = upload(admin(), Entry { log: flown.file })
+    rows = sheet_of(admin(), uploaded)
+    expect rows.map(row => row.time_s) == logged[..flown.rows - 1] + [last]
+    expect rows.filter(row => row.apogee != "").map(row => some(row.time_s))
+      == [uploaded.json_at("apogee_time_s").to_float()]
+  })
+}
+
+// It's read in several batches, and the rows at its start move the pairs across their joins.
+test "in a long sheet, just the rows that would share a hundredth keep their own times" {
+  var log = "{log_header}", expected = List<Text>()
+  for second in 1_000 - each(0..3)..3_000 {
+    log.add("{second}.003,101325\n")
+    expected.push("{second}.00")
+    if second >= 1_000 {
+      log.add("{second}.501,101325\n{second}.502,101325\n")
+      expected.append(["{second}.501", "{second}.502"])
+    }
+  }
+
+  with_server(() => {
+    expect times_in(sheet_text(upload(admin(), Entry { log }))) == expected
   })
 }
 

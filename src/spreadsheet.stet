@@ -12,6 +12,7 @@ import ./apogee { Meters, MetersPerSecond, Point }
 import ./findings { Findings }
 import ./flight_log { FlightLog, Seconds }
 import ./reconstruction { Elevation, Reconstruction, Tuning }
+import ./shown_time
 import ./spikes
 
 // Only a few downloads read the database at once, so on a busy machine the rest can wait a long
@@ -42,7 +43,7 @@ fn download(member: SignedIn<Text>, id: Int) -> http.Response {
   }
 
   // No row is written without its point being tallied, or the other way around.
-  claim never uses csv.Writer.write_row except [Sheet.new, Sheet.add]
+  claim never uses csv.Writer.write_row except [Sheet.new, Sheet.add, Sheet.finish]
   claim never uses Tally.add except [Sheet.add]
 
   found = error.found(
@@ -62,8 +63,11 @@ fn download(member: SignedIn<Text>, id: Int) -> http.Response {
   sheets.download("flight-{id}.csv", sheet.finish())
 }
 
-// A flight's spreadsheet, as far as it has been written.
-type Sheet { rows: csv.Writer, tally: Tally }
+// A flight's spreadsheet, as far as it has been written. How a row's time is shown depends on the
+// next one's, so the latest point is held back.
+type Sheet { rows: csv.Writer, tally: Tally, held: Point? = none, before_held: Seconds? = none }
+  claim @held == @tally.points.last()
+  claim @before_held == @tally.points.get(@tally.points.size - 2)?.time
 
 fn Sheet.new(findings: Findings) -> Sheet {
   claim result.tally.findings == findings and result.tally.points == []
@@ -77,28 +81,56 @@ fn Sheet.new(findings: Findings) -> Sheet {
 }
 
 fn Sheet.add(edit self, batch: [Point]) {
-  // It gets exactly one row for each point, in order.
+  // It gets exactly one row for each point, in order, from the one that was held up to the latest.
+  spec points = old @tally.points + batch
+  spec first = max((old @tally.points).size - 1, 0)
   claim before csv.Writer.write_row(_, row) {
-    written = csv.Writer.write_row.calls.size
-    written < batch.size and row == cells(old @tally.findings, batch[written])
+    at = first + csv.Writer.write_row.calls.size
+    at + 1 < points.size
+      and row
+        == cells(old @tally.findings, points.get(at - 1)?.time, points[at], points[at + 1].time)
   }
 
-  claim csv.Writer.write_row.calls.size == batch.size
-  claim @tally.findings == old @tally.findings and @tally.points == old @tally.points + batch
+  claim first + csv.Writer.write_row.calls.size == max(points.size - 1, 0)
+  claim @tally.findings == old @tally.findings and @tally.points == points
 
   for point in batch {
-    @rows.write_row(cells(@tally.findings, point))
+    if @held is some(held) {
+      @rows.write_row(cells(@tally.findings, @before_held, held, point.time))
+    }
+
+    @before_held = @held?.time
+    @held = point
     @tally.add(point)
   }
 }
 
 fn Sheet.finish(take self) -> csv.Writer {
-  claim succeeds == is_whole(old @tally.findings, old @tally.points)
-  claim if succeeds { identical(result, old @rows) }
+  spec points = old @tally.points
+  claim succeeds == is_whole(old @tally.findings, points)
+
+  // It gets the last point's row, and nothing else.
+  claim if succeeds {
+    if points.last() is some(point) {
+      row = cells(old @tally.findings, points.get(points.size - 2)?.time, point, none)
+      identical(result, with_row(old @rows, row))
+    } else {
+      identical(result, old @rows)
+    }
+  }
 
   // A proof can't see what the database gives back. A rule there would triple an upload's time.
   if not @tally.is_whole() { fail error.other("a flight's points don't match its row") }
-  take @rows
+  held = @held else return take @rows
+  with_row(take @rows, cells(@tally.findings, @before_held, held, none))
+}
+
+fn with_row(take rows: csv.Writer, row: [Text]) -> csv.Writer {
+  claim before csv.Writer.write_row(_, written) { written == row }
+  claim csv.Writer.write_row.calls.size == 1
+
+  rows.write_row(row)
+  rows
 }
 
 spec fn is_whole(findings: Findings, points: [Point]) -> Bool {
@@ -141,10 +173,10 @@ fn Tally.is_whole(self) -> Bool {
     and (@has_apogee or @findings.apogee_time_s is none)
 }
 
-fn cells(findings: Findings, point: Point) -> List<Text> {
-  // The numbers that a judge reads are exactly the point's, under their own titles.
+fn cells(findings: Findings, previous: Seconds?, point: Point, next: Seconds?) -> List<Text> {
+  // A judge reads the point's own time, and exactly its other numbers, under their own titles.
   claim result.size == header.size
-  claim header[0] == "time_s" and result[0] == point.time.text().without_trailing_zeros()
+  claim header[0] == "time_s" and result[0] == shown_time.for_row(previous, point.time, next)
   claim header[1] == "raw_altitude_m" and Meters.read(result[1]) == point.raw_altitude
   claim header[2] == "filtered_altitude_m" and Meters.read(result[2]) == point.altitude
   claim header[3] == "velocity_m_per_s" and MetersPerSecond.read(result[3]) == point.velocity
@@ -152,7 +184,7 @@ fn cells(findings: Findings, point: Point) -> List<Text> {
   claim header[5] == "note" and result[5] == note(findings, point)
 
   [
-    point.time.text().without_trailing_zeros(),
+    shown_time.for_row(previous, point.time, next),
     point.raw_altitude.text(),
     point.altitude.text(),
     point.velocity.text(),
