@@ -4,9 +4,13 @@ import csv
 import http.client
 import json
 import os
+import random
 import subprocess
 import time
+from collections import Counter
 from concurrent.futures import ThreadPoolExecutor
+from decimal import ROUND_HALF_UP, Decimal
+from itertools import accumulate
 
 TOKEN = "a token for this script alone"
 MAX_ROWS = 500_000
@@ -79,8 +83,23 @@ def check_downloads_in_turn_and_together():
     assert len(set(replies)) == 1
 
     rows = list(csv.DictReader(replies[0][1].splitlines()))
-    assert [float(r["time_s"]) for r in rows] == [hundredths / 100 for hundredths in times]
+    assert [r["time_s"] for r in rows] == [f"{hundredths / 100:.2f}" for hundredths in times]
     assert [float(r["time_s"]) for r in rows if r["apogee"]] == [flight["apogee_time_s"]]
+
+
+def check_uneven_times():
+    """Some rows are alone in their hundredth, and some aren't, on both sides of zero."""
+    steps = random.Random(1).choices([1, 999, 5000, 9999, 10_000, 15_000], k=MAX_ROWS)
+    times = [Decimal(total).scaleb(-6) - 1500 for total in accumulate(steps)]
+    status, flight = upload(HEADER + "".join(f"{t},101325,\n" for t in times))
+    assert status == 201 and flight["accepted_samples"] == MAX_ROWS, flight
+
+    status, sheet = call("GET", f"/flights/{flight['id']}/sheet")
+    shown = [r["time_s"] for r in csv.DictReader(sheet.splitlines())]
+    rounded = [t.quantize(Decimal("0.01"), ROUND_HALF_UP) + 0 for t in times]  # The sum has no -0.00.
+    sharing = Counter(rounded)
+    assert shown == [str(r if sharing[r] == 1 or r == t else t.normalize()) for t, r in zip(times, rounded)]
+    assert all(Decimal(earlier) < Decimal(later) for earlier, later in zip(shown, shown[1:]))
 
 
 def check_refusals():
@@ -139,6 +158,7 @@ try:
     assert server.stdout.readline().startswith("ready")
     check_largest_flight()
     check_downloads_in_turn_and_together()
+    check_uneven_times()
     check_refusals()
     check_longest_restart()
     check_largest_own_files()
