@@ -63,6 +63,10 @@ One corrupt time that jumps ahead is skipped, but two in a row are accepted. Aft
 - If no row is accepted afterwards, nothing was joined, so the log isn't refused. That covers the times of 9998 and 9999 above. A later run that never passes the first one's last time is skipped, and the flight is made from the first run. If you meant the later one, remove the first.
 - A flight that's already saved isn't checked again. To check one, upload its log again.
 
+**Times are shown in hundredths of a second,** in the spreadsheet's `time_s` and on the page, as in `550.01 m at 11.00 s`. That includes flights that are already saved. A time that's exactly halfway goes away from zero, so 0.005 is `0.01` and -0.095 is `-0.10`, and one that rounds to zero is `0.00`. Logs are still read, filtered and saved to a microsecond, and a flight's JSON gives its times in full.
+
+A spreadsheet's times have to strictly increase, so **rows that would be rounded to the same time keep their own,** with two to six decimals. Samples at 10.903, 10.996, 11 and 11.004 s are written as `10.90`, `10.996`, `11.00` and `11.004`. That can only happen to samples that are under 0.01 s apart, but it's every row of a log with 1,000 a second. The page always rounds. If an entry needs two decimals on every row, upload a copy of the log whose rows are at least 0.01 s apart. Its apogee may differ a little.
+
 A flight of any length can be downloaded. Downloads take turns at the database, and each may take 30 minutes. A spreadsheet stays in memory until its client has read it, which is about 13 MB for 500,000 rows. If unread ones fill a quarter of the server's memory, further downloads get 503 until there's room. There's no limit for each member, so one member's stalled downloads can do that: ten of the longest flight are enough on a server with 512 MB. Try again after a minute, since a client that reads nothing for that long is cut off. If it keeps happening, give the server more memory, or end that member's token.
 
 | Setting | Default | Meaning |
@@ -118,9 +122,10 @@ Reconstructing a flight:
 Saving it, and writing its spreadsheet:
 - The apogee, the confirmation and the points that are sent to the database are those that were found in the uploaded log. The columns and units that are sent are those that it was read in.
 - A spreadsheet is written as its header and then one row for each point, in order. Its altitudes and velocities are exactly the points'.
+- A row's time is its point's, rounded to the nearest hundredth with ties away from zero, or else left as it is if a neighbor's would be rounded to the same. Those times strictly increase, and each is within 0.005 s of its point's.
 - If the database gives back what it was sent, only the apogee's row is marked. A row is noted `spike` just if it's in one, `mach lockout` just if it's in that and not in a spike, and `descent confirmed` just if it confirmed the descent.
 - On the same condition, the three steps above lead to the marked row. If they find no descent, no row is marked.
-- These stop at the database and the CSV library. What the SQL stores, and reading the points back, are only tested and checked as below. The text of a row's time is only tested.
+- These stop at the database and the CSV library. What the SQL stores, and reading the points back, are only tested and checked as below. Dropping the trailing zeros from a time that isn't rounded is only tested.
 
 Who may do what, on every route, including any that's added later:
 - Each needs a signed-in caller, apart from signing in, signing out and `/healthz`. The account routes need staff, and a member's role doesn't count as that.
@@ -145,4 +150,4 @@ Who may do what, on every route, including any that's added later:
 - That a flight of 500,000 rows downloads whole: eight at a time from the built server, and with a 25th of the CPU time in a simulation.
 - That a stranger can't tell that a flight exists, even from a refusal, and that a member can delete their own.
 - The form's other fields, the values that it starts with, the settings, the list of skipped rows, and that a retried upload is saved once.
-- Searching, showing a flight, and the page.
+- Searching, showing a flight with its times in full, and the page, including that it shows the apogee's time rounded.
