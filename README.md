@@ -65,7 +65,7 @@ One corrupt time that jumps ahead is skipped, but two in a row are accepted. Aft
 
 **Times are shown in hundredths of a second,** in the spreadsheet's `time_s` and on the page, as in `550.01 m at 11.00 s`. That includes flights that are already saved. A time that's exactly halfway goes away from zero, so 0.005 is `0.01` and -0.095 is `-0.10`, and one that rounds to zero is `0.00`. Logs are still read, filtered and saved to a microsecond, and a flight's JSON gives its times in full.
 
-A spreadsheet's times have to strictly increase, so **rows that would be rounded to the same time keep their own,** with two to six decimals. Samples at 10.903, 10.996, 11 and 11.004 s are written as `10.90`, `10.996`, `11.00` and `11.004`. That can only happen to samples that are under 0.01 s apart, but it's every row of a log with 1,000 a second. The page always rounds. If an entry needs two decimals on every row, upload a copy of the log whose rows are at least 0.01 s apart. Its apogee may differ a little.
+A spreadsheet's times have to strictly increase, so **rows that would be rounded to the same time keep their own,** with two to six decimals. Samples at 10.903, 10.996, 11 and 11.004 s are written as `10.90`, `10.996`, `11.00` and `11.004`. That can only happen to samples that are under 0.01 s apart, so expect it throughout a log with 200 or more a second. The page always rounds. If an entry needs two decimals on every row, upload a copy of the log whose rows are at least 0.01 s apart. Its apogee may differ a little.
 
 A flight of any length can be downloaded. Downloads take turns at the database, and each may take 30 minutes. A spreadsheet stays in memory until its client has read it, which is about 13 MB for 500,000 rows. If unread ones fill a quarter of the server's memory, further downloads get 503 until there's room. There's no limit for each member, so one member's stalled downloads can do that: ten of the longest flight are enough on a server with 512 MB. Try again after a minute, since a client that reads nothing for that long is cut off. If it keeps happening, give the server more memory, or end that member's token.
 
