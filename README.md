@@ -98,41 +98,41 @@ A saved flight keeps the apogee that it was given, so upload its log again to ha
 
 ## What's proved, and what's tested
 ### Proved
-A claim about a result covers the calls that return, so none says that a request finishes within its limits.
+The proofs are about the answers that are given. None says that a request finishes within its limits of time and memory.
 
-Reading a log:
-- The table is at the first of the first 1,000 lines that has both titles, or a number in both cells, and the first of a repeated title counts. But a log that begins with the usual header keeps that table, if a row has numbers under it. The order of the separators, and which spellings are the same title, are only tested.
-- Given that table, exactly which files are refused and which rows are kept, by the rules above and in NOTES.md. Every other row of the table is counted as skipped.
-- No log is accepted with rows from both sides of a restart of its clock, as the rule above finds it. One whose readable rows are in time order, with or without repeated times, is never refused for its clock. The refusal's status, message and line are only tested.
-- A log within the row limit that has its header, and two or more readable rows in time order, keeps them all. In any log that's accepted, a readable row is kept if it's later than all of those before it, and no later than the next.
-- A log that has been read is refused only if the median of its first readings, by the rule in NOTES.md, doesn't suit the elevation, or if it's a log of heights and that median is outside the pressures that 30 m above and below the pad stand for.
-- These stop at a cell's text. Turning that into a number and converting its unit are only tested, and so is splitting a row that has quotes or isn't plain ASCII.
+Reading a log, where a row is *readable* if it has the table's cells, with a time and a pressure in range:
+- The table starts at the first line that has both titles, or a number in both chosen columns, among the first 1,000. If a title comes twice, the first counts. A log whose first line has the two default titles between commas keeps that header, if a row has numbers under it.
+- Once the table is found, a log is refused, and each row is kept or skipped, exactly by the rules above and in NOTES.md.
+- A log is never accepted if its clock restarts by the ten-row rule above. One whose readable rows never go back in time is never refused for its clock, even if times repeat.
+- If a table is within the row limit, and has at least two readable rows, each later than the last, all of those are kept. In any log that's accepted, a readable row is kept if it's later than all of those before it, and no later than the next.
+- After that, a log is refused only for the median of its first readings: if that's over 15% from the standard pressure for the elevation or, in a log of heights, over 30 m from 0. It isn't proved that this median is really the pad's reading.
+- Only tested: which separator is tried first, which spellings are the same title, which column a number names, and splitting a row that has quotes or isn't plain ASCII. So are turning a cell into a number, converting its unit, the standard atmosphere, and a refusal's status, message and line.
 
-Reconstructing a flight:
+Reconstructing a flight, which has a *point* of altitudes and velocity for each row of its spreadsheet:
 - There's exactly one point for each accepted sample, and their times strictly increase.
-- A sample is flagged as a spike just if its pressure changed faster than the limit, or it's within half a second of a large spike's changes. The first sample is judged with the second. One that isn't flagged is given to the filter with its raw altitude.
-- Bridging a spike puts its samples on the straight line between those on either side. That the filter is given that line, and that a spike at either end of the log is held level, is only tested.
-- A sample is in the Mach lockout just if the filtered velocity was 200 m/s or more then, or in the 5 s before.
-- Apogee is declared at the first N samples in a row that have a negative filtered velocity, are outside any spike or lockout, and come after both the launch altitude and a third of the highest trusted altitude were reached. If there are no such samples, it isn't declared.
+- A sample is in a spike exactly when its pressure changed faster than the limit, or it's within half a second of a run of such changes that moves the pressure by 100 Pa. The first sample is judged with the second.
+- Outside a spike, the filter is given each raw altitude as it is. For a spike, a straight line is drawn between the samples on either side. That the filter is given that line, and that a spike at either end of the log is held level, is only tested.
+- A sample is in the Mach lockout exactly when the filtered velocity was 200 m/s or more then, or in the 5 s before.
+- The descent is confirmed by the first N samples in a row that are trusted, have a negative filtered velocity, and come after the filtered altitude has reached both the launch altitude and a third of the highest trusted one. Without such samples, there's no apogee.
 - So N descending samples after that height always give an apogee, if no too-fast change is within half a second of them, and no velocity of 200 m/s is in the 5 s before.
-- Its altitude is the highest filtered altitude before that confirmation, and is never below the launch altitude or a third of the highest trusted altitude. So nothing before liftoff that stays under either is declared as apogee.
-- Once a descent is confirmed, adding, removing or changing later points that are in a spike or the lockout doesn't move the apogee or take it away, however high they are.
-- These take the filter's numbers as they come. That those are right is only tested.
+- The apogee is the highest filtered altitude before that confirmation. It's never below the launch altitude or a third of the highest trusted altitude, so nothing on the pad that stays under either is taken for it.
+- Untrusted points after the confirmation don't move the apogee or take it away, however high they are, if the other points stay the same. A real sensor fault changes other points too, from half a second before it until the filter settles. That a short fault under the chute is harmless is only tested.
+- **It isn't proved that the apogee is the real top of the flight.** These rules take the filter's numbers as they come, and those are only tested. The filtered velocity can be negative while a rocket is still climbing, as REVIEWS.md shows, so compare the apogee with `highest_altitude_m`.
 
 Saving it, and writing its spreadsheet:
 - The apogee, the confirmation and the points that are sent to the database are those that were found in the uploaded log. The columns and units that are sent are those that it was read in.
-- A spreadsheet is written as its header and then one row for each point, in order. Its altitudes and velocities are exactly the points'.
-- A row's time is its point's, rounded to the nearest hundredth with ties away from zero, or else left as it is if a neighbor's would be rounded to the same. Those times strictly increase, and each is within 0.005 s of its point's.
-- If the database gives back what it was sent, only the apogee's row is marked. A row is noted `spike` just if it's in one, `mach lockout` just if it's in that and not in a spike, and `descent confirmed` just if it confirmed the descent.
-- On the same condition, the three steps above lead to the marked row. If they find no descent, no row is marked.
-- These stop at the database and the CSV library. What the SQL stores, and reading the points back, are only tested and checked as below. Dropping the trailing zeros from a time that isn't rounded is only tested.
+- A spreadsheet is its header and then one row for each point, in order, with exactly that point's altitudes and velocity.
+- A row's time is rounded to the nearest hundredth, with ties away from zero, unless a neighbor's would round to the same. Then it isn't rounded. Either way, the times strictly increase, and each is within 0.005 s of its sample's.
+- Only the apogee's row is marked. The notes `spike`, `mach lockout` and `descent confirmed` are on exactly the rows that they describe. A row in both a spike and the lockout says `spike`.
+- The three steps above lead to the marked row. If they find no descent, no row is marked.
+- These assume that the database gives back what it was sent, and that the CSV library writes what it's given. That's only tested, and partly checked at run time, as below. Dropping the trailing zeros from an unrounded time, and rounding the time on the page, are only tested.
 
 Who may do what, on every route, including any that's added later:
-- Each needs a signed-in caller, apart from signing in, signing out and `/healthz`. The account routes need staff, and a member's role doesn't count as that.
+- Each needs a signed-in caller, apart from signing in, signing out and `/healthz`. The `/accounts` routes need staff, and a member's role doesn't count as that.
 - Apart from looking up a token, only functions that take a signed-in caller read or write the club's tables. The compiler checks that, against the lists in src/main.stet.
-- A deletion names only the flight that was asked for. It's limited to the caller's own flights, unless they're staff.
-- A stored token signs its holder in with the id and the role of the account that was found by its hash.
-- These trust the server library to check a caller before a route runs, and to add the owner's condition to a statement. That's only tested here, along with finding a token's account.
+- A deletion removes no flight but the one that was asked for, and only if it's the caller's own or they're staff.
+- A stored token signs its holder in as the account that was found for it, with that account's role.
+- Only tested: that a wrong token doesn't pass for `ADMIN_TOKEN`, and that a stored token finds the right account. So are the server library's jobs of checking the caller before a route runs, and keeping a member's changes to their own flights.
 
 ### Checked at run time
 - A download fails unless the points that it read are in strictly increasing time order, are as many as were accepted, and include the apogee's time and altitude.
@@ -142,12 +142,12 @@ Who may do what, on every route, including any that's added later:
 ### Only tested
 - That the altitudes and velocities are right. Simulated flights from 23 m to 32 km, with 3 Pa of noise, spikes and ejection charges of a tenth of a second, get their apogee to within 1.5 m plus 0.1%. So do those with gaps in the log that end a second before apogee, at 20 and 200 samples a second. Flights after bad readings, gusts and walks uphill or downhill get theirs to within 1 m. No real altimeter's log has been tried.
 - That the same times and pressures give the same samples in every unit, ties included, and with each separator and any lines above the table.
-- That a log of heights that reads 0 on the pad has those heights as its raw altitudes, to within 0.02 m, up to 30 km above any site.
+- That a log of heights whose first three rows read 0 has those heights as its raw altitudes, to within 0.02 m, up to 30 km above any site.
 - That a log with the usual header keeps the rows that it had before there were columns and units, and that older flights show the defaults.
 - That a byte that isn't text makes a time or a pressure unreadable. Every such byte is tried at each place in both.
 - That one bad reading among a log's first three on the pad doesn't shift its altitudes.
 - That a sensor fault's high rows are all noted. That's tried with a sensor that sticks at any pressure for up to 3 s.
 - That a flight of 500,000 rows downloads whole: eight at a time from the built server, and with a 25th of the CPU time in a simulation.
 - That a stranger can't tell that a flight exists, even from a refusal, and that a member can delete their own.
-- The form's other fields, the values that it starts with, the settings, the list of skipped rows, and that a retried upload is saved once.
-- Searching, showing a flight with its times in full, and the page, including that it shows the apogee's time rounded.
+- The form's other fields, the values that it starts with, the settings, the saved count and list of skipped rows, and that a retried upload is saved once.
+- Searching, showing a flight with its times in full, and the page.
