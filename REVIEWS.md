@@ -78,3 +78,63 @@ README.md names each of these, so they aren't counted as bugs. Each is accepted 
 | A 23 m flight at one or two rows a second | No apogee, since it lands within N samples |
 
 Also as README.md says, `ADMIN_TOKEN` still signs in after account 1 gets a new token, and a fast log's sheet has times with more than two decimals. The second is the open question in NOTES.md.
+
+## 2027-01-07, second review, of 008aca1
+Three more bugs were found, and only the first gives a wrong apogee. The code hasn't changed since the review above, so its bugs are still open. The server, the defaults and "the usual flight" are as they are there.
+
+### What was tried
+- About 3,000 flights of six rockets at 2 to 500 rows a second, with short gaps around burnout, regular stalls, uneven times, a rate that drops after apogee, one bad reading, or a charge that fades. The gaps, stalls, times and rates gave no wrong apogee.
+- 3,000 more, of nine rockets with up to 1,200 m/s² of thrust and four shapes of transonic error. All but two were within 1%, and those two are the known gap of a long drop in pressure.
+- Early chutes, pressures in whole hPa, flights of 41 and 63 km, each setting at its lowest and highest, bad settings, and `HOSTS`.
+- Stale and doubled cookies, and one retry key used by two members, after a refusal, after a deletion and on two routes. Twelve new tokens at once left one that worked, and six deletions at once gave one 204.
+- Cutting the database's connections during uploads and downloads of 500,000 rows. Each was whole or got 503, and each retry left one flight.
+- Searching 100,000 flights, paging while flights were added and deleted, the page's link to older flights with `&`, `#` and `%` in the site, malformed forms, an upload that took 148 s to send, wide logs of 500,000 rows, and README.md's example uploads.
+- The page was again read as text, since this machine has no browser.
+
+### Bug 4: a flagged spike on the way up confirms a descent, in a log of 50 or more rows a second
+**Input:** the usual flight from -5 s to 40 s, with a pressure that jumps up and then fades, as when a separation charge leaks into the altimeter's bay. From the time `at` on, add `pascals × exp((at - t) / fade)` before rounding.
+
+| Rows a second | `at` | `pascals` | `fade` | The program's apogee |
+|-|-|-|-|-|
+| 100 | 5 s | 2,000 | 1 s | 340.27 m at 4.57 s |
+| 50 | 8 s | 2,000 | 1 s | 488.53 m at 7.52 s |
+| 100 | 9 s | 1,000 | 0.5 s | 519.49 m at 8.58 s |
+| 100 | 10 s | 500 | 0.6 s | 539.11 m at 9.56 s |
+
+A simulated two-stage flight to 867 m, with the first row's spike in its coast, got 386.02 m.
+
+**Right answer:** close to the log's own top, which is 543 to 550 m, near 11 s. The first log gets 549.55 m at 11.00 s if it has 20 rows a second.
+
+**Why:** SPEC.md says that a spike never starts or extends a descent count. In the first log, the raw altitude falls just once before 11 s, at 5.00 s, and that row is noted `spike`. It rises in all ten rows that confirm the descent, from 295.94 m to 309.65 m, and the rocket is climbing at 55 m/s. So the flagged fall is the only descent that there is. README.md warns that a fading error can add to the apogee, and that a fault can be taken for the flight, but not that a spike can cut the climb short. Unlike bug 1, it needs no slow sensor or unusual rocket.
+
+**What the program did:** it replied 201, with no skipped rows. The first sheet has `5.51,295.94,293.40,-54.49,,` just after the spike, and then `5.60,309.65,297.35,-17.68,,descent confirmed`. So the counted rows aren't noted, and the proved rule is kept. The hints are a `spike` note on the `APOGEE` row, and a `highest_altitude_m` of 549.56.
+
+### Bug 5: case isn't ignored in Turkish sites and titles
+| Input | Right answer | What the program did |
+|-|-|-|
+| Upload with `site=İzmir`, and search for `izmir` or `İZMİR` | The flight | 200, without it |
+| Upload with `site=Aydın`, and search for `AYDIN` | The flight | 200, without it |
+| A header of `ZAMAN,BASINÇ`, with `time_column=zaman` and `reading_column=basınç` | 201 | 422 `no_header` |
+
+**Why:** each pair is one word in two cases. NOTES.md says that a search for a site ignores case, and that titles are compared "without regard to case in any alphabet". German and Greek sites were found. It's minor, and the owner may prefer to name the exception.
+
+### Bug 6: a log of 32 MiB is refused
+**Input:** the usual flight's log, with blank lines added to make 33,554,432 bytes, sent by `curl -F` with a motor class and an elevation. One that's 300 bytes shorter does the same.
+
+**Right answer:** 201 and 550.01 m, since README.md says that a log "may have 500,000 rows and 32 MiB". One that was 1,000 bytes shorter got that. It's minor.
+
+**What the program did:** it replied 413, `the request is too large`.
+
+### More gaps, for the owner to decide
+None is counted as a bug, since README.md allows it or the log doesn't hold the answer. Each is the usual flight, and is accepted with 201 and no skipped row. In all but the last, `highest_altitude_m` agrees with the wrong apogee.
+
+| Input | Result |
+|-|-|
+| No rows between 5 s and 25 s, as after a loss of power | 414.99 m at 25.00 s. Nothing says that the top is missing |
+| A sensor that can't read below 97,000 Pa | 370.70 m at 5.20 s, with the descent confirmed on level readings. With a floor of 30,000 Pa, a 15,190 m flight gets 9,209.21 m |
+| A log that starts 3 s after liftoff | 313.75 m |
+| A log of heights that starts at 0.6 s, where it reads 18 m | 525.79 m, though the log itself says 550 |
+| Two rows a second, with the one at 9 s too low by 2,000 Pa | 689.20 m at 9.00 s. That's under the rate limit, so it isn't a spike |
+| 100 rows a second, and the sensor repeats its reading from 6 s to 7 s | 428.28 m at 6.16 s |
+
+A log in UTF-16, or one whose lines end in a carriage return alone, gets 422 `no_header`, though it has the titles. README.md doesn't say that those aren't read.
