@@ -1,8 +1,5 @@
 # Notes
 
-## Open questions
-1. Two decimals can't tell apart samples that round to the same hundredth, as in any log of over 100 samples a second. Their rows would repeat a time, which rule 4 and SPEC.md forbid, so just those rows keep their own times, such as `11.001` and `11.002`. Is that right for a contest entry? Two decimals on every row would mean giving up either the strictly increasing times or the row for each sample.
-
 ## Rules that must always hold
 1. My apogee is declared only after the filtered velocity has been negative for N samples in a row, and never before my rocket has reached the launch altitude.
 2. My apogee's altitude is the highest filtered altitude before that confirmation.
