@@ -1,8 +1,10 @@
 // These tests run the real server beside an empty database, on a simulated network and clock.
+import codec
 import csv
 import json
 import keys { FakeKeys }
 import multipart
+import sha256
 import sql
 import tasks
 import server/access_test { Customer }
@@ -16,8 +18,8 @@ import ./apogee { Point }
 import ./flight_log
 import ./reconstruction
 import ./simulated {
-  Disturbance, Plan, Spike, bench_run, disturbed_log, flight_run, high_flight, low_flight,
-  with_fault, with_zero_times,
+  Disturbance, Plan, Spike, bench_run, clean_log, disturbed_log, flight_run, high_flight, log_of,
+  log_with_leak, low_flight, usual_pressure, with_fault, with_zero_times,
 }
 
 with scenarios
@@ -494,6 +496,64 @@ test "a time or a pressure with a byte that isn't text costs only its own row" {
 test "a low flight gets its apogee" {
   with_server(() => {
     _ = upload_expecting_apogee(disturbed_log(low_flight, []), 20.0, 2.0)
+  })
+}
+
+// ## A velocity that's negative on the way up
+
+fn has_apogee(reply: Reply, meters: F64) -> Bool {
+  is_near(reply, "apogee_altitude_m", meters, 0.02)
+}
+
+fn has_time(reply: Reply, field: Str, seconds: F64) -> Bool { is_near(reply, field, seconds, 0.0) }
+
+test "a spike on the way up doesn't cut the flight short" {
+  with_server(() => {
+    early = upload(admin(), Entry { log: log_with_leak(per_second: 100, at: 5.0) })
+    expect has_apogee(early, 549.56) and has_time(early, "apogee_time_s", 10.99)
+    expect has_time(early, "confirmed_time_s", 11.22)
+
+    late = upload(admin(), Entry { log: log_with_leak(per_second: 50, at: 8.0) })
+    expect has_apogee(late, 543.44) and has_time(late, "apogee_time_s", 11.48)
+  })
+}
+
+test "a log that never falls before its top gets its apogee there" {
+  (log, meters, seconds) = match each(0..4) {
+    0 => (clean_log(170.0, 2.6, 0.0004, rows: 50, readings: 5), 2_835.45, 21.3)
+    1 => (clean_log(200.0, 0.8, 0.04, rows: 50, readings: 50), 75.34, 2.94)
+    2 => (clean_log(200.0, 0.8, 0.04, rows: 20, readings: 20), 75.21, 3.05)
+    else => (
+      log_of(time => usual_pressure(if 6.0 <= time < 7.0 { 6.0 } else { time }), 100),
+      550.0,
+      10.96,
+    )
+  }
+
+  with_server(() => {
+    reply = upload(admin(), Entry { log })
+    expect has_apogee(reply, meters) and has_time(reply, "apogee_time_s", seconds)
+  })
+}
+
+test "a coarse sensor that reads level at the top keeps its apogee" {
+  (per_second, meters, confirmed) = each((10, 548.34, 11.6), (100, 550.48, 10.92))
+  log = log_of(time => (usual_pressure(time) / 100.0).round() * 100.0, per_second)
+  with_server(() => {
+    reply = upload(admin(), Entry { log })
+    expect has_apogee(reply, meters) and has_time(reply, "confirmed_time_s", confirmed)
+  })
+}
+
+fn digest(sheet: Str) -> Text { codec.hex(sha256.sha256(sheet)) }
+
+test "the usual log's sheet is as it has been, byte for byte" {
+  with_server(() => {
+    reply = upload(admin(), Entry { log: usual_log() })
+    expect has_apogee(reply, 550.01) and has_time(reply, "apogee_time_s", 11.0)
+    expect has_time(reply, "confirmed_time_s", 11.9)
+    expect digest(sheet_text(reply))
+      == "d606e9fd931b8281318de08770bc85c66080e48da923bc7792b0f50d32ab5990"
   })
 }
 

@@ -167,6 +167,49 @@ pub fn long_log(rows: Int) -> Text {
   file
 }
 
+// ## Logs at any rate
+
+// The rows are from `start` to the second `end`, and their pressures are rounded to whole pascals.
+pub fn log_of(pascals: fn(F64) -> F64, per_second: Int, start: F64 = -5.0, end: Int = 40) -> Text {
+  first = (start * F64(per_second)).to_int() else panic("a time is finite")
+  var file = "time_s,pressure_pa\n"
+  for row in first..=end * per_second {
+    time = F64(row) / F64(per_second)
+    file.add("{time},{pascals(time).to_fixed(0)}\n")
+  }
+
+  file
+}
+
+pub fn usual_pressure(time: F64) -> F64 { air_pressure(high_flight(time)) }
+
+// A separation charge leaks into the altimeter's bay, so the pressure jumps up and then fades.
+pub fn log_with_leak(per_second: Int, at: F64, pascals: F64 = 2_000.0) -> Text {
+  log_of(
+    time => usual_pressure(time) + if time < at { 0.0 } else { pascals * (at - time).exp() },
+    per_second,
+  )
+}
+
+// A rocket in air of one density, with no noise. The logger writes `rows` a second, from a
+// barometer that takes `readings` a second.
+pub fn clean_log(thrust: F64, burn_seconds: F64, drag: F64, rows: Int, readings: Int) -> Text {
+  var file = "time_s,pressure_pa\n", height = 0.0, velocity = 0.0, pressure = 0.0
+  for tick in -5_000..=40_000 {
+    time = F64(tick) / 1_000.0
+    if tick % (1_000 / readings) == 0 { pressure = air_pressure(height) }
+    if tick % (1_000 / rows) == 0 { file.add("{time},{pressure.to_fixed(0)}\n") }
+    if tick >= 0 {
+      push = if time < burn_seconds { thrust } else { 0.0 }
+      resistance = if velocity > 0.0 { drag } else { -0.1 }
+      velocity += (push - 9.8 - resistance * velocity * velocity) / 1_000.0
+      height = max(height + velocity / 1_000.0, 0.0)
+    }
+  }
+
+  file
+}
+
 // ## A logger that restarts
 
 // The rows that a logger adds to its file, ten a second, from when it's switched on until `end`.
