@@ -65,6 +65,11 @@ pub fn find(points: [Point], needed: DescentSamples, launch: Meters) -> Apogee? 
     }
   }
 
+  // Whatever the filter says, points across which the raw altitude rose never confirm a descent.
+  claim if result is some(Apogee { confirmed, .. }) {
+    points[confirmed].raw_altitude <= points[confirmed - needed + 1].raw_altitude
+  }
+
   confirmed = try first_confirmation(points, needed, launch)
   var peak = 0
   for i in 1..confirmed {

@@ -85,6 +85,35 @@ test "no gaps on the way up change the apogee, if the log shows the top" (
   expect_apogee_as_flown(flown)
 }
 
+type Thrust = Int where 100 <= it <= 200
+type TenthsOfBurn = Int where 8 <= it <= 26
+type TenThousandthsOfDrag = Int where 4 <= it <= 400
+
+test "no descent is confirmed before the top of a clean log, however slow its barometer" (
+  thrust: Thrust,
+  burn: TenthsOfBurn,
+  drag: TenThousandthsOfDrag,
+) {
+  (rows, readings) = each((20, 20), (50, 5), (100, 2), (100, 50))
+  flight = from_text(
+    simulated.clean_log(F64(thrust), F64(burn) / 10.0, F64(drag) / 10_000.0, rows, readings)
+  )
+  top = flight.points.find_max_by(point => point.raw_altitude) else panic("a log has samples")
+  expect flight.apogee is some(found) and found.confirmed >= top
+}
+
+type TenthsAfterLiftoff = Int where 5 <= it <= 80
+type LeakPressure = Int where 500 <= it <= 4_000
+
+// The rocket climbs until 11 s.
+test "no descent is confirmed on the way up, whenever a charge leaks into the bay" (
+  at: TenthsAfterLiftoff,
+  pascals: LeakPressure,
+) {
+  flight = from_text(simulated.log_with_leak(each(20, 50, 100), F64(at) / 10.0, F64(pascals)))
+  expect flight.apogee is some(found) and flight.points[found.confirmed].time >= 11
+}
+
 // Three of the largest at once, and the filter's overshoot, stay under a third of the flight.
 type PercentOfFlight = Int where -10 <= it <= 10
 type BeforeLiftoff = Int where -44 <= it <= -1
