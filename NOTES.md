@@ -7,14 +7,15 @@
 4. If my log was accepted, I can download its spreadsheet, also on a slow or busy machine. It has exactly one row for each accepted sample, in strictly increasing time order, and only the apogee's row is marked.
 5. Only club members see flights, and no other member can remove mine, unless they're staff.
 6. Nothing that happens before liftoff is declared as my apogee, if its filtered altitude stays under a third of the highest among the rows that aren't noted `spike` or `mach lockout`.
-7. Once my descent is confirmed, no later row noted `spike` or `mach lockout` moves my apogee or takes it away, however high it reads.
+7. Once my descent is confirmed, no later row noted `spike` or `mach lockout` moves my apogee or takes it away, however high it reads. But if my raw altitude is level at the confirmation, its next change is looked for among the other rows, so it can matter which rows are noted.
 8. No flight of mine is saved from rows on both sides of a restart of the clock, as the rule in README.md finds it.
 9. A log whose readable rows are in time order, with or without repeated times, is never refused for its clock.
 10. The same times and pressures give me the same spreadsheet, whatever the titles, units, separator and lines above the table.
 11. If my log's heights are 0 on the pad, each raw altitude up to 30 km is the log's own height, to within 0.02 m.
-12. A log that was accepted before uploads had columns and units, and that's sent without those fields, gets the same flight, unless a row has the extra empty cell.
+12. A log that was accepted before uploads had columns and units, and that's sent without those fields, gets the same flight, unless a row has the extra empty cell, or its raw altitudes don't agree with the descent that it had.
 13. A time that I'm shown is never more than 0.005 s from the sample's own.
 14. How times are shown never changes my flight's JSON, or any altitude, velocity, mark or note in its spreadsheet.
+15. My descent is never confirmed by N rows across which my raw altitude rose.
 
 ## Other rules
 - If several of the four fields for columns and units are bad, the first in README.md's order is named. Whether the columns go together is checked last. Leading zeros don't change a column's number, one of over 100 digits gets 400, and a title can't have a tab.

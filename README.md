@@ -82,14 +82,18 @@ Account 1 can be given a stored token as well. That doesn't end `ADMIN_TOKEN`, a
 ## Which rise is the flight
 A row of the spreadsheet is *trusted* unless it's noted `spike` or `mach lockout`. **No descent counts until the filtered altitude has reached both the launch altitude and a third of the highest filtered altitude among the trusted rows.** If no row is trusted, there's no apogee. To check an apogee from its spreadsheet:
 1. Find the first row, trusted or not, whose `filtered_altitude_m` is at least the launch altitude, and at least a third of the highest trusted row's.
-2. After it, find the first N rows in a row that are trusted, and have a negative velocity. The last of them confirms the descent.
+2. After it, find the first N rows in a row that are trusted, have a negative velocity, and agree with the raw altitudes. The last of them confirms the descent. To see whether they agree:
+   - Take the `raw_altitude_m` of the first of the N. From the last of them onward, find the first trusted row whose raw altitude differs from that.
+   - If it's higher, they don't, so try the N that end one row later. If it's lower, or there's none, they do. So a coarse sensor that reads level at the top keeps its apogee.
 3. The apogee is the highest row before that one, trusted or not, or the earliest of those that tie.
 
 A log can't always show which rise was the flight, so the rule has limits:
+- The velocity can still read negative in a climb, as after a spike, after a draggy rocket's burnout, or while a logger repeats a reading. The raw altitudes only keep those rows from confirming a descent.
+- Noise can still pass for a fall. If the velocity reads negative in a climb, and noise puts the last of the N rows below the first, the apogee comes early. Be wary of one that's below `highest_altitude_m`.
 - A gust, a bad reading or a walk uphill before liftoff is ignored if its filtered altitude stays under a third of the highest trusted row's, or under the launch altitude. A higher one can be taken for the flight.
 - If the log ends on the way up, only the trusted part of the climb counts, and a fast climb may have none. Then even a 25 m gust on the pad can be the apogee. Be wary of an apogee that's far below `highest_altitude_m`, and delete such a flight, since its log doesn't hold the real one.
 - A bump after the confirmed descent doesn't move the apogee, unless it has a trusted row that's over three times as high as the rocket had been before those N rows. Then the earlier rise is taken for a disturbance.
-- A sensor fault after the confirmed descent is ignored, however high it reads, while its rows are noted. One that outlasts those notes, or comes before the confirmation, can still be taken for the flight. A large spike's notes start half a second early, so one that close behind the confirmation counts as coming before it.
+- A sensor fault after the confirmed descent is ignored, however high it reads, while its rows are noted. If the raw altitude is level at the confirmation, though, those notes can hide its next fall, and a rise after them puts the confirmation off. A fault that outlasts those notes, or comes before the confirmation, can still be taken for the flight. A large spike's notes start half a second early, so one that close behind the confirmation counts as coming before it.
 - A noted row can be the apogee. A sensor that sticks at 30,000 Pa for 2 s before the confirmation, even on the pad, can give a 550 m flight over 11,000 m. If the `APOGEE` row is noted, look at the raw altitudes around it. Remove any faulty rows from the log, and upload it again. If they covered the top, the apogee will be a little low.
 - A spike ends half a second after its last too-fast change at the latest, and a pressure error that changes more slowly than the limit isn't one. Near the top, that can add to the apogee: a 400 Pa drop at ejection that fades over a second can add 20 to 30 m. If the raw altitude jumps there and sinks back, remove those rows, and upload the log again.
 - The pressure limit makes no allowance for noise. At 1,000 samples a second it's 5 Pa a sample, so 10 Pa of noise flags most rows, and the flight often gets no apogee. Upload every tenth row instead, or raise `MAX_PRESSURE_RATE`, which applies to the whole club.
@@ -113,11 +117,12 @@ Reconstructing a flight, which has a *point* of altitudes and velocity for each 
 - A sample is in a spike exactly when its pressure changed faster than the limit, or it's within half a second of a run of such changes that moves the pressure by 100 Pa. The first sample is judged with the second.
 - Outside a spike, the filter is given each raw altitude as it is. For a spike, a straight line is drawn between the samples on either side. That the filter is given that line, and that a spike at either end of the log is held level, is only tested.
 - A sample is in the Mach lockout exactly when the filtered velocity was 200 m/s or more then, or in the 5 s before.
-- The descent is confirmed by the first N samples in a row that are trusted, have a negative filtered velocity, and come after the filtered altitude has reached both the launch altitude and a third of the highest trusted one. Without such samples, there's no apogee.
-- So N descending samples after that height always give an apogee, if no too-fast change is within half a second of them, and no velocity of 200 m/s is in the 5 s before.
+- The descent is confirmed by the first N samples in a row that are trusted, have a negative filtered velocity, agree with the raw altitudes as step 2 says, and come after the filtered altitude has reached both the launch altitude and a third of the highest trusted one. Without such samples, there's no apogee.
+- The last of the N never has a higher raw altitude than the first.
+- N descending samples after that height always give an apogee, if the raw altitudes agree, no too-fast change is within half a second of them, and no velocity of 200 m/s is in the 5 s before.
 - The apogee is the highest filtered altitude before that confirmation. It's never below the launch altitude or a third of the highest trusted altitude, so nothing on the pad that stays under either is taken for it.
 - Untrusted points after the confirmation don't move the apogee or take it away, however high they are, if the other points stay the same. A real sensor fault changes other points too, from half a second before it until the filter settles. That a short fault under the chute is harmless is only tested.
-- **It isn't proved that the apogee is the real top of the flight.** These rules take the filter's numbers as they come, and those are only tested. The filtered velocity can be negative while a rocket is still climbing, as REVIEWS.md shows, so compare the apogee with `highest_altitude_m`.
+- **It isn't proved that the apogee is the real top of the flight.** These rules take the filter's numbers as they come, and those are only tested. The filtered velocity can be negative while a rocket is still climbing, and noise can pass for a fall, so compare the apogee with `highest_altitude_m`.
 
 Saving it, and writing its spreadsheet:
 - The apogee, the confirmation and the points that are sent to the database are those that were found in the uploaded log. The columns and units that are sent are those that it was read in.
@@ -141,6 +146,7 @@ Who may do what, on every route, including any that's added later:
 
 ### Only tested
 - That the altitudes and velocities are right. Simulated flights from 23 m to 32 km, with 3 Pa of noise, spikes and ejection charges of a tenth of a second, get their apogee to within 1.5 m plus 0.1%. So do those with gaps in the log that end a second before apogee, at 20 and 200 samples a second. Flights after bad readings, gusts and walks uphill or downhill get theirs to within 1 m. No real altimeter's log has been tried.
+- That no descent is confirmed on the way up in a log with no noise, whether its barometer is slow, its rocket has a lot of drag, or a charge leaks into its bay.
 - That the same times and pressures give the same samples in every unit, ties included, and with each separator and any lines above the table.
 - That a log of heights whose first three rows read 0 has those heights as its raw altitudes, to within 0.02 m, up to 30 km above any site.
 - That a log with the usual header keeps the rows that it had before there were columns and units, and that older flights show the defaults.

@@ -34,11 +34,28 @@ pub spec fn shows_liftoff(points: [Point], at: Point, launch: Meters) -> Bool {
     and every point in points { is_noted(point) or at.altitude * 3 >= point.altitude }
 }
 
-// Whether the `needed` points that end at `last` all count, and come after the rocket left the pad.
+// Whether the first trusted point from `from` on whose raw altitude isn't `level` is above that.
+pub spec fn rises_from(points: [Point], from: Int, level: Meters) -> Bool {
+  0 <= from and any at in from..points.size {
+    not is_noted(points[at])
+      and points[at].raw_altitude > level
+      and is_level(points, from, at, level)
+  }
+}
+
+spec fn is_level(points: [Point], from: Int, end: Int, level: Meters) -> Bool {
+  0 <= from
+    and end <= points.size
+    and every i in from..end { is_noted(points[i]) or points[i].raw_altitude == level }
+}
+
+// Whether the `needed` points that end at `last` all count, come after the rocket left the pad, and
+// agree with the raw altitudes.
 pub spec fn confirms_descent(points: [Point], last: Int, needed: Int, launch: Meters) -> Bool {
   1 <= needed <= last < points.size
     and every i in last - needed + 1..last + 1 { counts_as_descent(points[i]) }
     and any i in 0..last - needed + 1 { shows_liftoff(points, points[i], launch) }
+    and not rises_from(points, last, points[last - needed + 1].raw_altitude)
 }
 
 pub fn find(points: [Point], needed: DescentSamples, launch: Meters) -> Apogee? {
@@ -85,24 +102,57 @@ fn first_confirmation(points: [Point], needed: DescentSamples, launch: Meters) -
   highest = (try points.filter(is_trusted).max_by(point => point.altitude)).altitude
   launched =
     try points.find_where(point => point.altitude >= launch and point.altitude * 3 >= highest)
-  var count = 0
+  var count = 0, change = 0
+  spec var level: Meters = 0
   for i in launched + 1..points.size {
-    invariant 0 <= count < needed and count < i - launched
+    invariant 0 <= count < i - launched
     invariant every j in i - count..i { counts_as_descent(points[j]) }
     invariant i - count - 1 == launched or not counts_as_descent(points[i - count - 1])
+    invariant every last in 0..i { not confirms_descent(points, last, needed, launch) }
+    invariant change <= i or changes_at(points, i, change, level)
 
     count = if is_trusted(points[i]) and points[i].velocity < 0 { count + 1 } else { 0 }
-    if count == needed { return i }
+    if count < needed { continue }
+
+    // The filtered velocity can be negative in a climb, so the raw altitudes have to agree. A level
+    // stretch is only searched once, or a long one would take quadratic time.
+    if change <= i {
+      change = next_change(points, i)
+      spec level = points[i].raw_altitude
+    }
+
+    start = points[i - needed + 1].raw_altitude
+    differing = if points[i].raw_altitude != start { i } else { change }
+    if differing == points.size or points[differing].raw_altitude < start { return i }
   }
 
   none
+}
+
+// Returns the next trusted point with another raw altitude, or the size if there's none.
+fn next_change(points: [Point], from: Size) -> Size {
+  proved require from < points.size
+  claim from < result and changes_at(points, from, result, points[from].raw_altitude)
+
+  for i in from + 1..points.size {
+    if is_trusted(points[i]) and points[i].raw_altitude != points[from].raw_altitude { return i }
+  }
+
+  points.size
+}
+
+spec fn changes_at(points: [Point], from: Int, at: Int, level: Meters) -> Bool {
+  0 <= from <= at
+    and is_level(points, from, at, level)
+    and (at == points.size or (not is_noted(points[at]) and points[at].raw_altitude != level))
 }
 
 fn is_trusted(point: Point) -> Bool { not point.in_spike and not point.in_lockout }
 
 // Once a descent is confirmed, no later point that's noted moves the apogee or takes it away,
 // however high it is. The two logs are the same up to the confirmation. After it, either may have
-// any noted points, and any others that don't climb above the other log's.
+// any noted points, and any others that don't climb above the other log's. But the next change in
+// their trusted raw altitudes has to be a rise in both or in neither.
 pub proof fn later_faults_are_ignored(
   points: [Point],
   faulty: [Point],
@@ -115,11 +165,33 @@ pub proof fn later_faults_are_ignored(
   require every i in 0..apogee.confirmed + 1 { faulty[i] == points[i] }
   require is_higher_only_where_noted(faulty, points), is_higher_only_where_noted(points, faulty)
 
+  spec level = points[apogee.confirmed].raw_altitude
+
+  require rises_from(faulty, apogee.confirmed, level) == rises_from(points, apogee.confirmed, level)
+
   claim find(faulty, needed, launch) == apogee
 
   prove every last in 0..apogee.confirmed + 1 {
     confirms_descent(faulty, last, needed, launch) == confirms_descent(points, last, needed, launch)
   }
+}
+
+// So it doesn't matter what the later noted points read, if the others stay the same.
+pub proof fn later_noted_readings_are_ignored(
+  points: [Point],
+  faulty: [Point],
+  needed: DescentSamples,
+  launch: Meters,
+  apogee: Apogee,
+) {
+  require find(points, needed, launch) == apogee, faulty.size == points.size
+  require every i, point in points {
+    faulty[i] == point or (i > apogee.confirmed and is_noted(point) and is_noted(faulty[i]))
+  }
+
+  claim find(faulty, needed, launch) == apogee
+
+  later_faults_are_ignored(points, faulty, needed, launch, apogee)
 }
 
 spec fn is_higher_only_where_noted(points: [Point], others: [Point]) -> Bool {

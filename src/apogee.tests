@@ -1,9 +1,10 @@
 // `motion` has a character for each altitude: + for climbing, 0 for level, - for descending, ! for
-// descending inside a spike, and L for descending in the lockout.
-fn find_in(altitudes: [Int], motion: Str, needed: DescentSamples = 3) -> Apogee? {
+// descending inside a spike, and L for descending in the lockout. The raw altitudes are level,
+// unless given.
+fn find_in(altitudes: [Int], motion: Str, needed: DescentSamples = 3, raw: [Int] = []) -> Apogee? {
   points = List.filled_by(altitudes.size, i => Point {
     time: Seconds(i),
-    raw_altitude: 9_999,
+    raw_altitude: Meters(if raw.is_empty() { 9_999 } else { raw[i] }),
     altitude: Meters(altitudes[i]),
     velocity: match motion[i] {
       '+' => 0.01
@@ -62,6 +63,34 @@ test "there's no apogee if every point is in a spike or the lockout" {
 
 test "the first of equal heights is the apogee, and nothing from the confirmation on counts" {
   expect find_in([50, 90, 90, 80, 95, 200], "++---+") == Apogee { peak: 1, confirmed: 4 }
+}
+
+fn confirmed_in(raw: [Int], motion: Str, needed: DescentSamples = 3) -> Size? {
+  find_in(List.filled(raw.size, 50), motion, needed, raw)?.confirmed
+}
+
+test "if the raw altitude rose across N points, those that end one later are tried" {
+  expect confirmed_in([0, 5, 6, 7, 8, 6, 9], "+------") == 5
+  expect confirmed_in([0, 5, 9, 4, 9], "+----") == 3
+  expect confirmed_in([0, 5, 1, 6], "+---") is none
+}
+
+test "if it ends where it began, the next trusted point that differs decides" {
+  expect confirmed_in([0, 5, 9, 5, 5, 4], "+---++") == 3
+  expect confirmed_in([0, 5, 5, 5, 5, 6, 4], "+---+++") is none
+  expect confirmed_in([0, 5, 5, 5, 5, 5], "+-----") == 3
+
+  motion = "+---{each("!", "L")}+"
+  expect confirmed_in([0, 5, 5, 5, 9, 4], motion) == 3
+  expect confirmed_in([0, 5, 5, 5, 1, 6], motion) is none
+}
+
+test "points can confirm a descent into a level stretch that barred earlier ones" {
+  expect confirmed_in([0, 5, 9, 5, 5, 6], "+----+") == 4
+}
+
+test "one point alone is judged by the next that differs" {
+  expect confirmed_in([0, 5, 6, 6, 4], "+----", needed: 1) == 2
 }
 
 test "no points have no apogee" { expect find_in([], "") is none }

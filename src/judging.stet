@@ -99,6 +99,22 @@ spec fn ends_descent(findings: Findings, points: [Point], last: Int) -> Bool {
     and every i in first..last + 1 {
       points[i].velocity < 0 and has_neither_note(findings, points[i])
     }
+    and not next_differing_is_higher(findings, points, last, points[first].raw_altitude)
+}
+
+spec fn next_differing_is_higher(
+  findings: Findings,
+  points: [Point],
+  last: Int,
+  raw: Meters,
+) -> Bool {
+  0 <= last and any at in last..points.size {
+    has_neither_note(findings, points[at])
+      and points[at].raw_altitude > raw
+      and every i in last..at {
+        if has_neither_note(findings, points[i]) { points[i].raw_altitude == raw }
+      }
+  }
 }
 
 // Step 3.

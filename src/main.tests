@@ -311,7 +311,7 @@ test "a judge can check a transonic flight's apogee from its sheet alone" {
       rows.find_where(row => row.note == "descent confirmed") else panic("no row confirms it")
     expect rows[..confirmed].all(row => row.filtered_altitude_m <= peak.filtered_altitude_m)
     expect rows[confirmed - 9..confirmed].all(row => row.velocity_m_per_s < 0.0 and row.note == "")
-    expect rows[confirmed].velocity_m_per_s < 0.0 and rows[confirmed - 10].velocity_m_per_s >= 0.0
+    expect rows[confirmed].velocity_m_per_s < 0.0 and judge(rows, 10)?.1 == confirmed
 
     // The raw column shows the spike, and the filtered one doesn't.
     wrong = rows.filter(row => row.filtered_altitude_m - row.raw_altitude_m > 200.0)
@@ -331,11 +331,13 @@ fn judge(rows: [SheetRow], needed: Int) -> (Int, Int)? {
   highest = try rows.filter(has_neither_note).map(hundredths).max()
   liftoff = try rows.map(hundredths).find_where(height => height >= 1_000 and height * 3 >= highest)
   for last in liftoff + needed..rows.size {
-    if rows[last - needed + 1..=last].all(
-      row => row.velocity_m_per_s < 0.0 and has_neither_note(row)
-    ) {
-      return (try rows[..last].find_max_by(row => row.filtered_altitude_m), last)
-    }
+    run = rows[last - needed + 1..=last]
+    if not run.all(row => row.velocity_m_per_s < 0.0 and has_neither_note(row)) { continue }
+
+    raw = run[0].raw_altitude_m
+    differing = rows[last..].first_where(row => has_neither_note(row) and row.raw_altitude_m != raw)
+    if differing is some(row) and row.raw_altitude_m > raw { continue }
+    return (try rows[..last].find_max_by(row => row.filtered_altitude_m), last)
   }
 
   none
@@ -344,10 +346,12 @@ fn judge(rows: [SheetRow], needed: Int) -> (Int, Int)? {
 // A rocket that breaks up at 250 m/s, and starts to fall at once.
 fn stops_short(time: F64) -> F64 { 250.0 * time.clamp(0.0, 2.0) - 10.0 * max(time - 2.0, 0.0) }
 
-// The proof of this stops at the database. A spike or the lockout bars part of each descent here.
+// The proof of this stops at the database. A spike, the lockout or the raw altitudes bar some rows
+// with a negative velocity here.
 test "the three steps lead to the marked row, by way of the notes" {
-  (log, barred_by) = match each(0..2) {
+  (log, barred_by) = match each(0..3) {
     0 => (simulated.fly(Plan { ejection_pascals: 2_000.0 }).file, "spike")
+    1 => (log_with_leak(per_second: 100, at: 5.0), "")
     else => (disturbed_log(stops_short, []), "mach lockout")
   }
 

@@ -87,7 +87,8 @@ pub fn reconstruct(log: FlightLog, elevation: Elevation, tuning: Tuning) -> Reco
     is_marked_rightly(result.points, log.samples, tuning.max_pressure_rate)
   }
 
-  // So a descent that's clear of fast changes and fast climbs always gives an apogee.
+  // So a descent that the raw altitudes agree with, and that's clear of fast changes and fast
+  // climbs, always gives an apogee.
   claim if succeeds {
     every last in 0..log.samples.size {
       if ends_calm_descent(result.points, log.samples, last, tuning) { result.apogee is not none }
@@ -132,8 +133,8 @@ pub spec fn is_marked_rightly(points: [Point], samples: [Sample], limit: Int) ->
 }
 
 // Whether the N points that end at `last` descend after liftoff, with no too-fast change within
-// half a second of them, and no velocity of 200 m/s in the 5 s before. Only liftoff goes by the
-// points' own marks.
+// half a second of them, and no velocity of 200 m/s in the 5 s before. Only liftoff and the raw
+// altitudes' next change go by the points' own marks.
 spec fn ends_calm_descent(points: [Point], samples: [Sample], last: Int, tuning: Tuning) -> Bool {
   first = last - tuning.descent_samples + 1
   1 <= first <= last < points.size
@@ -141,6 +142,7 @@ spec fn ends_calm_descent(points: [Point], samples: [Sample], last: Int, tuning:
       apogee.shows_liftoff(points, points[i], tuning.launch_altitude)
     }
     and every i in first..last + 1 { points[i].velocity < 0 }
+    and not apogee.rises_from(points, last, points[first].raw_altitude)
     and every i, point in points {
       if spikes.is_sudden(samples, tuning.max_pressure_rate, i) {
         point.time < points[first].time - 0.5 or point.time > points[last].time + 0.5

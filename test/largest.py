@@ -102,6 +102,14 @@ def check_uneven_times():
     assert all(Decimal(earlier) < Decimal(later) for earlier, later in zip(shown, shown[1:]))
 
 
+def check_longest_level_stretch():
+    """The velocity is negative in 200,000 level rows, and only the last row shows that the next change is a rise."""
+    level = "".join(f"1.{us:06},101000,\n" for us in range(MAX_ROWS - 4))
+    status, flight = upload(HEADER + "-2,101325,\n-1,101325,\n0,100000,\n" + level + "2,100999,\n")
+    assert status == 201 and flight["accepted_samples"] == MAX_ROWS, flight
+    assert flight["apogee_altitude_m"] is None, flight
+
+
 def check_refusals():
     for log, expected in [
         (HEADER + "x\n" * (MAX_ROWS + 1), (413, "too_many_rows")),
@@ -159,6 +167,7 @@ try:
     check_largest_flight()
     check_downloads_in_turn_and_together()
     check_uneven_times()
+    check_longest_level_stretch()
     check_refusals()
     check_longest_restart()
     check_largest_own_files()
