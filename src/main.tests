@@ -19,7 +19,7 @@ import ./flight_log
 import ./reconstruction
 import ./simulated {
   Disturbance, Plan, Spike, bench_run, clean_log, disturbed_log, flight_run, high_flight, log_of,
-  log_with_leak, low_flight, usual_pressure, with_fault, with_zero_times,
+  log_with_leak, low_flight, usual_pressure, with_fault, with_reading, with_zero_times,
 }
 
 with scenarios
@@ -558,6 +558,71 @@ test "the usual log's sheet is as it has been, byte for byte" {
     expect has_time(reply, "confirmed_time_s", 11.9)
     expect digest(sheet_text(reply))
       == "d606e9fd931b8281318de08770bc85c66080e48da923bc7792b0f50d32ab5990"
+  })
+}
+
+// ## A slow log's first readings
+
+fn slow_log(per_second: Int, start: F64) -> Text {
+  log_of(usual_pressure, per_second, start, end: 60)
+}
+
+fn expect_unclear_pad(entry: Entry) {
+  (reply, page) = (upload(admin(), entry), send_form(admin(), entry.form(), "/upload"))
+  expect reply.status() == 422 and reply.text_at("code") == "unclear_pad"
+  expect reply.contains("first readings disagree") and reply.contains("more rows on the pad")
+  expect page.status() == 422 and page.contains(reply.text_at("error"))
+  expect ids_in(admin().get("/flights")).is_empty() and saved_flights_and_points() == (0, 0)
+}
+
+test "a slow log is refused if its two readings on the pad disagree" {
+  (per_second, start, row, pascals) =
+    each((1, -1.0, 0, 104_325), (1, -1.0, 0, 98_325), (1, -1.0, 0, 101_426), (4, -0.25, 1, 104_325))
+  log = with_reading(slow_log(per_second, start), row, pascals)
+  with_server(() => expect_unclear_pad(Entry { log }))
+}
+
+test "a slow log is accepted if its first readings are within 100 Pa, or a third outvotes one" {
+  (start, first, meters) =
+    each((-1.0, 101_325, 549.99), (-1.0, 101_425, 558.2), (-2.0, 104_325, 549.99))
+  log = with_reading(slow_log(1, start), row: 0, pascals: first)
+  with_server(() => { expect has_apogee(upload(admin(), Entry { log }), meters) })
+}
+
+test "a slow log with one row on the pad is refused, until it has an earlier copy of that row" {
+  log = slow_log(1, start: 0.0)
+  mended = log.replace(log_header, "{log_header}{each("-1", "-0.001")},101325\n")
+  with_server(() => {
+    expect_unclear_pad(Entry { log })
+    expect is_near(upload(admin(), Entry { log: mended }), "apogee_altitude_m", 550.0, 0.1)
+  })
+}
+
+test "a faster log of pressures may start at liftoff" {
+  (per_second, meters) = each((5, 550.0), (10, 549.52))
+  log = slow_log(per_second, start: 0.0)
+  with_server(() => { expect has_apogee(upload(admin(), Entry { log }), meters) })
+}
+
+fn entry_in(unit: Str, log: Str) -> Entry {
+  Entry { log, layout: columns("1", "2") + [("reading_unit", unit)] }
+}
+
+// At sea level, 100 Pa is 8.3 m.
+test "heights disagree if the pressures that they stand for do" {
+  with_server(() => {
+    expect_unclear_pad(entry_in("m", "0,1\n1,9.5\n2,50"))
+    expect upload(admin(), entry_in("m", "0,1\n1,9.2\n2,50")).status() == 201
+  })
+}
+
+test "a wrong pressure or height on the pad is reported ahead of readings that disagree" {
+  (unit, log, code) = each(
+    ("Pa", "0,50000\n1,101325\n2,100700", "wrong_pad_pressure"),
+    ("m", "0,31\n1,0\n2,50", "wrong_pad_height"),
+  )
+  with_server(() => {
+    expect upload(admin(), entry_in(unit, log)).text_at("code") == code
   })
 }
 
