@@ -56,6 +56,11 @@ pub fn reconstruct(log: FlightLog, elevation: Elevation, tuning: Tuning) -> Reco
 
   claim succeeds == suits(elevation, pad_pressure(log.samples))
 
+  // No one reading can put the pad over 100 Pa beyond all of the other first readings.
+  claim if succeeds and log.samples.size >= 3 {
+    is_borne_out(pad_pressure(log.samples), log.samples)
+  }
+
   // There's exactly one point for each sample, in strictly increasing time order.
   claim if succeeds {
     result.points.size == log.samples.size
@@ -119,6 +124,16 @@ spec fn pad_samples(samples: [Sample]) -> [Sample] {
 
 spec fn starts_level(samples: [Sample]) -> Bool {
   samples.size >= 3 and any i in 0..2 { -25 <= samples[2].pressure - samples[i].pressure <= 25 }
+}
+
+// Among the first three samples and the first quarter second, two read at least as high as `pad`,
+// and two at least as low, give or take 100 Pa.
+spec fn is_borne_out(pad: Pressure, samples: [Sample]) -> Bool {
+  require samples.size >= 3
+
+  early = samples.filter(sample => sample.time <= max(samples[0].time + 0.25, samples[2].time))
+  early.count(sample => sample.pressure >= pad - 100) >= 2
+    and early.count(sample => sample.pressure <= pad + 100) >= 2
 }
 
 spec fn suits(elevation: Elevation, pressure: Pressure) -> Bool {

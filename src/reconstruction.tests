@@ -188,6 +188,29 @@ test "no single bad reading on the pad shifts the other rows, at any rate of log
   }
 }
 
+type RowsOnPad = Int where 2 <= it <= 4
+type PressureError = Int where -4_000 <= it <= 4_000
+
+// 100 Pa is under 9 m. A bad reading that matches the third makes the good one look wrong.
+test "a bad reading on a short wait gets a log refused, or barely shifts it" (
+  per_second: SamplesPerSecond,
+  on_pad: RowsOnPad,
+  error: PressureError,
+) {
+  log = simulated.log_of(simulated.usual_pressure, per_second, F64(1 - on_pad) / F64(per_second))
+  (row, pascals) = (each(0, 1), 101_325 + error)
+  if (flight_log.read(log).samples[2].pressure - Pascals(pascals)).abs() <= 25 { return }
+
+  faulty = from_text(simulated.with_reading(log, row, pascals)) catch _ {
+    expect on_pad == 2 and error.abs() > 100
+    return
+  }
+
+  for i, point in from_text(log).points {
+    expect i == row or (point.raw_altitude - faulty.points[i].raw_altitude).abs() < 9
+  }
+}
+
 test "a slow log that starts at liftoff is measured from there" {
   plan = Plan { rocket: each(Rocket.all), samples_per_second: each(1, 2, 5), pad_seconds: 0.0 }
   expect from_text(simulated.fly(plan).file).points[0].raw_altitude.abs() <= 1

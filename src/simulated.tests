@@ -171,7 +171,7 @@ pub fn long_log(rows: Int) -> Text {
 
 // The rows are from `start` to the second `end`, and their pressures are rounded to whole pascals.
 pub fn log_of(pascals: fn(F64) -> F64, per_second: Int, start: F64 = -5.0, end: Int = 40) -> Text {
-  first = (start * F64(per_second)).to_int() else panic("a time is finite")
+  first = (start * F64(per_second)).round().to_int() else panic("a time is finite")
   var file = "time_s,pressure_pa\n"
   for row in first..=end * per_second {
     time = F64(row) / F64(per_second)
