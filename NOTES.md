@@ -12,7 +12,7 @@
 9. A log whose readable rows are in time order, with or without repeated times, is never refused for its clock.
 10. The same times and pressures give me the same spreadsheet, whatever the titles, units, separator and lines above the table.
 11. If my log's heights are 0 on the pad, each raw altitude up to 30 km is the log's own height, to within 0.02 m.
-12. A log that was accepted before uploads had columns and units, and that's sent without those fields, gets the same flight, unless a row has the extra empty cell, or its raw altitudes don't agree with the descent that it had.
+12. A log that was accepted before uploads had columns and units, and that's sent without those fields, gets the same flight, unless a row has the extra empty cell, its raw altitudes don't agree with the descent that it had, or it gets `unclear_pad`.
 13. A time that I'm shown is never more than 0.005 s from the sample's own.
 14. How times are shown never changes my flight's JSON, or any altitude, velocity, mark or note in its spreadsheet.
 15. My descent is never confirmed by N rows across which my raw altitude rose.
@@ -27,7 +27,7 @@
 - The spreadsheet and the page show times with two decimals, also for flights that are already saved. A tie goes away from zero, and zero has no minus sign. For rule 4, a row that would get the same time as the row before or after it has its own time instead, with two to six decimals. The page always rounds.
 - The pad's pressure is the median of the log's first quarter second. A slow log's first three readings all count, if the third is within 25 Pa of either of the others. Altitudes follow the standard atmosphere from the site's elevation, with no correction for the day's temperature.
 - A log is refused if it has fewer than two accepted samples, or if its pad's pressure is over 15% from the standard for the elevation, as it is in the wrong units. For heights, the test is instead whether the pad's reading is over 30 m from 0.
-- If a log could be refused for several reasons, the first of these is given: its header, too many rows, a restart of its clock, and its pad's pressure or height.
+- If a log could be refused for several reasons, the first of these is given: its header, too many rows, a restart of its clock, its pad's pressure or height, and first readings that disagree. A log with only two accepted samples never gets `unclear_pad`.
 - A spike is large if a run of too-fast changes ever takes the pressure 100 Pa from where it began. It then also covers the half second on each side of every change in the run, whose time is that of the sample that it leads to. The first sample is flagged if the change to the second is too fast.
 - A spike ends a descent count, and doesn't just pause it.
 - The Mach lockout covers the 5 s after a filtered velocity of 200 m/s or more, since a transonic error can be too slow to be flagged. No descent counts in it.

@@ -53,7 +53,11 @@ Digits alone are a number, and a title is one line of up to 100 characters. The 
 - Times and readings are converted before they're rounded or checked. An atm is 101,325 Pa, and a foot is 0.3048 m. Replies and spreadsheets are always in seconds and meters.
 - A height is above the pad, and not above sea level. It stands for the standard atmosphere's pressure at the site's elevation plus that height, and is then treated like any pressure. If the pad's reading is over 30 m from 0, the upload gets 422 `wrong_pad_height`.
 
-A log has to start on the pad, and may have 500,000 rows and 32 MiB. Every altitude is measured from its first few readings. One bad reading among those is outvoted, but two can shift the whole flight.
+A log has to start on the pad, and may have 500,000 rows and 32 MiB. Every altitude is measured from the pad's reading, which is the median of its first few. One bad reading among three or more on the pad is outvoted, but two can shift the whole flight.
+
+**A slow log whose first readings disagree is refused,** with 422 `unclear_pad`, since it can't show which is right. That's when its first two accepted readings are over 100 Pa apart, and its third is both over a quarter second after the first and over 25 Pa from each of them. Heights go by the pressures that they stand for. Upload a log with more rows on the pad. The rule has limits:
+- A good slow log with only one row on the pad may be refused too. Adding a copy of that row above it, with an earlier time, gets it accepted.
+- With only two rows on the pad, a reading that's wrong by up to 100 Pa can still shift the flight, by about 8 m. So can a worse one that's within 25 Pa of the third, by the third's height.
 
 One corrupt time that jumps ahead is skipped, but two in a row are accepted. After times of 1, 2, 9998 and 9999, the rows at 3, 4 and 5 are skipped instead, which can cost the flight its apogee. The reply counts the skipped rows, and lists the first 20. If that happens, remove the corrupt rows, which come just before the first of those, and upload the log again.
 
@@ -88,7 +92,7 @@ A row of the spreadsheet is *trusted* unless it's noted `spike` or `mach lockout
 3. The apogee is the highest row before that one, trusted or not, or the earliest of those that tie.
 
 A log can't always show which rise was the flight, so the rule has limits:
-- The velocity can still read negative in a climb, as after a spike, after a draggy rocket's burnout, or while a logger repeats a reading. The raw altitudes only keep those rows from confirming a descent.
+- The velocity can still read negative in a climb, as after a spike, after burnout in a rocket with a lot of drag, or while a logger repeats a reading. The raw altitudes only keep those rows from confirming a descent.
 - Noise can still pass for a fall. If the velocity reads negative in a climb, and noise puts the last of the N rows below the first, the apogee comes early. Be wary of one that's below `highest_altitude_m`.
 - A gust, a bad reading or a walk uphill before liftoff is ignored if its filtered altitude stays under a third of the highest trusted row's, or under the launch altitude. A higher one can be taken for the flight.
 - If the log ends on the way up, only the trusted part of the climb counts, and a fast climb may have none. Then even a 25 m gust on the pad can be the apogee. Be wary of an apogee that's far below `highest_altitude_m`, and delete such a flight, since its log doesn't hold the real one.
@@ -109,7 +113,8 @@ Reading a log, where a row is *readable* if it has the table's cells, with a tim
 - Once the table is found, a log is refused, and each row is kept or skipped, exactly by the rules above and in NOTES.md.
 - A log is never accepted if its clock restarts by the ten-row rule above. One whose readable rows never go back in time is never refused for its clock, even if times repeat.
 - If a table is within the row limit, and has at least two readable rows, each later than the last, all of those are kept. In any log that's accepted, a readable row is kept if it's later than all of those before it, and no later than the next.
-- After that, a log is refused only for the median of its first readings: if that's over 15% from the standard pressure for the elevation or, in a log of heights, over 30 m from 0. It isn't proved that this median is really the pad's reading.
+- After that, a log is refused only for its first readings: if their median is over 15% from the standard pressure for the elevation or, in a log of heights, over 30 m from 0, or else if they disagree by the rule for `unclear_pad`.
+- In an accepted log of three or more samples, no one reading puts that median over 100 Pa beyond all of the other first readings. It isn't proved that the median is really the pad's reading, and measuring the altitudes from it is only tested.
 - Only tested: which separator is tried first, which spellings are the same title, which column a number names, and splitting a row that has quotes or isn't plain ASCII. So are turning a cell into a number, converting its unit, the standard atmosphere, and a refusal's status, message and line.
 
 Reconstructing a flight, which has a *point* of altitudes and velocity for each row of its spreadsheet:
@@ -151,7 +156,7 @@ Who may do what, on every route, including any that's added later:
 - That a log of heights whose first three rows read 0 has those heights as its raw altitudes, to within 0.02 m, up to 30 km above any site.
 - That a log with the usual header keeps the rows that it had before there were columns and units, and that older flights show the defaults.
 - That a byte that isn't text makes a time or a pressure unreadable. Every such byte is tried at each place in both.
-- That one bad reading among a log's first three on the pad doesn't shift its altitudes.
+- That one bad reading among a log's first three on the pad doesn't shift its altitudes. With only two rows there, it gets the log refused or shifts it by under 9 m, unless it matches the third.
 - That a sensor fault's high rows are all noted. That's tried with a sensor that sticks at any pressure for up to 3 s.
 - That a flight of 500,000 rows downloads whole: eight at a time from the built server, and with a 25th of the CPU time in a simulation.
 - That a stranger can't tell that a flight exists, even from a refusal, and that a member can delete their own.

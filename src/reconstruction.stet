@@ -19,6 +19,9 @@ pub data Reconstruction { points: List<Point>, apogee: Apogee? }
 // No weather could give the pad this pressure. The log is probably in other units.
 pub data WrongPadPressure { measured: Int, expected: Int }
 
+// The log's first two readings disagree, and no third shows which of them is the pad's.
+pub data UnclearPad {}
+
 // The log's heights aren't measured from the pad. They may be from sea level.
 pub data WrongPadHeight { meters: Int }
 
@@ -47,14 +50,20 @@ fn standard_pressure(elevation: Elevation, meters: F64) -> Pascals {
 pub fn reconstruct(log: FlightLog, elevation: Elevation, tuning: Tuning) -> Reconstruction {
   // The readings on the pad decide whether a log is accepted, and nothing later can spoil it.
   claim if every sample in pad_samples(log.samples) { suits(elevation, sample.pressure) } {
-    succeeds
+    succeeds or starts_unclear(log.samples)
   }
 
   claim if every sample in pad_samples(log.samples) { not suits(elevation, sample.pressure) } {
     fails
   }
 
-  claim succeeds == suits(elevation, pad_pressure(log.samples))
+  claim if not suits(elevation, pad_pressure(log.samples)) {
+    fails WrongPadPressure
+  } else if starts_unclear(log.samples) {
+    fails UnclearPad
+  } else {
+    succeeds
+  }
 
   // No one reading can put the pad over 100 Pa beyond all of the other first readings.
   claim if succeeds and log.samples.size >= 3 {
@@ -101,6 +110,11 @@ pub fn reconstruct(log: FlightLog, elevation: Elevation, tuning: Tuning) -> Reco
   }
 
   raw = raw_altitudes(log.samples, elevation)
+  if is_pad_unclear(log.samples) { fail UnclearPad {} }
+  prove if log.samples.size >= 3 { is_borne_out(pad_pressure(log.samples), log.samples) } by {
+    median_is_borne_out(log.samples, pad_pressure(log.samples))
+  }
+
   points = track(log.samples, raw, elevation, tuning.max_pressure_rate)
   found = apogee.find(points, tuning.descent_samples, tuning.launch_altitude)
   prove every last in 0..points.size {
@@ -124,6 +138,13 @@ spec fn pad_samples(samples: [Sample]) -> [Sample] {
 
 spec fn starts_level(samples: [Sample]) -> Bool {
   samples.size >= 3 and any i in 0..2 { -25 <= samples[2].pressure - samples[i].pressure <= 25 }
+}
+
+spec fn starts_unclear(samples: [Sample]) -> Bool {
+  samples.size >= 3
+    and not -100 <= samples[1].pressure - samples[0].pressure <= 100
+    and samples[2].time - samples[0].time > 0.25
+    and not starts_level(samples)
 }
 
 // Among the first three samples and the first quarter second, two read at least as high as `pad`,
@@ -255,6 +276,15 @@ fn last_time_on_pad(samples: [Sample]) -> Seconds {
   if is_level { max(usual, third.time) } else { usual }
 }
 
+// The first two readings may be this far apart, about 8 m, without a third to choose between them.
+const max_pad_disagreement: Pascals = 100
+
+fn is_pad_unclear(samples: [Sample]) -> Bool {
+  [first, second, third, ..] = samples else return false
+  (second.pressure - first.pressure).abs() > max_pad_disagreement
+    and third.time > last_time_on_pad(samples)
+}
+
 // It's a median, so that a sensor's bad first reading doesn't shift the whole flight.
 fn pad_pressure(samples: [Sample]) -> Pressure {
   proved require samples.size > 0
@@ -294,6 +324,31 @@ fn whole(value: F64) -> Int {
 
 fn rounded<D: Decimal>(value: F64) -> D {
   D.from_float(value, :half_even) else panic("the filter is stable, and its inputs are bounded")
+}
+
+proof fn median_is_borne_out(samples: [Sample], pad: Pressure) {
+  spec first = pad_samples(samples)
+
+  require flight_log.is_in_time_order(samples), samples.size >= 3, not starts_unclear(samples)
+  require any sample in first { sample.pressure == pad }
+  require 2 * first.count(sample => sample.pressure < pad) <= first.size
+  require 2 * first.count(sample => sample.pressure > pad) <= first.size
+
+  claim is_borne_out(pad, samples)
+
+  early = samples.filter(sample => sample.time <= max(samples[0].time + 0.25, samples[2].time))
+  prove early[..3] == samples[..3]
+  if starts_level(samples) or samples[2].time - samples[0].time <= 0.25 {
+    prove early == first
+    prove early.count(sample => sample.pressure >= pad - 100)
+      >= early.size - early.count(sample => sample.pressure < pad)
+    prove early.count(sample => sample.pressure <= pad + 100)
+      >= early.size - early.count(sample => sample.pressure > pad)
+  } else {
+    prove pad == samples[0].pressure or pad == samples[1].pressure
+    prove early[..2].count(sample => sample.pressure >= pad - 100) == 2
+    prove early[..2].count(sample => sample.pressure <= pad + 100) == 2
+  }
 }
 
 proof fn calm_descent_counts(points: [Point], samples: [Sample], last: Int, tuning: Tuning) {

@@ -211,9 +211,38 @@ test "a bad reading on a short wait gets a log refused, or barely shifts it" (
   }
 }
 
-test "a slow log that starts at liftoff is measured from there" {
+test "a slow log that starts at liftoff is measured from there, but may need that row twice" {
   plan = Plan { rocket: each(Rocket.all), samples_per_second: each(1, 2, 5), pad_seconds: 0.0 }
-  expect from_text(simulated.fly(plan).file).points[0].raw_altitude.abs() <= 1
+  var file = simulated.fly(plan).file
+  [first, second, ..] = flight_log.read(file).samples else panic("a log has two samples")
+  if first.pressure - second.pressure > 100 {
+    expect from_text(file) fails UnclearPad {}
+    file = file.replace("pressure_pa\n", "pressure_pa\n-1,{first.pressure}\n")
+  }
+
+  expect from_text(file).points[0].raw_altitude.abs() <= 1
+}
+
+test "the pad is unclear only if the first two readings are apart, and the third is late and apart" {
+  start = "time_s,pressure_pa\n0,101000\n0.1,"
+  for rest in [
+    "101100.001\n0.250001,100974.999",
+    "100899.999\n1,100925",
+    "101101\n1,101126.001",
+  ] {
+    expect from_text("{start}{rest}") fails UnclearPad {}
+  }
+
+  for rest in [
+    "101100\n1,90000",
+    "100900\n1,90000",
+    "101200\n0.25,90000",
+    "101200\n1,100975",
+    "101200\n1,101225",
+    "101200",
+  ] {
+    expect from_text("{start}{rest}").points.size == rest.lines().size + 1
+  }
 }
 
 test "a log in hectopascals is refused" {

@@ -15,7 +15,7 @@ import ./apogee { Meters, Point }
 import ./findings { Findings }
 import ./flight_log { Refusal, Skipped }
 import ./flights { Flight }
-import ./reconstruction { Elevation, Reconstruction, Tuning, WrongPadPressure }
+import ./reconstruction { Elevation, Reconstruction, Tuning, UnclearPad, WrongPadPressure }
 import ./layout { Column, Layout, ReadingUnit, TimeUnit }
 
 pub const limits = http.Options {
@@ -99,12 +99,19 @@ fn analyze(file: [u8], launch: Launch, layout: Layout, tuning: Tuning) -> Upload
     }
   }
 
-  flight = reconstruction.reconstruct(log, launch.elevation, tuning) catch wrong {
-    fail error.new(
-      422,
-      "The log starts at {wrong.measured} Pa, but a pad at that elevation is near {wrong.expected} Pa.",
-      code: "wrong_pad_pressure",
-    )
+  flight = reconstruction.reconstruct(log, launch.elevation, tuning) catch refusal {
+    fail match refusal {
+      WrongPadPressure(wrong) => error.new(
+        422,
+        "The log starts at {wrong.measured} Pa, but a pad at that elevation is near {wrong.expected} Pa.",
+        code: "wrong_pad_pressure",
+      )
+      UnclearPad(_) => error.new(
+        422,
+        "The log's first readings disagree, so it doesn't show where the pad is. Upload a log with more rows on the pad.",
+        code: "unclear_pad",
+      )
+    }
   }
 
   Upload { launch, layout, tuning, flight, skipped: log.skipped }
