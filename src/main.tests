@@ -19,7 +19,8 @@ import ./flight_log
 import ./reconstruction
 import ./simulated {
   Disturbance, Plan, Spike, bench_run, clean_log, disturbed_log, flight_run, high_flight, log_of,
-  log_with_leak, low_flight, usual_pressure, with_fault, with_reading, with_zero_times,
+  log_of_heights, log_with_leak, low_flight, usual_pressure, with_fault, with_reading,
+  with_zero_times,
 }
 
 with scenarios
@@ -623,6 +624,36 @@ test "a wrong pressure or height on the pad is reported ahead of readings that d
   )
   with_server(() => {
     expect upload(admin(), entry_in(unit, log)).text_at("code") == code
+  })
+}
+
+// ## Heights that start at 0
+
+test "a log of heights that starts at liftoff keeps its own heights" {
+  (per_second, first) = each((10, [0.0, 0.5, 2.0, 4.5]), (1, [0.0, 50.0, 145.0, 230.0]))
+  with_server(() => {
+    reply = upload(admin(), entry_in("m", log_of_heights(high_flight, per_second, start: 0)))
+    expect has_apogee(reply, 550.0)
+    expect sheet_of(admin(), reply)[..4].map(row => row.raw_altitude_m) == first
+  })
+}
+
+test "heights that don't start at 0 are measured from the pad's reading" {
+  log = log_of_heights(time => high_flight(time) + 12.0, per_second: 10, start: -60)
+  with_server(() => {
+    expect has_apogee(upload(admin(), entry_in("m", log)), 550.15)
+  })
+}
+
+test "a first height of 0 doesn't excuse heights from sea level" {
+  log = log_of_heights(
+    time => if time == -60.0 { 0.0 } else { high_flight(time) + 1_190.0 },
+    per_second: 10,
+    start: -60,
+  )
+  with_server(() => {
+    reply = upload(admin(), entry_in("m", log))
+    expect reply.status() == 422 and reply.text_at("code") == "wrong_pad_height"
   })
 }
 

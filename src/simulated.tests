@@ -183,6 +183,17 @@ pub fn log_of(pascals: fn(F64) -> F64, per_second: Int, start: F64 = -5.0, end: 
 
 pub fn usual_pressure(time: F64) -> F64 { air_pressure(high_flight(time)) }
 
+// Likewise, with heights in meters to two decimals, up to 60 s.
+pub fn log_of_heights(meters: fn(F64) -> F64, per_second: Int, start: Int) -> Text {
+  var file = "t,h\n"
+  for row in start * per_second..=60 * per_second {
+    time = F64(row) / F64(per_second)
+    file.add("{time},{meters(time).to_fixed(2)}\n")
+  }
+
+  file
+}
+
 // A separation charge leaks into the altimeter's bay, so the pressure jumps up and then fades.
 pub fn log_with_leak(per_second: Int, at: F64, pascals: F64 = 2_000.0) -> Text {
   log_of(
