@@ -267,20 +267,24 @@ test "any log that starts on the pad can be filtered" (
 
 // ## Heights
 
-// The log has a row each second.
-fn of_heights(heights: [F64], elevation: Elevation, in_feet: Bool = false) -> FlightLog {
+fn of_heights(
+  heights: [F64],
+  elevation: Elevation,
+  in_feet: Bool = false,
+  per_second: Int = 1,
+) -> FlightLog {
   var file = ""
-  for time, height in heights { file.add("{time},{height}\n") }
+  for i, height in heights { file.add("{F64(i) / F64(per_second)},{height}\n") }
   reading_unit: layout.ReadingUnit = if in_feet { :ft } else { :m }
   flight_log.read(file, Layout { time_column: "1", reading_column: "2", reading_unit }, elevation)
 }
 
-fn expect_own_heights(meters: [F64], elevation: Elevation, in_feet: Bool) {
-  heights = [0.0, 0.0, 0.0] + meters
+fn expect_own_heights(heights: [F64], elevation: Elevation, in_feet: Bool, per_second: Int = 1) {
   log = of_heights(
     heights.map(height => if in_feet { height / 0.3048 } else { height }),
     elevation,
     in_feet,
+    per_second,
   )
   check_pad_height(log, elevation)
   points = reconstruct(log, elevation, Tuning {}).points
@@ -290,12 +294,28 @@ fn expect_own_heights(meters: [F64], elevation: Elevation, in_feet: Bool) {
 
 type Millimeters = Int where -500_000 <= it <= 30_000_000
 
+fn in_meters(heights: [Millimeters]) -> List<F64> { heights.map(height => F64(height) / 1_000.0) }
+
 test "a raw altitude is the log's own height, if the pad's is 0" (
   heights: List<Millimeters>,
   elevation: Elevation,
   in_feet: Bool,
 ) {
-  expect_own_heights(heights.map(height => F64(height) / 1_000.0), elevation, in_feet)
+  expect_own_heights([0.0, 0.0, 0.0] + in_meters(heights), elevation, in_feet)
+}
+
+// The first readings are low enough for `check_pad_height`, and they're otherwise unrelated.
+type NearPad = Int where -29_999 <= it <= 29_999
+
+test "a raw altitude is the log's own height, if the first is 0, whatever comes next" (
+  next: [NearPad; 5],
+  later: List<Millimeters>,
+  per_second: SamplesPerSecond,
+  elevation: Elevation,
+  in_feet: Bool,
+) {
+  heights = [0.0] + next.map(height => F64(height) / 1_000.0) + in_meters(later)
+  expect_own_heights(heights, elevation, in_feet, per_second)
 }
 
 // A thousandth of a pascal is the most height at the top.
@@ -304,7 +324,7 @@ test "that holds where the atmosphere's layers meet, and at 30 km above the high
   altitude =
     each(11_000.0, 20_000.0, min(32_000.0, F64(elevation) + 30_000.0), F64(elevation) + 29_999.0)
   heights = List.filled_by(2_000, i => altitude - F64(elevation) + F64(i - 1_000) / 1_000.0)
-  expect_own_heights(heights, elevation, each(false, true))
+  expect_own_heights([0.0, 0.0, 0.0] + heights, elevation, each(false, true))
 }
 
 test "the pad may read 30 m from 0, and no more" (elevation: Elevation) {
