@@ -51,11 +51,11 @@ Digits alone are a number, and a title is one line of up to 100 characters. The 
 - A row may have one cell too many, if its last is empty.
 - With semicolons, a decimal point may be a comma. **Thousands separators aren't supported,** so remove them first: between semicolons, `1,804` and `1.804` are both read as less than 2.
 - Times and readings are converted before they're rounded or checked. An atm is 101,325 Pa, and a foot is 0.3048 m. Replies and spreadsheets are always in seconds and meters.
-- A height is above the pad, and not above sea level. It stands for the standard atmosphere's pressure at the site's elevation plus that height, and is then treated like any pressure. If the pad's reading is over 30 m from 0, the upload gets 422 `wrong_pad_height`.
+- A height is above the pad, and not above sea level. It stands for the standard atmosphere's pressure at the site's elevation plus that height, and is then treated like any pressure. If the pad's reading is over 30 m from 0, the upload gets 422 `wrong_pad_height`, even if the first height is 0.
 
-A log has to start on the pad, and may have 500,000 rows and 32 MiB. Every altitude is measured from the pad's reading, which is the median of its first few. One bad reading among three or more on the pad is outvoted, but two can shift the whole flight.
+A log has to start on the pad, and may have 500,000 rows and 32 MiB. If its first accepted height is 0, every altitude is measured from that reading, so the log keeps its own heights. In any other log, they're measured from the pad's reading, which is the median of the first few. One bad reading among three or more on the pad is outvoted, but two can shift the whole flight. **A log of pressures that starts at liftoff can read a few meters low,** since some of those readings are from the air.
 
-**A slow log whose first readings disagree is refused,** with 422 `unclear_pad`, since it can't show which is right. That's when its first two accepted readings are over 100 Pa apart, and its third is both over a quarter second after the first and over 25 Pa from each of them. Heights go by the pressures that they stand for. Upload a log with more rows on the pad. The rule has limits:
+**A slow log whose first readings disagree is refused,** with 422 `unclear_pad`, since it can't show which is right. That's when its first two accepted readings are over 100 Pa apart, and its third is both over a quarter second after the first and over 25 Pa from each of them. Heights go by the pressures that they stand for, but a log whose first accepted height is 0 is never refused for this. Upload a log with more rows on the pad. The rule has limits:
 - A good slow log with only one row on the pad may be refused too. Adding a copy of that row above it, with an earlier time, gets it accepted.
 - With only two rows on the pad, a reading that's wrong by up to 100 Pa can still shift the flight, by about 8 m. So can a worse one that's within 25 Pa of the third, by the third's height.
 
@@ -114,7 +114,7 @@ Reading a log, where a row is *readable* if it has the table's cells, with a tim
 - A log is never accepted if its clock restarts by the ten-row rule above. One whose readable rows never go back in time is never refused for its clock, even if times repeat.
 - If a table is within the row limit, and has at least two readable rows, each later than the last, all of those are kept. In any log that's accepted, a readable row is kept if it's later than all of those before it, and no later than the next.
 - After that, a log is refused only for its first readings: if their median is over 15% from the standard pressure for the elevation or, in a log of heights, over 30 m from 0, or else if they disagree by the rule for `unclear_pad`.
-- In an accepted log of three or more samples, no one reading puts that median over 100 Pa beyond all of the other first readings. It isn't proved that the median is really the pad's reading, and measuring the altitudes from it is only tested.
+- A log whose first accepted height is 0 never gets `unclear_pad`, and that reading is taken for the pad. In any other, the median is, and if there are three or more samples, no one reading puts it over 100 Pa beyond all of the other first readings. It isn't proved that the rocket was really on the pad then. Telling that a height is 0, and measuring the altitudes from the pad, are only tested.
 - Only tested: which separator is tried first, which spellings are the same title, which column a number names, and splitting a row that has quotes or isn't plain ASCII. So are turning a cell into a number, converting its unit, the standard atmosphere, and a refusal's status, message and line.
 
 Reconstructing a flight, which has a *point* of altitudes and velocity for each row of its spreadsheet:
@@ -153,7 +153,7 @@ Who may do what, on every route, including any that's added later:
 - That the altitudes and velocities are right. Simulated flights from 23 m to 32 km, with 3 Pa of noise, spikes and ejection charges of a tenth of a second, get their apogee to within 1.5 m plus 0.1%. So do those with gaps in the log that end a second before apogee, at 20 and 200 samples a second. Flights after bad readings, gusts and walks uphill or downhill get theirs to within 1 m. No real altimeter's log has been tried.
 - That no descent is confirmed on the way up in a log with no noise, whether its barometer is slow, its rocket has a lot of drag, or a charge leaks into its bay.
 - That the same times and pressures give the same samples in every unit, ties included, and with each separator and any lines above the table.
-- That a log of heights whose first three rows read 0 has those heights as its raw altitudes, to within 0.02 m, up to 30 km above any site.
+- That a log whose first height is 0 has its own heights as its raw altitudes, to within 0.02 m, up to 30 km above any site.
 - That a log with the usual header keeps the rows that it had before there were columns and units, and that older flights show the defaults.
 - That a byte that isn't text makes a time or a pressure unreadable. Every such byte is tried at each place in both.
 - That one bad reading among a log's first three on the pad doesn't shift its altitudes. With only two rows there, it gets the log refused or shifts it by under 9 m, unless it matches the third.

@@ -25,7 +25,11 @@ pub data Skipped { line: Int, reason: SkipReason }
 pub Skipped is Json
 
 // Each row of the table is in one of the two lists.
-pub type FlightLog { pub readonly samples: List<Sample>, pub readonly skipped: List<Skipped> }
+pub type FlightLog {
+  pub readonly samples: List<Sample>,
+  pub readonly skipped: List<Skipped>,
+  pub readonly is_of_heights: Bool,
+}
   claim @samples.size >= 2
   claim is_in_time_order(@samples)
 
@@ -129,6 +133,8 @@ pub fn read(
     fails :no_header
   }
 
+  claim if succeeds { result.is_of_heights == layout.reading_unit.is_height }
+
   // A row whose time is in its place is never lost, however bad the other rows are.
   claim if succeeds and found is some(Table { columns, start }) {
     readable = samples_on(lines[start..], columns, units)
@@ -193,7 +199,7 @@ pub fn read(
     keeps_sample_in_place(given, at, given.size)
   }
 
-  accept_in_order(readings, skipped)
+  accept_in_order(readings, skipped, layout.reading_unit.is_height)
 }
 
 type Parsed = sample(Sample) | skip(SkipReason)
@@ -271,7 +277,11 @@ fn rounded<D: Decimal>(number: F64) -> D {
 }
 
 // Rows aren't sorted, since that would shuffle two flights together if the clock had restarted.
-fn accept_in_order(readings: [Reading], take skipped: List<Skipped>) -> FlightLog {
+fn accept_in_order(
+  readings: [Reading],
+  take skipped: List<Skipped>,
+  is_of_heights: Bool,
+) -> FlightLog {
   spec given = readings.map(reading => reading.sample)
   claim if restarts_before(given, given.size) {
     fails :clock_restarted(_)
@@ -283,6 +293,7 @@ fn accept_in_order(readings: [Reading], take skipped: List<Skipped>) -> FlightLo
 
   claim if succeeds {
     result.samples.size + result.skipped.size == readings.size + (old skipped).size
+      and result.is_of_heights == is_of_heights
   }
 
   var samples = List<Sample>()
@@ -318,7 +329,7 @@ fn accept_in_order(readings: [Reading], take skipped: List<Skipped>) -> FlightLo
 
   if samples.size < 2 { fail Refusal.too_few_samples }
   skipped.sort_by_int(row => row.line)
-  FlightLog { samples, skipped }
+  FlightLog { samples, skipped, is_of_heights }
 }
 
 // A time that jumps ahead of the next row's is refused too, if the next row would fit without it.

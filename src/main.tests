@@ -638,6 +638,14 @@ test "a log of heights that starts at liftoff keeps its own heights" {
   })
 }
 
+test "it's the first height that's accepted that has to be 0" {
+  with_server(() => {
+    reply = upload(admin(), entry_in("ft", "-1,999999\n0,-0.0\n1,100\n2,300"))
+    expect sheet_of(admin(), reply).map(row => row.raw_altitude_m) == [0.0, 30.48, 91.44]
+    expect upload(admin(), entry_in("ft", "9,0\n0,0.01\n1,100\n2,300")).contains("unclear_pad")
+  })
+}
+
 test "heights that don't start at 0 are measured from the pad's reading" {
   log = log_of_heights(time => high_flight(time) + 12.0, per_second: 10, start: -60)
   with_server(() => {

@@ -59,15 +59,10 @@ pub fn reconstruct(log: FlightLog, elevation: Elevation, tuning: Tuning) -> Reco
 
   claim if not suits(elevation, pad_pressure(log.samples)) {
     fails WrongPadPressure
-  } else if starts_unclear(log.samples) {
+  } else if starts_unclear(log.samples) and not starts_at_zero_height(log, elevation) {
     fails UnclearPad
   } else {
     succeeds
-  }
-
-  // No one reading can put the pad over 100 Pa beyond all of the other first readings.
-  claim if succeeds and log.samples.size >= 3 {
-    is_borne_out(pad_pressure(log.samples), log.samples)
   }
 
   // There's exactly one point for each sample, in strictly increasing time order.
@@ -109,12 +104,7 @@ pub fn reconstruct(log: FlightLog, elevation: Elevation, tuning: Tuning) -> Reco
     }
   }
 
-  raw = raw_altitudes(log.samples, elevation)
-  if is_pad_unclear(log.samples) { fail UnclearPad {} }
-  prove if log.samples.size >= 3 { is_borne_out(pad_pressure(log.samples), log.samples) } by {
-    median_is_borne_out(log.samples, pad_pressure(log.samples))
-  }
-
+  raw = raw_altitudes(log.samples, find_pad(log, elevation), elevation)
   points = track(log.samples, raw, elevation, tuning.max_pressure_rate)
   found = apogee.find(points, tuning.descent_samples, tuning.launch_altitude)
   prove every last in 0..points.size {
@@ -247,15 +237,42 @@ fn track(samples: [Sample], raw: [F64], elevation: Elevation, limit: RateLimit) 
 
 // Returns altitudes above sea level. The day's weather is taken out, by scaling the pressures so
 // that the pad reads as its known elevation.
-fn raw_altitudes(samples: [Sample], elevation: Elevation) -> List<F64> {
-  proved require samples.size > 0
+fn raw_altitudes(samples: [Sample], pad: Pressure, elevation: Elevation) -> List<F64> {
+  expected = atmosphere.pressure_at(F64(elevation))
+  samples.map(sample => atmosphere.altitude_at(F64(sample.pressure) * expected / F64(pad)))
+}
 
-  (measured, expected) = (F64(pad_pressure(samples)), atmosphere.pressure_at(F64(elevation)))
+// Returns the reading that every altitude is measured from.
+fn find_pad(log: FlightLog, elevation: Elevation) -> Pressure {
+  spec is_from_zero = starts_at_zero_height(log, elevation)
+  claim if succeeds {
+    result == if is_from_zero { log.samples[0].pressure } else { pad_pressure(log.samples) }
+  }
+
+  // Unless it's a height of 0, no one reading can put the pad over 100 Pa beyond all of the other
+  // first readings.
+  claim if succeeds and log.samples.size >= 3 and not is_from_zero {
+    is_borne_out(result, log.samples)
+  }
+
+  median = pad_pressure(log.samples)
+  (measured, expected) = (F64(median), atmosphere.pressure_at(F64(elevation)))
   if not 0.85 <= measured / expected <= 1.15 {
     fail WrongPadPressure { measured: whole(measured), expected: whole(expected) }
   }
 
-  samples.map(sample => atmosphere.altitude_at(F64(sample.pressure) * expected / measured))
+  if starts_at_zero_height(log, elevation) { return log.samples[0].pressure }
+  if is_pad_unclear(log.samples) { fail UnclearPad {} }
+  prove if log.samples.size >= 3 { is_borne_out(median, log.samples) } by {
+    median_is_borne_out(log.samples, median)
+  }
+
+  median
+}
+
+// Such an altimeter has found the pad for itself, and its next rows may already be in the air.
+fn starts_at_zero_height(log: FlightLog, elevation: Elevation) -> Bool {
+  log.is_of_heights and log.samples[0].pressure == standard_pressure(elevation, 0.0)
 }
 
 // This is short, because many altimeters keep only a moment from before the launch.
