@@ -1030,21 +1030,25 @@ test "a flight with no descent has no time on the page, and no marked row" {
   })
 }
 
+// Saves a log's points as those of flight 1.
+fn insert_points(log: Str) -> Sql {
+  flight = reconstruction.reconstruct(flight_log.read(log), 0, reconstruction.Tuning {})
+  var rows = List<Sql>()
+  for Point { time, raw_altitude, altitude, velocity, in_spike, in_lockout } in flight.points {
+    rows.push("(1, {time}, {raw_altitude}, {altitude}, {velocity}, {in_spike}, {in_lockout})")
+  }
+
+  "insert into point values {Sql.join(rows, ", ")}"
+}
+
 test "a flight that was saved before times were rounded is shown in hundredths" {
-  flight = reconstruction.reconstruct(flight_log.read(usual_log()), 0, reconstruction.Tuning {})
   findings: Sql = """
     insert into flight (flier_id, motor_class, elevation_m, flown_on, apogee_altitude_m, apogee_time_s,
       confirmed_time_s, highest_altitude_m, accepted_samples, skipped_rows, first_skipped,
       descent_samples, max_pressure_rate, launch_altitude_m)
     values (1, 'C', 0, '2026-09-19', 550.01, 11, 11.9, 550.01, 1201, 0, '[]', 10, 5000, 10)
     """
-  var saved: List<Sql> = [findings]
-  for Point { time, raw_altitude, altitude, velocity, in_spike, in_lockout } in flight.points {
-    saved.push(
-      "insert into point values (1, {time}, {raw_altitude}, {altitude}, {velocity}, {in_spike}, {in_lockout})"
-    )
-  }
-
+  saved = [findings, insert_points(usual_log())]
   test_db.run(main, database.Migrations.steps, inserts: saved, () => {
     expect admin().get("/").contains("550.01 m at 11.00 s")
     expect sheet_text(admin().get("/flights/1"))
@@ -1126,6 +1130,47 @@ test "members search the whole club's flights by motor class, site and date" {
     }
 
     expect anonymous().get("/flights").status() == 401
+  })
+}
+
+fn flights_at(site: Str) -> List<Int> {
+  ids_in(admin().get("/flights?site={site.percent_encode()}"))
+}
+
+test "a search takes the four Turkish i's for one letter, and other accents still count" {
+  with_server(() => {
+    for site in ["İzmir", "Aydın", "Muğla"] { _ = upload(admin(), Entry { site }) }
+    for site in ["izmir", "İZMİR", "IZMIR"] { expect flights_at(site) == [1] }
+    for site in ["AYDIN", "aydin"] { expect flights_at(site) == [2] }
+    expect flights_at("MUĞLA") == [3] and flights_at("mugla") == []
+  })
+}
+
+test "a title matches in Turkish capitals, and other accents still count" {
+  log = usual_log().replace(log_header, "ZAMAN,BASINÇ\n")
+  with_server(() => {
+    expect has_apogee(upload(admin(), Entry { log, layout: columns("zaman", "basınç") }), 550.01)
+    plain = upload(admin(), Entry { log, layout: columns("zaman", "basınc") })
+    expect plain.status() == 422 and plain.text_at("code") == "no_header"
+  })
+}
+
+// The row and the digest are what the server gave this log then.
+test "an older flight at İzmir is found, and keeps its early apogee and its sheet" {
+  flight: Sql = """
+    insert into flight (flier_id, motor_class, site, site_key, elevation_m, flown_on,
+      apogee_altitude_m, apogee_time_s, confirmed_time_s, highest_altitude_m, accepted_samples,
+      skipped_rows, first_skipped, descent_samples, max_pressure_rate, launch_altitude_m)
+    values (1, 'C', 'İzmir', 'i\u{307}zmir', 0, '2026-09-19', 340.27, 4.57, 5.6, 549.56, 4501,
+      0, '[]', 10, 5000, 10)
+    """
+  saved = [flight, insert_points(log_with_leak(per_second: 100, at: 5.0))]
+  test_db.run(main, database.Migrations.steps[..6], inserts: saved, () => {
+    shown = admin().get("/flights/1")
+    expect has_apogee(shown, 340.27) and shown.text_at("site") == "İzmir"
+    expect digest(sheet_text(shown))
+      == "82131cc61f032ef57c7317bdb8e7aecfec7565f872358e3eaf8e7fe20f8bfc4a"
+    expect flights_at("izmir") == [1]
   })
 }
 
