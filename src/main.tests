@@ -7,6 +7,7 @@ import multipart
 import sha256
 import sql
 import tasks
+import unicode
 import server/access_test { Customer }
 import server/db { Schema }
 import server/scenarios {
@@ -16,6 +17,7 @@ import server/test_db
 import server/two_worlds
 import ./apogee { Point }
 import ./flight_log
+import ./layout { title_key }
 import ./reconstruction
 import ./simulated {
   Disturbance, Plan, Spike, bench_run, clean_log, disturbed_log, flight_run, high_flight, log_of,
@@ -1152,6 +1154,59 @@ test "a title matches in Turkish capitals, and other accents still count" {
     expect has_apogee(upload(admin(), Entry { log, layout: columns("zaman", "basınç") }), 550.01)
     plain = upload(admin(), Entry { log, layout: columns("zaman", "basınc") })
     expect plain.status() == 422 and plain.text_at("code") == "no_header"
+  })
+}
+
+// Each list is one letter, in every case, and with its accent typed in more than one way.
+const letters: List<List<Text>> = [
+  ["i", "I", "İ", "ı", "I\u{307}", "i\u{307}"],
+  ["í", "Í", "I\u{301}", "İ\u{301}", "ı\u{301}"],
+  ["į", "Į", "İ\u{328}", "ı\u{328}"],
+  ["z", "Z"],
+  ["ż", "Ż", "z\u{307}"],
+  ["ğ", "Ğ", "G\u{306}"],
+]
+
+// Every word of two letters, in each of its spellings, with a number that's the same for those.
+fn spelled_words() -> List<(Int, Text)> {
+  var words = List<(Int, Text)>()
+  for i, firsts in letters {
+    for j, seconds in letters {
+      for first in firsts {
+        for second in seconds { words.push((i * letters.size + j, first + second)) }
+      }
+    }
+  }
+
+  words
+}
+
+test "two titles or sites are the same just if their letters are, however they're typed" {
+  is_title = each(true, false)
+  keyed = spelled_words().map(((word, spelling)) => {
+    (word, if is_title { title_key(spelling) } else { flights.site_key(spelling) })
+  })
+
+  for (word, key) in keyed {
+    expect keyed.all(((other, other_key)) => (other == word) == (other_key == key))
+  }
+}
+
+// Their keys were made by `unicode.name_key` alone.
+test "older flights are searched by the keys that their sites would get today" {
+  sites = spelled_words().map(((_, spelling)) => spelling) + ["Black Rock", "Straße 5", "서울"]
+  older: Sql = """
+    insert into flight (flier_id, motor_class, site, site_key, elevation_m, flown_on,
+      highest_altitude_m, accepted_samples, skipped_rows, first_skipped, descent_samples,
+      max_pressure_rate, launch_altitude_m)
+    select 1, 'C', site, key, 0, '2026-09-19', 7, 2, 0, '[]', 10, 5000, 10
+    from unnest({sites}::text[], {sites.map(site => unicode.name_key(site))}::text[]) as given (site, key)
+    """
+  test_db.run(main, database.Migrations.steps[..6], inserts: [older], () => {
+    with db.Pool = db.new_pool(), db.Db = test_db.of_scene() {
+      expect db.all<Text>("select site_key from flight order by id")
+        == sites.map(site => flights.site_key(site))
+    }
   })
 }
 
