@@ -19,7 +19,7 @@
 
 ## Other rules
 - If several of the four fields for columns and units are bad, the first in README.md's order is named. Whether the columns go together is checked last. Leading zeros don't change a column's number, one of over 100 digits gets 400, and a title can't have a tab.
-- Titles are compared without regard to case in any alphabet, but accents count. If the first line has the default titles in plain ASCII, between commas, those win over any other spelling of them, for rule 12.
+- Titles are compared without regard to case in any alphabet, but accents count. In titles and sites, `i`, `I`, `İ` and `ı` are one letter, so a dot above an i is never an accent. If the first line has the default titles in plain ASCII, between commas, those win over any other spelling of them, for rule 12.
 - A first line such as `time_s<tab>,<tab>pressure_pa` has both default titles at tabs and at commas. Commas win there, if any row has numbers in both cells that way, for rule 12.
 - A separator at the end of the header, or of the first row if the columns are numbers, adds a cell that every row must then have. A line of nothing but tabs is blank.
 - A row is skipped if it can't be read, as when it has a stray quote, too few cells, or too many apart from one empty one at its end. It's also skipped if it's over 1 MiB, its pressure isn't from 1 to 120,000 Pa, or its time isn't later than the last accepted one. So is a row whose time jumps ahead of the next row's, if that one would fit. Rows that repeat the last accepted time don't count as the next. The first 20 are listed, by line.
@@ -39,7 +39,7 @@
 - Each flight also shows the highest filtered altitude in its whole log, so that a reviewer can see a later climb, such as a second stage's.
 - The settings are the server's, and a flier can't choose them. Changing one doesn't change flights that are already saved.
 - The elevation is from -500 to 6,000 m, and the motor class is 1/8A, 1/4A, 1/2A or A to T, in either case. A flight with no date gets the day of its upload, in UTC.
-- A search for a site matches any part of its name, ignoring case. `from` and `to` include their own days.
+- A search for a site matches any part of its name, ignoring case as titles do. `from` and `to` include their own days.
 - The same log uploaded twice makes two flights, unless the requests share an `idempotency-key`. The repeat then gets 409 `already_done`. So does a different log under a key that its flier has used in the last day, and it isn't saved.
 - Staff admit every member, so there's no quota on a member's flights.
 - A browser keeps its token in a cookie for 30 days. Signing out removes the cookie, and only a new token ends the old one.

@@ -161,4 +161,5 @@ Who may do what, on every route, including any that's added later:
 - That a flight of 500,000 rows downloads whole: eight at a time from the built server, and with a 25th of the CPU time in a simulation.
 - That a stranger can't tell that a flight exists, even from a refusal, and that a member can delete their own.
 - The form's other fields, the values that it starts with, the settings, the saved count and list of skipped rows, and that a retried upload is saved once.
+- That `i`, `I`, `İ` and `ı` are one letter in sites and titles, also for older flights, and that other accents count.
 - Searching, showing a flight with its times in full, and the page.

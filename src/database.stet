@@ -75,5 +75,18 @@ pub Migrations is db.Schema {
           add column reading_unit text not null default 'Pa'
         """,
     ),
+    // Like `names.key`, this turns a dotless ı into an i, and drops any dot above an i.
+    db.step(
+      "merge_turkish_i_in_site_keys",
+      """
+        update flight
+        set site_key = normalize(
+          regexp_replace(
+            normalize(replace(site_key, 'ı', 'i'), nfd),
+            '(?<=i[\u{300}-\u{36f}]*)\u{307}', '', 'g'),
+          nfc)
+        where site_key ~ '[ı\u{307}]'
+        """,
+    ),
   ]
 }

@@ -4,7 +4,6 @@ import format
 import json { Json }
 import sql { Row }
 import time { Date }
-import unicode
 import server/db { Tx }
 import server/http { MaybeStaff, SignedIn }
 import server/row_ids { Id }
@@ -13,6 +12,7 @@ import ./access { Flights }
 import ./apogee { Meters }
 import ./flight_log { Seconds, Skipped }
 import ./layout { Layout }
+import ./names
 
 pub fn add_routes(edit router: http.Router<Text>) {
   router.read("GET /flights/:id", find)
@@ -85,4 +85,4 @@ pub fn parse_motor_class(text: Str) -> Text {
 }
 
 // Two spellings with the same key are the same site.
-pub fn site_key(site: Str) -> Text { unicode.name_key(site) }
+pub fn site_key(site: Str) -> Text { names.key(site) }

@@ -1,7 +1,7 @@
 // What a flier says about their altimeter's file: which columns to read, and their units.
 import json { Json }
 import sql
-import unicode
+import ./names
 
 // A title, or a number from 1, as it was typed.
 pub type Column = Text
@@ -69,6 +69,6 @@ pub fn Layout.has_two_columns(self) -> Bool {
 }
 
 // Two spellings with the same key are the same title.
-pub fn title_key(title: Str) -> Text { unicode.name_key(title) }
+pub fn title_key(title: Str) -> Text { names.key(title) }
 
 fn position(column: Column) -> Size? { Size.of(try column.parse_size_clamped() - 1) }

@@ -152,7 +152,7 @@ def check_largest_own_files():
 
 def check_longest_search():
     """Each line is as long as a row may be, and is split in all three ways."""
-    for cells in [",", "a,", "\t;,", "É\tÉ;É,"]:
+    for cells in [",", "a,", "\t;,", "É\tÉ;É,", "İ\tİ;İ,"]:
         log = (cells * ((1 << 20) // len(cells.encode()) - 50) + "x\n") * 32
         for layout in [{}, dict(time_column="1", reading_column="2")]:
             status, reply = upload(log, **layout)
