@@ -164,10 +164,8 @@ pub proof fn later_faults_are_ignored(
   require apogee.confirmed < min(points.size, faulty.size)
   require every i in 0..apogee.confirmed + 1 { faulty[i] == points[i] }
   require is_higher_only_where_noted(faulty, points), is_higher_only_where_noted(points, faulty)
-
-  spec level = points[apogee.confirmed].raw_altitude
-
-  require rises_from(faulty, apogee.confirmed, level) == rises_from(points, apogee.confirmed, level)
+  require rises_from(faulty, apogee.confirmed, points[apogee.confirmed].raw_altitude)
+    == rises_from(points, apogee.confirmed, points[apogee.confirmed].raw_altitude)
 
   claim find(faulty, needed, launch) == apogee
 
@@ -191,6 +189,7 @@ pub proof fn later_noted_readings_are_ignored(
 
   claim find(faulty, needed, launch) == apogee
 
+  // It's a case of the lemma above, since both logs have the same trusted points.
   later_faults_are_ignored(points, faulty, needed, launch, apogee)
 }
 

@@ -377,5 +377,4 @@ proof fn calm_descent_counts(points: [Point], samples: [Sample], last: Int, tuni
 
   first = last - tuning.descent_samples + 1
   prove every i in first..last + 1 { points[first].time <= points[i].time <= points[last].time }
-  prove every i in first..last + 1 { not spikes.is_locked_out(points, i) }
 }

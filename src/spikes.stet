@@ -108,7 +108,6 @@ fn find_surges(samples: [Sample], limit: RateLimit) -> List<Int> {
     } else if (samples[i].pressure - samples[start].pressure).abs() >= surge_size {
       is_surge = true
       for j in start + 1..i + 1 {
-        invariant every at in surges { at < j }
         invariant every at in 0..j {
           if is_in_surge(samples, limit, at) { surges.has(at) }
         }
