@@ -1,4 +1,5 @@
 # Reviews
+Each describes the program as it was then. Bugs 1 to 5 have since been fixed, and bug 6 is open.
 
 ## 2027-01-07, of ea1ee26
 Three bugs were found. Everything was sent to the running server, on Postgres, with the default settings and an elevation of 0 unless that was the thing being tried.
