@@ -1,30 +1,25 @@
 # Notes
 
 ## Rules that must always hold
-1. My apogee is declared only after the filtered velocity has been negative for N samples in a row, and never before my rocket has reached the launch altitude.
+1. My apogee is declared only after my rocket has reached the launch altitude, and the filtered velocity has then been negative for N samples in a row. None of those is inside a transonic spike, and my raw altitude didn't rise across them.
 2. My apogee's altitude is the highest filtered altitude before that confirmation.
-3. A sample inside a transonic spike never starts or extends a descent count.
-4. If my log was accepted, I can download its spreadsheet, also on a slow or busy machine. It has exactly one row for each accepted sample, in strictly increasing time order, and only the apogee's row is marked.
-5. Only club members see flights, and no other member can remove mine, unless they're staff.
-6. Nothing that happens before liftoff is declared as my apogee, if its filtered altitude stays under a third of the highest among the rows that aren't noted `spike` or `mach lockout`.
-7. Once my descent is confirmed, no later row noted `spike` or `mach lockout` moves my apogee or takes it away, however high it reads. But if my raw altitude is level at the confirmation, its next change is looked for among the other rows, so it can matter which rows are noted.
-8. No flight of mine is saved from rows on both sides of a restart of the clock, as the rule in README.md finds it.
-9. A log whose readable rows are in time order, with or without repeated times, is never refused for its clock.
-10. The same times and pressures give me the same spreadsheet, whatever the titles, units, separator and lines above the table, unless they're given as heights that start at 0.
-11. If my log's first accepted height is 0, or the pad's reading is, each raw altitude up to 30 km is the log's own height, to within 0.02 m.
-12. A log that was accepted before uploads had columns and units, and that's sent without those fields, gets the same flight, unless a row has the extra empty cell, its raw altitudes don't agree with the descent that it had, or it gets `unclear_pad`.
-13. A time that I'm shown is never more than 0.005 s from the sample's own.
-14. How times are shown never changes my flight's JSON, or any altitude, velocity, mark or note in its spreadsheet.
-15. My descent is never confirmed by N rows across which my raw altitude rose.
+3. Nothing that happens before liftoff is declared as my apogee, if its filtered altitude stays under a third of the highest among the rows that aren't noted `spike` or `mach lockout`.
+4. Once my descent is confirmed, no later row noted `spike` or `mach lockout` moves my apogee or takes it away, however high it reads. But if my raw altitude is level at the confirmation, its next change is looked for among the other rows, so it can matter which rows are noted.
+5. No flight of mine is saved from rows on both sides of a restart of the clock, as README.md defines one. A log whose readable rows are in time order, with or without repeated times, is never refused for its clock.
+6. The same times and pressures give me the same spreadsheet, whatever the titles, units, separator and lines above the table, unless they're given as heights that start at 0.
+7. If my log's first accepted height is 0, or the pad's reading is, each raw altitude up to 30 km is the log's own height, to within 0.02 m.
+8. If my log was accepted, I can download its spreadsheet, also on a slow or busy machine. It has exactly one row for each accepted sample, in strictly increasing time order, and only the apogee's row is marked.
+9. A time that I'm shown is never more than 0.005 s from the sample's own.
+10. Only club members see flights, and no other member can remove mine, unless they're staff.
 
 ## Other rules
 - If several of the four fields for columns and units are bad, the first in README.md's order is named. Whether the columns go together is checked last. Leading zeros don't change a column's number, one of over 100 digits gets 400, and a title can't have a tab.
-- Titles are compared without regard to case in any alphabet, but accents count. In titles and sites, `i`, `I`, `İ` and `ı` are one letter, so a dot above an i is never an accent. If the first line has the default titles in plain ASCII, between commas, those win over any other spelling of them, for rule 12.
-- A first line such as `time_s<tab>,<tab>pressure_pa` has both default titles at tabs and at commas. Commas win there, if any row has numbers in both cells that way, for rule 12.
+- Titles are compared without regard to case in any alphabet, but accents count. In titles and sites, `i`, `I`, `İ` and `ı` are one letter, so a dot above an i is never an accent. If the first line has the default titles in plain ASCII, between commas, those win over any other spelling of them.
+- A first line such as `time_s<tab>,<tab>pressure_pa` has both default titles at tabs and at commas. Commas win there, if any row has numbers in both cells that way.
 - A separator at the end of the header, or of the first row if the columns are numbers, adds a cell that every row must then have. A line of nothing but tabs is blank.
 - A row is skipped if it can't be read, as when it has a stray quote, too few cells, or too many apart from one empty one at its end. It's also skipped if it's over 1 MiB, its pressure isn't from 1 to 120,000 Pa, or its time isn't later than the last accepted one. So is a row whose time jumps ahead of the next row's, if that one would fit. Rows that repeat the last accepted time don't count as the next. The first 20 are listed, by line.
 - Times are kept to a microsecond, and aren't shifted. Pressures are kept to a thousandth of a pascal, including those that heights stand for. So a first height counts as 0 if it stands for the same pressure, which takes less than 0.2 mm. Altitudes and velocities are rounded to hundredths before the lockout is judged and apogee is declared.
-- The spreadsheet and the page show times with two decimals, also for flights that are already saved. A tie goes away from zero, and zero has no minus sign. For rule 4, a row that would get the same time as the row before or after it has its own time instead, with two to six decimals. The page always rounds.
+- The spreadsheet and the page show times with two decimals, also for flights that are already saved. A tie goes away from zero, and zero has no minus sign. A row that would get the same time as the row before or after it has its own time instead, with two to six decimals. The page always rounds.
 - The pad's reading is the median of the log's first quarter second. A slow log's first three readings all count, if the third is within 25 Pa of either of the others. Altitudes follow the standard atmosphere from the site's elevation, with no correction for the day's temperature.
 - A log is refused if it has fewer than two accepted samples, or if its pad's pressure is over 15% from the standard for the elevation, as it is in the wrong units. For heights, the test is instead whether the pad's reading is over 30 m from 0.
 - If a log could be refused for several reasons, the first of these is given: its header, too many rows, a restart of its clock, its pad's pressure or height, and first readings that disagree. A log with only two accepted samples never gets `unclear_pad`.
