@@ -20,9 +20,9 @@ import ./flight_log
 import ./layout { title_key }
 import ./reconstruction
 import ./simulated {
-  Disturbance, Plan, Spike, bench_run, clean_log, disturbed_log, flight_run, high_flight, log_of,
-  log_of_heights, log_with_leak, low_flight, usual_pressure, with_fault, with_reading,
-  with_zero_times,
+  Disturbance, Plan, Spike, Timing, bench_run, clean_log, disturbed_log, flight_run, header,
+  log_in_meters, log_of, log_with_leak, low_flight, usual_flight, usual_log, usual_pressure,
+  with_fault, with_reading, with_time,
 }
 
 with scenarios
@@ -236,11 +236,16 @@ test "a sheet has one row for each accepted sample, and no mark if there's no ap
   })
 }
 
+// The usual flight at 100 rows a second. The more rows there are, the longer it waits on the pad.
+fn long_log(rows: Int) -> Text {
+  usual_log(Timing { per_second: 100, from: 60.0 - F64(rows - 1) / 100.0 })
+}
+
 // A scene counts steps for CPU time, so this doesn't depend on the machine that runs it.
 test "the longest flight's sheet downloads whole" {
   set_time_limit(5m)
   with_server(() => {
-    uploaded = upload(admin(), Entry { log: simulated.long_log(500_000) })
+    uploaded = upload(admin(), Entry { log: long_log(500_000) })
     expect is_near(uploaded, "apogee_altitude_m", 550.0, 1.0)
     reply = admin().get("/flights/1/sheet")
     expect reply.status() == 200
@@ -259,7 +264,7 @@ test "members can read a saved flight of any length together, on a slow machine"
   set_time_limit(5m)
   (rows, readers) = each((2, 8), (30_000, 8), (500_000, 1))
   test_db.run(main_on_slow_machine, database.Migrations.steps, () => {
-    _ = upload(admin(), Entry { log: simulated.long_log(rows) })
+    _ = upload(admin(), Entry { log: long_log(rows) })
     for path in ["/", "/flights", "/flights/1"] { expect admin().get(path).status() == 200 }
 
     replies = tasks.map_index(readers, _ => admin().get("/flights/1/sheet"))
@@ -389,28 +394,26 @@ fn upload_expecting_apogee(log: Text, meters: F64, seconds: F64, samples: Int = 
   uploaded
 }
 
-fn usual_log() -> Text { disturbed_log(high_flight, [], end: 60) }
-
-const gust = Disturbance { cause: :bump, size: 25.0, at: -15 }
+const gust = Disturbance { cause: :bump, size: 25.0, at: -15.0 }
 
 test "a bad reading or a gust on the pad isn't taken for the flight" {
-  disturbance = each(Disturbance { cause: :low_reading, size: 400.0, at: -15 }, gust)
+  disturbance = each(Disturbance { cause: :low_reading, size: 400.0, at: -15.0 }, gust)
   with_server(() => {
-    _ = upload_expecting_apogee(disturbed_log(high_flight, [disturbance]), 550.0, 11.0)
+    _ = upload_expecting_apogee(disturbed_log(usual_flight, [disturbance]), 550.0, 11.0)
   })
 }
 
 test "a walk uphill isn't taken for the flight, which is measured from where the log starts" {
-  log = disturbed_log(high_flight, [
-    Disturbance { cause: :carried, size: 15.0, at: -35 },
-    Disturbance { cause: :bump, size: -2.0, at: -20 },
+  log = disturbed_log(usual_flight, [
+    Disturbance { cause: :carried, size: 15.0, at: -35.0 },
+    Disturbance { cause: :bump, size: -2.0, at: -20.0 },
   ])
   with_server(() => { _ = upload_expecting_apogee(log, 565.0, 11.0) })
 }
 
 test "a gust isn't the apogee of a log that ends on the way up" {
   with_server(() => {
-    uploaded = upload(admin(), Entry { log: disturbed_log(high_flight, [gust], end: 6) })
+    uploaded = upload(admin(), Entry { log: disturbed_log(usual_flight, [gust], to: 6.0) })
     expect uploaded.status() == 201 and uploaded.json_at("apogee_altitude_m") == "null"
     rows = sheet_of(admin(), uploaded)
     expect rows.size == 661 and rows.all(row => row.apogee == "")
@@ -418,7 +421,7 @@ test "a gust isn't the apogee of a log that ends on the way up" {
 }
 
 test "a bump on the way down doesn't move the apogee, though it's the highest in the log" {
-  log = disturbed_log(high_flight, [Disturbance { cause: :bump, size: 40.0, at: 14 }])
+  log = disturbed_log(usual_flight, [Disturbance { cause: :bump, size: 40.0, at: 14.0 }])
   with_server(() => {
     uploaded = upload_expecting_apogee(log, 550.0, 11.0)
     expect is_near(uploaded, "highest_altitude_m", 567.0, 1.0)
@@ -426,8 +429,8 @@ test "a bump on the way down doesn't move the apogee, though it's the highest in
 }
 
 test "a sensor fault under the chute doesn't move the apogee, with or without a gust on the pad" {
-  log = disturbed_log(high_flight, [gust].first_items(each(0, 1)), end: 60)
-  faulty = with_fault(log, from: 300, readings: 20, pascals: 30_000)
+  log = disturbed_log(usual_flight, [gust].first_items(each(0, 1)), to: 60.0)
+  faulty = with_fault(log, from: 30.0, to: 31.9, pascals: 30_000)
   with_server(() => {
     uploaded = upload_expecting_apogee(faulty, 550.0, 11.0, samples: 1_201)
     expect is_near(uploaded, "highest_altitude_m", 11_122.0, 1.0)
@@ -435,16 +438,14 @@ test "a sensor fault under the chute doesn't move the apogee, with or without a 
 }
 
 test "a sensor fault in the log's last second doesn't take the apogee away" {
-  log = disturbed_log(high_flight, [], end: 60)
-  faulty = with_fault(log, from: 590, readings: 11, pascals: 30_000)
+  faulty = with_fault(usual_log(), from: 59.0, to: 60.0, pascals: 30_000)
   with_server(() => {
     _ = upload_expecting_apogee(faulty, 550.0, 11.0, samples: 1_201)
   })
 }
 
 test "two corrupt times in a row cost the rest of a log, until they're removed" {
-  log = disturbed_log(high_flight, [], end: 60)
-  corrupt = log.replace("\n2.0,", "\n9998,").replace("\n2.1,", "\n9999,")
+  corrupt = usual_log().replace("\n2,", "\n9998,").replace("\n2.1,", "\n9999,")
   mended = corrupt.lines().filter(line => not line.starts_with("999")).join("\n")
   with_server(() => {
     reply = upload(admin(), Entry { log: corrupt })
@@ -467,14 +468,14 @@ test "a gap in the log after burnout isn't taken for apogee" {
 
 test "a bad first reading doesn't shift a slow log's apogee" {
   flown = simulated.fly(Plan { samples_per_second: 5 })
-  log = simulated.with_reading(flown.file, row: 0, pascals: 103_325)
+  log = with_reading(flown.file, at: 0.0, pascals: 103_325)
   with_server(() => {
     _ = upload_expecting_apogee(log, flown.apogee, flown.apogee_time, samples: flown.rows)
   })
 }
 
 test "one corrupt time costs only its own row, in a log that repeats its times" {
-  log = disturbed_log(high_flight, []).replace("\n2.1,", "\n9999,99520\n2.0,99520\n2.1,")
+  log = usual_log(Timing { to: 30.0 }).replace("\n2.1,", "\n9999,99520\n2.0,99520\n2.1,")
   with_server(() => {
     expect upload_expecting_apogee(log, 550.0, 11.0).int_at("skipped_rows") == 2
   })
@@ -483,7 +484,7 @@ test "one corrupt time costs only its own row, in a log that repeats its times" 
 test "a time or a pressure with a byte that isn't text costs only its own row" {
   // The byte takes the place of a 3 in the pressure, or of the last 0 in the time.
   (start, end) = each(("-30.0,101", "25"), ("-30.", ",101325"))
-  (earlier, later) = usual_log().cut_text("\n-30.0,101325\n")
+  (earlier, later) = usual_log().cut_text("\n-30,101325\n")
   log = concat([earlier, "\n{start}", [0xb0], "{end}\n", later else panic("the row is there")])
   form = multipart.encode([
     :field("motor_class", "C"),
@@ -531,7 +532,11 @@ test "a log that never falls before its top gets its apogee there" {
     1 => (clean_log(200.0, 0.8, 0.04, rows: 50, readings: 50), 75.34, 2.94)
     2 => (clean_log(200.0, 0.8, 0.04, rows: 20, readings: 20), 75.21, 3.05)
     else => (
-      log_of(time => usual_pressure(if 6.0 <= time < 7.0 { 6.0 } else { time }), 100),
+      log_of(time => usual_pressure(if 6.0 <= time < 7.0 { 6.0 } else { time }), Timing {
+        per_second: 100,
+        from: -5.0,
+        to: 40.0,
+      }),
       550.0,
       10.96,
     )
@@ -545,7 +550,12 @@ test "a log that never falls before its top gets its apogee there" {
 
 test "a coarse sensor that reads level at the top keeps its apogee" {
   (per_second, meters, confirmed) = each((10, 548.34, 11.6), (100, 550.48, 10.92))
-  log = log_of(time => (usual_pressure(time) / 100.0).round() * 100.0, per_second)
+  log = log_of(time => (usual_pressure(time) / 100.0).round() * 100.0, Timing {
+    per_second,
+    from: -5.0,
+    to: 40.0,
+  })
+
   with_server(() => {
     reply = upload(admin(), Entry { log })
     expect has_apogee(reply, meters) and has_time(reply, "confirmed_time_s", confirmed)
@@ -566,10 +576,6 @@ test "the usual log's sheet is as it has been, byte for byte" {
 
 // ## A slow log's first readings
 
-fn slow_log(per_second: Int, start: F64) -> Text {
-  log_of(usual_pressure, per_second, start, end: 60)
-}
-
 fn expect_unclear_pad(entry: Entry) {
   (reply, page) = (upload(admin(), entry), send_form(admin(), entry.form(), "/upload"))
   expect reply.status() == 422 and reply.text_at("code") == "unclear_pad"
@@ -579,22 +585,26 @@ fn expect_unclear_pad(entry: Entry) {
 }
 
 test "a slow log is refused if its two readings on the pad disagree" {
-  (per_second, start, row, pascals) =
-    each((1, -1.0, 0, 104_325), (1, -1.0, 0, 98_325), (1, -1.0, 0, 101_426), (4, -0.25, 1, 104_325))
-  log = with_reading(slow_log(per_second, start), row, pascals)
+  (per_second, from, at, pascals) = each(
+    (1, -1.0, -1.0, 104_325),
+    (1, -1.0, -1.0, 98_325),
+    (1, -1.0, -1.0, 101_426),
+    (4, -0.25, 0.0, 104_325),
+  )
+  log = with_reading(usual_log(Timing { per_second, from }), at, pascals)
   with_server(() => expect_unclear_pad(Entry { log }))
 }
 
 test "a slow log is accepted if its first readings are within 100 Pa, or a third outvotes one" {
-  (start, first, meters) =
+  (from, first, meters) =
     each((-1.0, 101_325, 549.99), (-1.0, 101_425, 558.2), (-2.0, 104_325, 549.99))
-  log = with_reading(slow_log(1, start), row: 0, pascals: first)
+  log = with_reading(usual_log(Timing { per_second: 1, from }), at: from, pascals: first)
   with_server(() => { expect has_apogee(upload(admin(), Entry { log }), meters) })
 }
 
 test "a slow log with one row on the pad is refused, until it has an earlier copy of that row" {
-  log = slow_log(1, start: 0.0)
-  mended = log.replace(log_header, "{log_header}{each("-1", "-0.001")},101325\n")
+  log = usual_log(Timing { per_second: 1, from: 0.0 })
+  mended = log.replace(header, "{header}{each("-1", "-0.001")},101325\n")
   with_server(() => {
     expect_unclear_pad(Entry { log })
     expect is_near(upload(admin(), Entry { log: mended }), "apogee_altitude_m", 550.0, 0.1)
@@ -603,7 +613,7 @@ test "a slow log with one row on the pad is refused, until it has an earlier cop
 
 test "a faster log of pressures may start at liftoff" {
   (per_second, meters) = each((5, 550.0), (10, 549.52))
-  log = slow_log(per_second, start: 0.0)
+  log = usual_log(Timing { per_second, from: 0.0 })
   with_server(() => { expect has_apogee(upload(admin(), Entry { log }), meters) })
 }
 
@@ -634,7 +644,8 @@ test "a wrong pressure or height on the pad is reported ahead of readings that d
 test "a log of heights that starts at liftoff keeps its own heights" {
   (per_second, first) = each((10, [0.0, 0.5, 2.0, 4.5]), (1, [0.0, 50.0, 145.0, 230.0]))
   with_server(() => {
-    reply = upload(admin(), entry_in("m", log_of_heights(high_flight, per_second, start: 0)))
+    reply =
+      upload(admin(), entry_in("m", log_in_meters(usual_flight, Timing { per_second, from: 0.0 })))
     expect has_apogee(reply, 550.0)
     expect sheet_of(admin(), reply)[..4].map(row => row.raw_altitude_m) == first
   })
@@ -649,18 +660,14 @@ test "it's the first height that's accepted that has to be 0" {
 }
 
 test "heights that don't start at 0 are measured from the pad's reading" {
-  log = log_of_heights(time => high_flight(time) + 12.0, per_second: 10, start: -60)
+  log = log_in_meters(time => usual_flight(time) + 12.0)
   with_server(() => {
     expect has_apogee(upload(admin(), entry_in("m", log)), 550.15)
   })
 }
 
 test "a first height of 0 doesn't excuse heights from sea level" {
-  log = log_of_heights(
-    time => if time == -60.0 { 0.0 } else { high_flight(time) + 1_190.0 },
-    per_second: 10,
-    start: -60,
-  )
+  log = log_in_meters(time => if time == -60.0 { 0.0 } else { usual_flight(time) + 1_190.0 })
   with_server(() => {
     reply = upload(admin(), entry_in("m", log))
     expect reply.status() == 422 and reply.text_at("code") == "wrong_pad_height"
@@ -668,8 +675,6 @@ test "a first height of 0 doesn't excuse heights from sea level" {
 }
 
 // ## A logger that restarts
-
-const log_header: Str = "time_s,pressure_pa\n"
 
 fn expect_restart(reply: Reply, line: Int) {
   expect reply.status() == 422
@@ -679,21 +684,21 @@ fn expect_restart(reply: Reply, line: Int) {
 }
 
 test "a run on the bench and then a flight is refused, until the first is removed" {
-  (bench, flight) = (bench_run(height: 0.0, end: 60), flight_run(liftoff: 20.0, end: 90))
+  (bench, flight) = (bench_run(height: 0.0, to: 60.0), flight_run(liftoff: 20.0, to: 90.0))
   with_server(() => {
-    reply = upload(admin(), Entry { log: "{log_header}{bench}{flight}" })
+    reply = upload(admin(), Entry { log: "{header}{bench}{flight}" })
     expect_restart(reply, line: 603)
     expect reply.text_at("code") == "clock_restarted"
     expect ids_in(admin().get("/flights")).is_empty()
 
-    again = upload_expecting_apogee("{log_header}{flight}", 550.0, 31.0)
+    again = upload_expecting_apogee("{header}{flight}", 550.0, 31.0)
     expect again.int_at("accepted_samples") == 901
   })
 }
 
 test "the page's form shows where the clock restarted, after a second header" {
-  (bench, flight) = (bench_run(height: 120.0, end: 60), flight_run(liftoff: 300.0, end: 370))
-  entry = Entry { log: "{log_header}{bench}{log_header}{flight}" }
+  (bench, flight) = (bench_run(height: 120.0, to: 60.0), flight_run(liftoff: 300.0, to: 370.0))
+  entry = Entry { log: "{header}{bench}{header}{flight}" }
   with_server(() => {
     page = send_form(admin(), entry.form(), "/upload")
     expect_restart(page, line: 604)
@@ -703,7 +708,7 @@ test "the page's form shows where the clock restarted, after a second header" {
 }
 
 test "ten rows that go back in time are a restart" {
-  log = with_zero_times(usual_log(), from: 200, rows: 10)
+  log = with_time(usual_log(), from: 20.0, to: 20.9, time: 0.0)
   with_server(() => {
     reply = upload(admin(), Entry { log })
     expect_restart(reply, line: 802)
@@ -712,7 +717,7 @@ test "ten rows that go back in time are a restart" {
 }
 
 test "a restart is reported ahead of the pad's pressure" {
-  log = with_zero_times(usual_log(), from: 200, rows: 10)
+  log = with_time(usual_log(), from: 20.0, to: 20.9, time: 0.0)
   with_server(() => expect_restart(upload(admin(), Entry { log, elevation_m: "3900" }), line: 802))
 }
 
@@ -723,19 +728,20 @@ fn upload_usual_flight(log: Text, accepted: Int, skipped: Int) -> Reply {
 }
 
 test "nine rows that go back in time aren't a restart, even twice over" {
-  log = with_zero_times(with_zero_times(usual_log(), from: 200, rows: 9), from: 210, rows: 9)
+  once = with_time(usual_log(), from: 20.0, to: 20.8, time: 0.0)
+  log = with_time(once, from: 21.0, to: 21.8, time: 0.0)
   with_server(() => { _ = upload_usual_flight(log, accepted: 1_183, skipped: 18) })
 }
 
 test "rows that repeat their time aren't a restart" {
-  log = log_header + usual_log().lines()[1..].map(row => "{row}\n".repeat(12)).join("")
+  log = header + usual_log().lines()[1..].map(row => "{row}\n".repeat(12)).join("")
   with_server(() => {
     _ = upload_usual_flight(log, accepted: 1_201, skipped: 13_211)
   })
 }
 
 test "a later run that never passes the flight's last time is skipped" {
-  log = usual_log() + bench_run(height: 0.0, end: 30)
+  log = usual_log() + bench_run(height: 0.0, to: 30.0)
   with_server(() => { _ = upload_usual_flight(log, accepted: 1_201, skipped: 301) })
 }
 
@@ -752,7 +758,7 @@ fn sheet_text(uploaded: Reply) -> Text {
 }
 
 test "columns can be chosen by title or by number" {
-  (longest, rows) = ("é".repeat(100), usual_log().trim_prefix(log_header))
+  (longest, rows) = ("é".repeat(100), usual_log().trim_prefix(header))
   with_server(() => {
     usual = sheet_text(upload(admin(), Entry { log: usual_log() }))
     for layout in [columns(" -1 ", longest), columns("1", " 02 ")] {
@@ -958,10 +964,9 @@ test "a flight that was saved before there were columns and units shows the defa
 
 // The usual log with its times in microseconds, and this many added to each.
 fn shifted_entry(added: Int) -> Entry {
-  var log = "{log_header}"
-  for i, row in usual_log().lines()[1..] {
-    log.add("{(i - 600) * 100_000 + added},{row.cut(',').1 else panic("a row has two cells")}\n")
-  }
+  log = header + simulated.rows_of(time => {
+    "{(time * 1_000_000.0 + F64(added)).to_fixed(0)},{usual_pressure(time).to_fixed(0)}"
+  })
 
   Entry { log, layout: [("time_unit", "us")] }
 }
@@ -1026,7 +1031,7 @@ test "a sheet rounds times since 1970" {
 
 test "a flight with no descent has no time on the page, and no marked row" {
   with_server(() => {
-    sheet = sheet_text(upload(admin(), Entry { log: disturbed_log(high_flight, [], end: 6) }))
+    sheet = sheet_text(upload(admin(), Entry { log: usual_log(Timing { to: 6.0 }) }))
     expect times_in(sheet).size == 661 and times_in(sheet)[660] == "6.00"
     expect not sheet.contains("APOGEE") and admin().get("/").contains("No descent was confirmed")
   })
@@ -1076,7 +1081,7 @@ test "a fast log's rows keep their own times, so that they increase and one is t
 
 // It's read in several batches, and the rows at its start move the pairs across their joins.
 test "in a long sheet, just the rows that would share a hundredth keep their own times" {
-  var log = "{log_header}", expected = List<Text>()
+  var log = "{header}", expected = List<Text>()
   for second in 1_000 - each(0..3)..3_000 {
     log.add("{second}.003,101325\n")
     expected.push("{second}.00")
@@ -1149,7 +1154,7 @@ test "a search takes the four Turkish i's for one letter, and other accents stil
 }
 
 test "a title matches in Turkish capitals, and other accents still count" {
-  log = usual_log().replace(log_header, "ZAMAN,BASINÇ\n")
+  log = usual_log().replace(header, "ZAMAN,BASINÇ\n")
   with_server(() => {
     expect has_apogee(upload(admin(), Entry { log, layout: columns("zaman", "basınç") }), 550.01)
     plain = upload(admin(), Entry { log, layout: columns("zaman", "basınc") })

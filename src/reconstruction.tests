@@ -1,6 +1,7 @@
 import ./layout { Layout }
 import ./simulated {
-  Cause, Disturbance, Flown, Plan, Rocket, Shape, Spike, disturbed_log, high_flight, low_flight,
+  Cause, Disturbance, Flown, Plan, Rocket, Shape, Spike, Timing, disturbed_log, usual_flight,
+  low_flight,
 }
 
 fn from_text(file: Str, elevation: Elevation = 0, tuning: Tuning = Tuning {}) -> Reconstruction {
@@ -126,10 +127,14 @@ test "nothing small that happens before liftoff takes the flight's apogee" (
 ) {
   disturbances = events.map(((cause, percent, at)) => {
     meters = F64(height * percent) / 100.0
-    Disturbance { cause, size: if cause is :low_reading { meters * 12.0 } else { meters }, at }
+    Disturbance {
+      cause,
+      size: if cause is :low_reading { meters * 12.0 } else { meters },
+      at: F64(at),
+    }
   })
 
-  flight = from_text(disturbed_log(time => high_flight(time) * F64(height) / 550.0, disturbances))
+  flight = from_text(disturbed_log(time => usual_flight(time) * F64(height) / 550.0, disturbances))
   peak = flight.points[(flight.apogee else panic("no apogee was declared")).peak]
   uphill = disturbances.filter(each => each.cause is :carried).sum(carry => carry.size)
   expect (F64(peak.altitude) - F64(height) - uphill).abs() <= 1.0
@@ -138,25 +143,25 @@ test "nothing small that happens before liftoff takes the flight's apogee" (
 
 test "a low flight keeps its apogee after a larger bump, or a bad reading of any size" {
   (cause, size) = each((Cause.bump, 40.0), (:low_reading, 490.0), (:low_reading, 50_000.0))
-  flight =
-    from_text(disturbed_log(low_flight, [Disturbance { cause, size, at: each(5, 6, 20, 30) }]))
+  flight = from_text(disturbed_log(low_flight, [
+    Disturbance { cause, size, at: each(5.0, 6.0, 20.0, 30.0) },
+  ]))
   peak = flight.points[(flight.apogee else panic("no apogee was declared")).peak]
   expect 19 <= peak.altitude <= 21 and 1.8 <= peak.time <= 2.2
 }
 
-// In tenths of a second. The descent is confirmed at 11.9 s, and a spike's notes start half a
-// second before it does.
-type AfterConfirmation = Int where 125 <= it <= 600
+// The descent is confirmed at 11.9 s, and a spike's notes start half a second before it does.
+type TenthsAfterConfirmation = Int where 125 <= it <= 600
 type FaultLength = Int where 1 <= it <= 30
 type StuckPressure = Int where 1 <= it <= 120_000
 
 test "no short sensor fault after the confirmation changes the apogee" (
-  from: AfterConfirmation,
+  start: TenthsAfterConfirmation,
   readings: FaultLength,
   pascals: StuckPressure,
 ) {
-  log = disturbed_log(high_flight, [], end: 60)
-  (clean, faulty) = (from_text(log), from_text(simulated.with_fault(log, from, readings, pascals)))
+  (log, from, to) = (simulated.usual_log(), F64(start) / 10.0, F64(start + readings - 1) / 10.0)
+  (clean, faulty) = (from_text(log), from_text(simulated.with_fault(log, from, to, pascals)))
   found = clean.apogee else panic("no apogee was declared")
   expect faulty.apogee == found and faulty.points[found.peak] == clean.points[found.peak]
 }
@@ -182,7 +187,8 @@ test "no single bad reading on the pad shifts the other rows, at any rate of log
   seed: u64,
 ) {
   log = simulated.fly(Plan { samples_per_second, seed }).file
-  (clean, faulty) = (from_text(log), from_text(simulated.with_reading(log, row, pascals)))
+  clean = from_text(log)
+  faulty = from_text(simulated.with_reading(log, at: F64(clean.points[row].time), pascals: pascals))
   for i, point in faulty.points {
     expect i == row or (point.raw_altitude - clean.points[i].raw_altitude).abs() <= 1.5
   }
@@ -197,11 +203,17 @@ test "a bad reading on a short wait gets a log refused, or barely shifts it" (
   on_pad: RowsOnPad,
   error: PressureError,
 ) {
-  log = simulated.log_of(simulated.usual_pressure, per_second, F64(1 - on_pad) / F64(per_second))
+  log = simulated.usual_log(Timing {
+    per_second,
+    from: F64(1 - on_pad) / F64(per_second),
+    to: 40.0,
+  })
+
   (row, pascals) = (each(0, 1), 101_325 + error)
   if (flight_log.read(log).samples[2].pressure - Pascals(pascals)).abs() <= 25 { return }
 
-  faulty = from_text(simulated.with_reading(log, row, pascals)) catch _ {
+  at = F64(1 - on_pad + row) / F64(per_second)
+  faulty = from_text(simulated.with_reading(log, at, pascals)) catch _ {
     expect on_pad == 2 and error.abs() > 100
     return
   }
