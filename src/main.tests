@@ -15,8 +15,8 @@ import server/scenarios {
 }
 import server/test_db
 import server/two_worlds
-import ./apogee { Point }
-import ./flight_log
+import ./apogee { Meters, Point }
+import ./flight_log { Seconds }
 import ./layout { title_key }
 import ./reconstruction
 import ./simulated {
@@ -104,6 +104,30 @@ fn send_form(client: TestClient, form: multipart.EncodedForm, path: Str = "/flig
 
 fn upload(client: TestClient, entry: Entry = Entry {}) -> Reply { send_form(client, entry.form()) }
 
+fn upload_on_page(client: TestClient, entry: Entry) -> Reply {
+  send_form(client, entry.form(), "/upload")
+}
+
+// Checks that the JSON route and the page's form refuse an upload in the same words, and save
+// nothing. `reason` is the code or, for a 400, the field. Returns the words.
+fn expect_refusal(
+  entry: Entry,
+  reason: Str,
+  status: Int = 422,
+  client: TestClient = admin(),
+) -> Text {
+  (listed, saved) = (admin().get("/flights").body, saved_flights_and_points())
+  (reply, page) = (upload(client, entry), upload_on_page(client, entry))
+  expect reply.status() == status and page.status() == status
+  expect reply.text_at(if status == 400 { "field" } else { "code" }) == reason
+
+  message = reply.text_at("error")
+  expect page.body.contains("<h1>") and page.body.contains("<p role='alert'>")
+  expect page.contains(message)
+  expect admin().get("/flights").body == listed and saved_flights_and_points() == saved
+  message
+}
+
 fn with_settings(variables: [Text], scene: fn()) {
   test_db.run(main, database.Migrations.steps, settings: variables, scene)
 }
@@ -178,10 +202,7 @@ test "a bad form or log is refused with the reason, and saves nothing" {
       (Entry { log: "time_s,pressure_pa\n0,101325" }, 422, "too_few_samples"),
       (Entry { elevation_m: "3900" }, 422, "wrong_pad_pressure"),
     ]
-    for (entry, status, reason) in cases {
-      reply = upload(admin(), entry)
-      expect reply.status() == status and reply.contains(reason)
-    }
+    for (entry, status, reason) in cases { _ = expect_refusal(entry, reason, status) }
 
     no_file = multipart.encode([:field("motor_class", "C"), :field("elevation_m", "0")])
     expect send_form(admin(), no_file).status() == 400
@@ -380,18 +401,27 @@ fn is_near(reply: Reply, field: Str, expected: F64, tolerance: F64) -> Bool {
   reply.json_at(field).to_float() is some(actual) and (actual - expected).abs() <= tolerance
 }
 
-// Checks the reply and the sheet.
-fn upload_expecting_apogee(log: Text, meters: F64, seconds: F64, samples: Int = 901) -> Reply {
-  uploaded = upload(admin(), Entry { log })
-  expect is_near(uploaded, "apogee_altitude_m", meters, 1.0)
-  expect is_near(uploaded, "apogee_time_s", seconds, 0.2)
+// Uploads a log, and checks its apogee and its rows in the reply and in the sheet. The defaults are
+// those of the usual log.
+fn expect_flight(
+  entry: Entry,
+  meters: F64 = 550.0,
+  seconds: F64 = 11.0,
+  accepted: Int = 1_201,
+  skipped: Int = 0,
+) -> Reply {
+  reply = upload(admin(), entry)
+  expect is_near(reply, "apogee_altitude_m", meters, 1.0)
+  expect is_near(reply, "apogee_time_s", seconds, 0.2)
+  expect reply.int_at("accepted_samples") == accepted and reply.int_at("skipped_rows") == skipped
+  expect reply.int_at("first_skipped.size") == min(skipped, 20)
 
-  rows = sheet_of(admin(), uploaded)
+  rows = sheet_of(admin(), reply)
   marked = rows.filter(row => row.apogee != "")
-  expect rows.size == samples and marked.size == 1
-  expect uploaded.json_at("apogee_time_s").to_float() == marked[0].time_s
+  expect rows.size == accepted and marked.size == 1
+  expect reply.json_at("apogee_time_s").to_float() == marked[0].time_s
   expect judge(rows, 10) is some((peak, _)) and rows[peak].apogee == "APOGEE"
-  uploaded
+  reply
 }
 
 const gust = Disturbance { cause: :bump, size: 25.0, at: -15.0 }
@@ -399,7 +429,7 @@ const gust = Disturbance { cause: :bump, size: 25.0, at: -15.0 }
 test "a bad reading or a gust on the pad isn't taken for the flight" {
   disturbance = each(Disturbance { cause: :low_reading, size: 400.0, at: -15.0 }, gust)
   with_server(() => {
-    _ = upload_expecting_apogee(disturbed_log(usual_flight, [disturbance]), 550.0, 11.0)
+    _ = expect_flight(Entry { log: disturbed_log(usual_flight, [disturbance]) }, accepted: 901)
   })
 }
 
@@ -408,7 +438,9 @@ test "a walk uphill isn't taken for the flight, which is measured from where the
     Disturbance { cause: :carried, size: 15.0, at: -35.0 },
     Disturbance { cause: :bump, size: -2.0, at: -20.0 },
   ])
-  with_server(() => { _ = upload_expecting_apogee(log, 565.0, 11.0) })
+  with_server(() => {
+    _ = expect_flight(Entry { log }, meters: 565.0, accepted: 901)
+  })
 }
 
 test "a gust isn't the apogee of a log that ends on the way up" {
@@ -423,7 +455,7 @@ test "a gust isn't the apogee of a log that ends on the way up" {
 test "a bump on the way down doesn't move the apogee, though it's the highest in the log" {
   log = disturbed_log(usual_flight, [Disturbance { cause: :bump, size: 40.0, at: 14.0 }])
   with_server(() => {
-    uploaded = upload_expecting_apogee(log, 550.0, 11.0)
+    uploaded = expect_flight(Entry { log }, accepted: 901)
     expect is_near(uploaded, "highest_altitude_m", 567.0, 1.0)
   })
 }
@@ -432,16 +464,14 @@ test "a sensor fault under the chute doesn't move the apogee, with or without a 
   log = disturbed_log(usual_flight, [gust].first_items(each(0, 1)), to: 60.0)
   faulty = with_fault(log, from: 30.0, to: 31.9, pascals: 30_000)
   with_server(() => {
-    uploaded = upload_expecting_apogee(faulty, 550.0, 11.0, samples: 1_201)
+    uploaded = expect_flight(Entry { log: faulty })
     expect is_near(uploaded, "highest_altitude_m", 11_122.0, 1.0)
   })
 }
 
 test "a sensor fault in the log's last second doesn't take the apogee away" {
   faulty = with_fault(usual_log(), from: 59.0, to: 60.0, pascals: 30_000)
-  with_server(() => {
-    _ = upload_expecting_apogee(faulty, 550.0, 11.0, samples: 1_201)
-  })
+  with_server(() => { _ = expect_flight(Entry { log: faulty }) })
 }
 
 test "two corrupt times in a row cost the rest of a log, until they're removed" {
@@ -453,8 +483,7 @@ test "two corrupt times in a row cost the rest of a log, until they're removed" 
     expect reply.json_at("first_skipped.0") == `{"line":624,"reason":"out_of_order"}`
     expect reply.json_at("apogee_altitude_m") == "null"
 
-    again = upload_expecting_apogee(mended, 550.0, 11.0, samples: 1_199)
-    expect again.int_at("accepted_samples") == 1_199
+    _ = expect_flight(Entry { log: mended }, accepted: 1_199)
   })
 }
 
@@ -462,7 +491,7 @@ test "a gap in the log after burnout isn't taken for apogee" {
   flown = simulated.fly(Plan { samples_per_second: 100 })
   log = simulated.with_gap(flown.file, from: 6.2, to: 9.2)
   with_server(() => {
-    _ = upload_expecting_apogee(log, flown.apogee, flown.apogee_time, samples: flown.rows - 299)
+    _ = expect_flight(Entry { log }, flown.apogee, flown.apogee_time, accepted: flown.rows - 299)
   })
 }
 
@@ -470,15 +499,13 @@ test "a bad first reading doesn't shift a slow log's apogee" {
   flown = simulated.fly(Plan { samples_per_second: 5 })
   log = with_reading(flown.file, at: 0.0, pascals: 103_325)
   with_server(() => {
-    _ = upload_expecting_apogee(log, flown.apogee, flown.apogee_time, samples: flown.rows)
+    _ = expect_flight(Entry { log }, flown.apogee, flown.apogee_time, accepted: flown.rows)
   })
 }
 
 test "one corrupt time costs only its own row, in a log that repeats its times" {
   log = usual_log(Timing { to: 30.0 }).replace("\n2.1,", "\n9999,99520\n2.0,99520\n2.1,")
-  with_server(() => {
-    expect upload_expecting_apogee(log, 550.0, 11.0).int_at("skipped_rows") == 2
-  })
+  with_server(() => { _ = expect_flight(Entry { log }, accepted: 901, skipped: 2) })
 }
 
 test "a time or a pressure with a byte that isn't text costs only its own row" {
@@ -503,7 +530,7 @@ test "a time or a pressure with a byte that isn't text costs only its own row" {
 
 test "a low flight gets its apogee" {
   with_server(() => {
-    _ = upload_expecting_apogee(disturbed_log(low_flight, []), 20.0, 2.0)
+    _ = expect_flight(Entry { log: disturbed_log(low_flight, []) }, 20.0, 2.0, accepted: 901)
   })
 }
 
@@ -577,11 +604,8 @@ test "the usual log's sheet is as it has been, byte for byte" {
 // ## A slow log's first readings
 
 fn expect_unclear_pad(entry: Entry) {
-  (reply, page) = (upload(admin(), entry), send_form(admin(), entry.form(), "/upload"))
-  expect reply.status() == 422 and reply.text_at("code") == "unclear_pad"
-  expect reply.contains("first readings disagree") and reply.contains("more rows on the pad")
-  expect page.status() == 422 and page.contains(reply.text_at("error"))
-  expect ids_in(admin().get("/flights")).is_empty() and saved_flights_and_points() == (0, 0)
+  message = expect_refusal(entry, "unclear_pad")
+  expect message.contains("first readings disagree") and message.contains("more rows on the pad")
 }
 
 test "a slow log is refused if its two readings on the pad disagree" {
@@ -634,9 +658,7 @@ test "a wrong pressure or height on the pad is reported ahead of readings that d
     ("Pa", "0,50000\n1,101325\n2,100700", "wrong_pad_pressure"),
     ("m", "0,31\n1,0\n2,50", "wrong_pad_height"),
   )
-  with_server(() => {
-    expect upload(admin(), entry_in(unit, log)).text_at("code") == code
-  })
+  with_server(() => { _ = expect_refusal(entry_in(unit, log), code) })
 }
 
 // ## Heights that start at 0
@@ -668,81 +690,61 @@ test "heights that don't start at 0 are measured from the pad's reading" {
 
 test "a first height of 0 doesn't excuse heights from sea level" {
   log = log_in_meters(time => if time == -60.0 { 0.0 } else { usual_flight(time) + 1_190.0 })
-  with_server(() => {
-    reply = upload(admin(), entry_in("m", log))
-    expect reply.status() == 422 and reply.text_at("code") == "wrong_pad_height"
-  })
+  with_server(() => { _ = expect_refusal(entry_in("m", log), "wrong_pad_height") })
 }
 
 // ## A logger that restarts
 
-fn expect_restart(reply: Reply, line: Int) {
-  expect reply.status() == 422
-  expect reply.contains("clock restarts at line {line}.")
-  expect reply.contains("Keep only the run with your flight, and upload the log again.")
-  expect saved_flights_and_points() == (0, 0)
+fn expect_restart(entry: Entry, line: Int) {
+  message = expect_refusal(entry, "clock_restarted")
+  expect message.contains("clock restarts at line {line}.")
+  expect message.contains("Keep only the run with your flight, and upload the log again.")
 }
 
 test "a run on the bench and then a flight is refused, until the first is removed" {
   (bench, flight) = (bench_run(height: 0.0, to: 60.0), flight_run(liftoff: 20.0, to: 90.0))
   with_server(() => {
-    reply = upload(admin(), Entry { log: "{header}{bench}{flight}" })
-    expect_restart(reply, line: 603)
-    expect reply.text_at("code") == "clock_restarted"
-    expect ids_in(admin().get("/flights")).is_empty()
-
-    again = upload_expecting_apogee("{header}{flight}", 550.0, 31.0)
-    expect again.int_at("accepted_samples") == 901
+    expect_restart(Entry { log: "{header}{bench}{flight}" }, line: 603)
+    _ = expect_flight(Entry { log: "{header}{flight}" }, seconds: 31.0, accepted: 901)
   })
 }
 
 test "the page's form shows where the clock restarted, after a second header" {
   (bench, flight) = (bench_run(height: 120.0, to: 60.0), flight_run(liftoff: 300.0, to: 370.0))
   entry = Entry { log: "{header}{bench}{header}{flight}" }
-  with_server(() => {
-    page = send_form(admin(), entry.form(), "/upload")
-    expect_restart(page, line: 604)
-    expect page.body.contains("<p role='alert'>")
-    expect page.contains(upload(admin(), entry).text_at("error"))
-  })
+  with_server(() => expect_restart(entry, line: 604))
 }
 
 test "ten rows that go back in time are a restart" {
   log = with_time(usual_log(), from: 20.0, to: 20.9, time: 0.0)
-  with_server(() => {
-    reply = upload(admin(), Entry { log })
-    expect_restart(reply, line: 802)
-    expect reply.text_at("code") == "clock_restarted"
-  })
+  with_server(() => expect_restart(Entry { log }, line: 802))
 }
 
 test "a restart is reported ahead of the pad's pressure" {
   log = with_time(usual_log(), from: 20.0, to: 20.9, time: 0.0)
-  with_server(() => expect_restart(upload(admin(), Entry { log, elevation_m: "3900" }), line: 802))
-}
-
-fn upload_usual_flight(log: Text, accepted: Int, skipped: Int) -> Reply {
-  reply = upload_expecting_apogee(log, 550.0, 11.0, samples: accepted)
-  expect reply.int_at("accepted_samples") == accepted and reply.int_at("skipped_rows") == skipped
-  reply
+  with_server(() => expect_restart(Entry { log, elevation_m: "3900" }, line: 802))
 }
 
 test "nine rows that go back in time aren't a restart, even twice over" {
   once = with_time(usual_log(), from: 20.0, to: 20.8, time: 0.0)
   log = with_time(once, from: 21.0, to: 21.8, time: 0.0)
-  with_server(() => { _ = upload_usual_flight(log, accepted: 1_183, skipped: 18) })
+  with_server(() => {
+    _ = expect_flight(Entry { log }, accepted: 1_183, skipped: 18)
+  })
 }
 
 test "rows that repeat their time aren't a restart" {
   log = header + usual_log().lines()[1..].map(row => "{row}\n".repeat(12)).join("")
   with_server(() => {
-    _ = upload_usual_flight(log, accepted: 1_201, skipped: 13_211)
+    _ = expect_flight(Entry { log }, accepted: 1_201, skipped: 13_211)
   })
 }
 
 test "a later run that never passes the flight's last time is skipped" {
   log = usual_log() + bench_run(height: 0.0, to: 30.0)
-  with_server(() => { _ = upload_usual_flight(log, accepted: 1_201, skipped: 301) })
+  with_server(() => {
+    _ = expect_flight(Entry { log }, accepted: 1_201, skipped: 301)
+  })
 }
 
 // ## An altimeter's own file
@@ -784,13 +786,8 @@ test "a bad column or unit is refused by its field's name" {
   ]
   with_server(() => {
     for (layout, field) in cases {
-      entry = Entry { log: usual_log(), layout }
-      (reply, page) = (upload(admin(), entry), send_form(admin(), entry.form(), "/upload"))
-      expect reply.status() == 400 and reply.text_at("field") == field
-      expect page.status() == 400 and page.contains(reply.text_at("error"))
+      _ = expect_refusal(Entry { log: usual_log(), layout }, field, status: 400)
     }
-
-    expect saved_flights_and_points() == (0, 0)
   })
 }
 
@@ -802,11 +799,9 @@ test "if no table is found, the message gives both columns as they were typed" {
   )
   entry = Entry { layout: columns(time, reading) }
   with_server(() => {
-    (reply, page) = (upload(admin(), entry), send_form(admin(), entry.form(), "/upload"))
-    message = reply.text_at("error")
-    expect reply.status() == 422 and reply.text_at("code") == "no_header"
+    message = expect_refusal(entry, "no_header")
     expect message.contains(time) and message.contains(reading)
-    expect page.status() == 422 and page.contains(message) and not page.body.contains("<b>")
+    expect not upload_on_page(admin(), entry).body.contains("<b>")
   })
 }
 
@@ -818,20 +813,10 @@ fn entry_in_hpa(reading_column: Str = "Druck", reading_unit: Str = "HPA") -> Ent
   }
 }
 
-fn upload_high_flight(entry: Entry, accepted: Int = 1_201, skipped: Str = "[]") -> Reply {
-  reply = upload(admin(), entry)
-  expect reply.int_at("accepted_samples") == accepted and reply.json_at("first_skipped") == skipped
-  expect reply.int_at("skipped_rows") == 1_201 - accepted
-  expect is_near(reply, "apogee_altitude_m", 550.0, 1.0)
-    and is_near(reply, "apogee_time_s", 11.0, 0.2)
-  reply
-}
-
 test "a log in hPa and milliseconds, below a summary, gets the usual log's sheet" {
   expect entry_in_hpa().log.lines()[4] == "-60000;21,5;1013,25;"
   with_server(() => {
-    (own, usual) =
-      (upload_high_flight(entry_in_hpa()), upload_high_flight(Entry { log: usual_log() }))
+    (own, usual) = (expect_flight(entry_in_hpa()), expect_flight(Entry { log: usual_log() }))
     expect sheet_text(own) == sheet_text(usual)
   })
 }
@@ -840,16 +825,11 @@ test "a log in hPa is refused for a restart, the wrong unit or the wrong title" 
   var restarted = entry_in_hpa()
   for time in 20_000..21_000 by 100 { restarted.log = restarted.log.replace("\n{time};", "\n0;") }
   with_server(() => {
-    reply = upload(admin(), restarted)
-    expect_restart(reply, line: 805)
-    expect reply.text_at("code") == "clock_restarted"
+    expect_restart(restarted, line: 805)
+    _ = expect_refusal(entry_in_hpa(reading_unit: "Pa"), "wrong_pad_pressure")
 
-    in_pa = upload(admin(), entry_in_hpa(reading_unit: "Pa"))
-    expect in_pa.status() == 422 and in_pa.text_at("code") == "wrong_pad_pressure"
-
-    untitled = upload(admin(), entry_in_hpa(reading_column: "Pressure"))
-    expect untitled.status() == 422 and untitled.text_at("code") == "no_header"
-    expect untitled.contains("zeit (ms)") and untitled.contains("Pressure")
+    message = expect_refusal(entry_in_hpa(reading_column: "Pressure"), "no_header")
+    expect message.contains("zeit (ms)") and message.contains("Pressure")
   })
 }
 
@@ -864,7 +844,7 @@ fn entry_in_feet(added: Int = 0) -> Entry {
 test "a log in feet keeps its own heights as the raw altitudes" {
   expect entry_in_feet().log.contains("\n11.0\t1804\t\n")
   with_server(() => {
-    row = sheet_of(admin(), upload_high_flight(entry_in_feet()))[710]
+    row = sheet_of(admin(), expect_flight(entry_in_feet()))[710]
     expect row.time_s == 11.0 and row.raw_altitude_m == 549.86
   })
 }
@@ -872,15 +852,11 @@ test "a log in feet keeps its own heights as the raw altitudes" {
 // The last of these is also too far from the elevation's pressure.
 test "heights are refused if the pad's is over 30 m from 0" {
   (added, meters) = each((99, 30), (-99, -30), (3_904, 1_190), (10_000, 3_048))
-  entry = entry_in_feet(added)
   with_server(() => {
-    (reply, page) = (upload(admin(), entry), send_form(admin(), entry.form(), "/upload"))
-    expect reply.status() == 422 and reply.text_at("code") == "wrong_pad_height"
-    expect reply.contains(" {meters} m.")
-    expect reply.contains("must be above the pad, and not above sea level")
-    expect page.status() == 422 and page.contains(reply.text_at("error"))
-    expect ids_in(admin().get("/flights")).is_empty()
-    _ = upload_high_flight(entry_in_feet(added: 98))
+    message = expect_refusal(entry_in_feet(added), "wrong_pad_height")
+    expect message.contains(" {meters} m.")
+    expect message.contains("must be above the pad, and not above sea level")
+    _ = expect_flight(entry_in_feet(added: 98))
   })
 }
 
@@ -892,8 +868,9 @@ test "a bad height is skipped or noted, as its pressure would be" {
     .replace("\n40.0\t869\t", "\n40.0\t-99999\t")
   skipped = `[{"line":302,"reason":"out_of_range"},{"line":1002,"reason":"out_of_range"}]`
   with_server(() => {
-    rows = sheet_of(admin(), upload_high_flight(entry, accepted: 1_199, skipped))
-    expect rows.first_where(row => row.time_s == 5.0)?.note == "spike"
+    reply = expect_flight(entry, accepted: 1_199, skipped: 2)
+    expect reply.json_at("first_skipped") == skipped
+    expect sheet_of(admin(), reply).first_where(row => row.time_s == 5.0)?.note == "spike"
   })
 }
 
@@ -905,7 +882,8 @@ test "a log with no titles is read by its columns' numbers" {
   }
 
   with_server(() => {
-    _ = upload_high_flight(entry, accepted: 1_200, skipped: `[{"line":903,"reason":"unreadable"}]`)
+    reply = expect_flight(entry, accepted: 1_200, skipped: 1)
+    expect reply.json_at("first_skipped") == `[{"line":903,"reason":"unreadable"}]`
   })
 }
 
@@ -947,13 +925,10 @@ test "a flight shows its columns as they were typed, and its units as they're sp
 }
 
 test "a flight that was saved before there were columns and units shows the defaults" {
-  saved: Sql = """
-    insert into flight (flier_id, motor_class, elevation_m, flown_on, highest_altitude_m,
-      accepted_samples, skipped_rows, first_skipped, descent_samples, max_pressure_rate, launch_altitude_m)
-    values (1, 'C', 0, '2026-09-19', 7, 2, 0, '[]', 10, 5000, 10);
-    insert into point values (1, 0, 0, 0, 0, false, false), (1, 1, 7, 7, 7, false, false)
-    """
-  test_db.run(main, database.Migrations.steps[..5], inserts: [saved], () => {
+  points: Sql =
+    "insert into point values (1, 0, 0, 0, 0, false, false), (1, 1, 7, 7, 7, false, false)"
+  saved = [insert_flights([OlderFlight {}]), points]
+  test_db.run(main, database.Migrations.steps[..5], inserts: saved, () => {
     flight = admin().get("/flights/1")
     expect_layout(flight, default_layout)
     expect sheet_of(admin(), flight).map(row => row.raw_altitude_m) == [0.0, 7.0]
@@ -1037,6 +1012,34 @@ test "a flight with no descent has no time on the page, and no marked row" {
   })
 }
 
+// A flight's row as an earlier server wrote it, with only the columns that every server has had.
+data OlderFlight {
+  site: Text? = none,
+  site_key: Text? = none,
+  apogee_m: Meters? = none,
+  apogee_s: Seconds? = none,
+  confirmed_s: Seconds? = none,
+  highest_m: Meters = 7,
+  samples: Int = 2,
+}
+
+fn insert_flights(older: [OlderFlight]) -> Sql {
+  var rows = List<Sql>()
+  for OlderFlight { site, site_key, apogee_m, apogee_s, confirmed_s, highest_m, samples } in older {
+    rows.push("""
+      (1, 'C', {site}, {site_key}, 0, '2026-09-19', {apogee_m}, {apogee_s}, {confirmed_s},
+        {highest_m}, {samples}, 0, '[]', 10, 5000, 10)
+      """)
+  }
+
+  """
+    insert into flight (flier_id, motor_class, site, site_key, elevation_m, flown_on,
+      apogee_altitude_m, apogee_time_s, confirmed_time_s, highest_altitude_m, accepted_samples,
+      skipped_rows, first_skipped, descent_samples, max_pressure_rate, launch_altitude_m)
+    values {Sql.join(rows, ", ")}
+    """
+}
+
 // Saves a log's points as those of flight 1.
 fn insert_points(log: Str) -> Sql {
   flight = reconstruction.reconstruct(flight_log.read(log), 0, reconstruction.Tuning {})
@@ -1049,13 +1052,15 @@ fn insert_points(log: Str) -> Sql {
 }
 
 test "a flight that was saved before times were rounded is shown in hundredths" {
-  findings: Sql = """
-    insert into flight (flier_id, motor_class, elevation_m, flown_on, apogee_altitude_m, apogee_time_s,
-      confirmed_time_s, highest_altitude_m, accepted_samples, skipped_rows, first_skipped,
-      descent_samples, max_pressure_rate, launch_altitude_m)
-    values (1, 'C', 0, '2026-09-19', 550.01, 11, 11.9, 550.01, 1201, 0, '[]', 10, 5000, 10)
-    """
-  saved = [findings, insert_points(usual_log())]
+  flight = OlderFlight {
+    apogee_m: 550.01,
+    apogee_s: 11,
+    confirmed_s: 11.9,
+    highest_m: 550.01,
+    samples: 1_201,
+  }
+
+  saved = [insert_flights([flight]), insert_points(usual_log())]
   test_db.run(main, database.Migrations.steps, inserts: saved, () => {
     expect admin().get("/").contains("550.01 m at 11.00 s")
     expect sheet_text(admin().get("/flights/1"))
@@ -1157,8 +1162,7 @@ test "a title matches in Turkish capitals, and other accents still count" {
   log = usual_log().replace(header, "ZAMAN,BASINÇ\n")
   with_server(() => {
     expect has_apogee(upload(admin(), Entry { log, layout: columns("zaman", "basınç") }), 550.01)
-    plain = upload(admin(), Entry { log, layout: columns("zaman", "basınc") })
-    expect plain.status() == 422 and plain.text_at("code") == "no_header"
+    _ = expect_refusal(Entry { log, layout: columns("zaman", "basınc") }, "no_header")
   })
 }
 
@@ -1200,13 +1204,7 @@ test "two titles or sites are the same just if their letters are, however they'r
 // Their keys were made by `unicode.name_key` alone.
 test "older flights are searched by the keys that their sites would get today" {
   sites = spelled_words().map(((_, spelling)) => spelling) + ["Black Rock", "Straße 5", "서울"]
-  older: Sql = """
-    insert into flight (flier_id, motor_class, site, site_key, elevation_m, flown_on,
-      highest_altitude_m, accepted_samples, skipped_rows, first_skipped, descent_samples,
-      max_pressure_rate, launch_altitude_m)
-    select 1, 'C', site, key, 0, '2026-09-19', 7, 2, 0, '[]', 10, 5000, 10
-    from unnest({sites}::text[], {sites.map(site => unicode.name_key(site))}::text[]) as given (site, key)
-    """
+  older = insert_flights(sites.map(site => OlderFlight { site, site_key: unicode.name_key(site) }))
   test_db.run(main, database.Migrations.steps[..6], inserts: [older], () => {
     with db.Pool = db.new_pool(), db.Db = test_db.of_scene() {
       expect db.all<Text>("select site_key from flight order by id")
@@ -1217,14 +1215,17 @@ test "older flights are searched by the keys that their sites would get today" {
 
 // The row and the digest are what the server gave this log then.
 test "an older flight at İzmir is found, and keeps its early apogee and its sheet" {
-  flight: Sql = """
-    insert into flight (flier_id, motor_class, site, site_key, elevation_m, flown_on,
-      apogee_altitude_m, apogee_time_s, confirmed_time_s, highest_altitude_m, accepted_samples,
-      skipped_rows, first_skipped, descent_samples, max_pressure_rate, launch_altitude_m)
-    values (1, 'C', 'İzmir', 'i\u{307}zmir', 0, '2026-09-19', 340.27, 4.57, 5.6, 549.56, 4501,
-      0, '[]', 10, 5000, 10)
-    """
-  saved = [flight, insert_points(log_with_leak(per_second: 100, at: 5.0))]
+  flight = OlderFlight {
+    site: "İzmir",
+    site_key: "i\u{307}zmir",
+    apogee_m: 340.27,
+    apogee_s: 4.57,
+    confirmed_s: 5.6,
+    highest_m: 549.56,
+    samples: 4_501,
+  }
+
+  saved = [insert_flights([flight]), insert_points(log_with_leak(per_second: 100, at: 5.0))]
   test_db.run(main, database.Migrations.steps[..6], inserts: saved, () => {
     shown = admin().get("/flights/1")
     expect has_apogee(shown, 340.27) and shown.text_at("site") == "İzmir"
@@ -1265,9 +1266,7 @@ test "a stranger can't tell that a flight has been uploaded, even from a refusal
     outsiders = [anonymous(), former, with_token("guesser", "0".repeat(64))]
     entry = Entry { site: "Black Rock" }
     _ = worlds.secretly(owner: ann, outsiders: outsiders, () => upload(ann, entry))
-    for outsider in outsiders {
-      expect send_form(outsider, entry.form(), "/upload").status() == 401
-    }
+    for outsider in outsiders { expect upload_on_page(outsider, entry).status() == 401 }
 
     worlds.also_get(["/?site=rock", "/flights?site=rock", "/flights/1", "/flights/1/sheet"])
   })
@@ -1303,7 +1302,7 @@ test "a sheet that's downloaded as its flight is deleted is whole, or not found"
 fn set_up_member(name: Str) -> Customer {
   member = add_member(name)
   for _ in 0..2 { _ = upload(member, Entry { site: name }) }
-  _ = send_form(member, Entry { site: name }.form(), "/upload")
+  _ = upload_on_page(member, Entry { site: name })
   Customer { people: [member], staff: [admin()], staff_only: ["/accounts/*"] }
 }
 
@@ -1344,17 +1343,14 @@ test "a browser sees flights only while it holds a good token" {
 test "the page's form uploads a log, and leads to its apogee" {
   with_settings(["DESCENT_SAMPLES=2"], () => {
     browser = as_user("ann").with_header("cookie", "token={new_members_token("ann")}")
-    saved =
-      send_form(browser, Entry { site: "<b>Lake</b>", flown_on: "2026-09-19" }.form(), "/upload")
+    saved = upload_on_page(browser, Entry { site: "<b>Lake</b>", flown_on: "2026-09-19" })
     expect saved.status() == 303
     shown = browser.get(saved.header("location")).body
     expect shown.contains("120.06 m at 4.00 s") and shown.contains(`href="/flights/1/sheet"`)
     expect shown.contains("&lt;b&gt;Lake") and not shown.contains("<b>")
 
-    refused = send_form(browser, Entry { log: "t,p" }.form(), "/upload")
-    expect refused.status() == 422
-      and refused.body.contains("<h1>")
-      and refused.contains("pressure_pa")
+    expect expect_refusal(Entry { log: "t,p" }, "no_header", client: browser)
+      .contains("pressure_pa")
   })
 }
 
@@ -1389,7 +1385,7 @@ test "the page's form starts with the columns and units of the member's last upl
     (ann, bo) = (add_member("ann"), add_member("bo"))
     expect upload(ann, Entry { ..entry_in_hpa(), flown_on: "2026-09-19" }).status() == 201
     in_feet = Entry { ..entry_in_feet(), flown_on: "2026-05-02" }
-    expect send_form(ann, in_feet.form(), "/upload").status() == 303
+    expect upload_on_page(ann, in_feet).status() == 303
     expect upload(ann, entry_in_hpa(reading_unit: "Pa")).status() == 422
     expect layout_in_form(ann) == ["T", "s", "Alt", "ft"]
     expect layout_in_form(bo) == default_layout and layout_in_form(admin()) == default_layout
@@ -1398,7 +1394,7 @@ test "the page's form starts with the columns and units of the member's last upl
     expect layout_in_form(ann) == ["zeit (ms)", "ms", "Druck", "hPa"]
 
     blank = Entry { log: usual_log(), layout: layout_of(["", "", " ", " "]) }
-    expect send_form(ann, blank.form(), "/upload").status() == 303
+    expect upload_on_page(ann, blank).status() == 303
     expect layout_in_form(ann) == default_layout
   })
 }
