@@ -1,10 +1,6 @@
-// These tests run the real server beside an empty database, on a simulated network and clock.
-import codec
 import csv
-import json
 import keys { FakeKeys }
 import multipart
-import sha256
 import sql
 import tasks
 import unicode
@@ -19,35 +15,20 @@ import ./apogee { Meters, Point }
 import ./flight_log { Seconds }
 import ./layout { title_key }
 import ./reconstruction
+import ./scenes/helpers {
+  Entry, SheetRow, add_member, admin, columns, default_layout, digest, entry_in, entry_in_feet,
+  entry_in_hpa, expect_flight, expect_layout, expect_refusal, flights_at, has_apogee, has_time,
+  ids_in, is_near, judge, layout_fields, layout_of, new_members_token, saved_flights_and_points,
+  send_form, server_keys, sheet_of, sheet_text, short_log, upload, upload_on_page, with_server,
+  with_settings, with_token,
+}
 import ./simulated {
   Disturbance, Plan, Spike, Timing, bench_run, clean_log, disturbed_log, flight_run, header,
   log_in_meters, log_of, log_with_leak, low_flight, usual_flight, usual_log, usual_pressure,
   with_fault, with_reading, with_time,
 }
 
-with scenarios
-
-const admin_token: Str = "the admin's token for tests"
-
-// The test database accepts any client, so its password is empty.
-with Keys, KeyChecks =
-  FakeKeys.with_keys([("DATABASE_URL", "".bytes), ("ADMIN_TOKEN", admin_token.bytes)])
-
-fn with_server(scene: fn()) { test_db.run(main, database.Migrations.steps, scene) }
-
-fn with_token(name: Str, token: Str) -> TestClient {
-  as_user(name).with_header("authorization", "Bearer {token}")
-}
-
-fn admin() -> TestClient { with_token("admin", admin_token) }
-
-fn add_member(name: Str) -> TestClient { with_token(name, new_members_token(name)) }
-
-fn new_members_token(name: Str, role: Str = "member") -> Text {
-  body = json.object().text("name", name).text("role", role).finish()
-  id = admin().post("/accounts", body).int_at("id")
-  admin().post("/accounts/{id}/token", "").text_at("token")
-}
+with scenarios, Keys, KeyChecks = server_keys()
 
 test "only staff add accounts and hand out tokens, and a new token ends the last one" {
   with_server(() => {
@@ -57,83 +38,6 @@ test "only staff add accounts and hand out tokens, and a new token ends the last
     expect admin().post("/accounts/2/token", "").status() == 201
     expect ann.post("/accounts/2/token", "").status() == 401
   })
-}
-
-// ## Uploads
-
-data Entry {
-  log: Text = short_log,
-  motor_class: Text = "C",
-  site: Text = "",
-  elevation_m: Text = "0",
-  flown_on: Text = "",
-  layout: List<(Text, Text)> = [],  // The fields for columns and units that are sent.
-}
-
-// This climbs to about 120 m. Line 4 is damaged, and line 7 repeats a time.
-const short_log: Text = """
-  time_s,pressure_pa
-  -1,101325
-  0,101325
-  0.5,#ERR
-  1,100800
-  2,100300
-  2,100301
-  3,100000
-  4,99890
-  5,99950
-  6,100050
-  7,100150
-  """
-
-fn Entry.form(self) -> multipart.EncodedForm {
-  var parts: List<multipart.Part> = [
-    :field("motor_class", @motor_class),
-    :field("site", @site),
-    :file("log", "flight.csv", "text/csv", @log.bytes),
-    :field("elevation_m", @elevation_m),
-    :field("flown_on", @flown_on),
-  ]
-  for (name, value) in @layout { parts.push(:field(name, value)) }
-  multipart.encode(parts) catch e { panic("the form can be encoded: {e}") }
-}
-
-fn send_form(client: TestClient, form: multipart.EncodedForm, path: Str = "/flights") -> Reply {
-  client.with_header("content-type", form.content_type).call_with_bytes("POST", path, form.body)
-}
-
-fn upload(client: TestClient, entry: Entry = Entry {}) -> Reply { send_form(client, entry.form()) }
-
-fn upload_on_page(client: TestClient, entry: Entry) -> Reply {
-  send_form(client, entry.form(), "/upload")
-}
-
-// Checks that the JSON route and the page's form refuse an upload in the same words, and save
-// nothing. `reason` is the code or, for a 400, the field. Returns the words.
-fn expect_refusal(
-  entry: Entry,
-  reason: Str,
-  status: Int = 422,
-  client: TestClient = admin(),
-) -> Text {
-  (listed, saved) = (admin().get("/flights").body, saved_flights_and_points())
-  (reply, page) = (upload(client, entry), upload_on_page(client, entry))
-  expect reply.status() == status and page.status() == status
-  expect reply.text_at(if status == 400 { "field" } else { "code" }) == reason
-
-  message = reply.text_at("error")
-  expect page.body.contains("<h1>") and page.body.contains("<p role='alert'>")
-  expect page.contains(message)
-  expect admin().get("/flights").body == listed and saved_flights_and_points() == saved
-  message
-}
-
-fn with_settings(variables: [Text], scene: fn()) {
-  test_db.run(main, database.Migrations.steps, settings: variables, scene)
-}
-
-fn saved_flights_and_points() -> (Int, Int) {
-  (test_db.rows("select id from flight").size, test_db.rows("select time from point").size)
 }
 
 test "an upload gets its apogee, which another member can see after a restart" {
@@ -221,21 +125,6 @@ test "a retried upload is saved once and whole, whatever fails" {
     expect becomes_true(5m, () => send_form(ann, form).contains("already_done"))
     expect saved_flights_and_points() == (1, 9)
   })
-}
-
-// ## Spreadsheets
-
-data SheetRow is csv.Csv {
-  time_s: F64,
-  raw_altitude_m: F64,
-  filtered_altitude_m: F64,
-  velocity_m_per_s: F64,
-  apogee: Text,
-  note: Text,
-}
-
-fn sheet_of(client: TestClient, uploaded: Reply) -> List<SheetRow> {
-  csv.decode<SheetRow>(client.get("/flights/{uploaded.int_at("id")}/sheet").body, ',')
 }
 
 test "a sheet has one row for each accepted sample, and no mark if there's no apogee" {
@@ -349,29 +238,6 @@ test "a judge can check a transonic flight's apogee from its sheet alone" {
   })
 }
 
-fn has_neither_note(row: SheetRow) -> Bool { row.note != "spike" and row.note != "mach lockout" }
-
-fn hundredths(row: SheetRow) -> Int {
-  (row.filtered_altitude_m * 100.0).round().to_int() else panic("an altitude is finite")
-}
-
-// Follows README.md's three steps, and returns the rows of the apogee and of its confirmation.
-fn judge(rows: [SheetRow], needed: Int) -> (Int, Int)? {
-  highest = try rows.filter(has_neither_note).map(hundredths).max()
-  liftoff = try rows.map(hundredths).find_where(height => height >= 1_000 and height * 3 >= highest)
-  for last in liftoff + needed..rows.size {
-    run = rows[last - needed + 1..=last]
-    if not run.all(row => row.velocity_m_per_s < 0.0 and has_neither_note(row)) { continue }
-
-    raw = run[0].raw_altitude_m
-    differing = rows[last..].first_where(row => has_neither_note(row) and row.raw_altitude_m != raw)
-    if differing is some(row) and row.raw_altitude_m > raw { continue }
-    return (try rows[..last].find_max_by(row => row.filtered_altitude_m), last)
-  }
-
-  none
-}
-
 // A rocket that breaks up at 250 m/s, and starts to fall at once.
 fn stops_short(time: F64) -> F64 { 250.0 * time.clamp(0.0, 2.0) - 10.0 * max(time - 2.0, 0.0) }
 
@@ -393,35 +259,6 @@ test "the three steps lead to the marked row, by way of the notes" {
       expect (row.note == "descent confirmed") == (i == confirmed)
     }
   })
-}
-
-// ## Disturbances
-
-fn is_near(reply: Reply, field: Str, expected: F64, tolerance: F64) -> Bool {
-  reply.json_at(field).to_float() is some(actual) and (actual - expected).abs() <= tolerance
-}
-
-// Uploads a log, and checks its apogee and its rows in the reply and in the sheet. The defaults are
-// those of the usual log.
-fn expect_flight(
-  entry: Entry,
-  meters: F64 = 550.0,
-  seconds: F64 = 11.0,
-  accepted: Int = 1_201,
-  skipped: Int = 0,
-) -> Reply {
-  reply = upload(admin(), entry)
-  expect is_near(reply, "apogee_altitude_m", meters, 1.0)
-  expect is_near(reply, "apogee_time_s", seconds, 0.2)
-  expect reply.int_at("accepted_samples") == accepted and reply.int_at("skipped_rows") == skipped
-  expect reply.int_at("first_skipped.size") == min(skipped, 20)
-
-  rows = sheet_of(admin(), reply)
-  marked = rows.filter(row => row.apogee != "")
-  expect rows.size == accepted and marked.size == 1
-  expect reply.json_at("apogee_time_s").to_float() == marked[0].time_s
-  expect judge(rows, 10) is some((peak, _)) and rows[peak].apogee == "APOGEE"
-  reply
 }
 
 const gust = Disturbance { cause: :bump, size: 25.0, at: -15.0 }
@@ -534,14 +371,6 @@ test "a low flight gets its apogee" {
   })
 }
 
-// ## A velocity that's negative on the way up
-
-fn has_apogee(reply: Reply, meters: F64) -> Bool {
-  is_near(reply, "apogee_altitude_m", meters, 0.02)
-}
-
-fn has_time(reply: Reply, field: Str, seconds: F64) -> Bool { is_near(reply, field, seconds, 0.0) }
-
 test "a spike on the way up doesn't cut the flight short" {
   with_server(() => {
     early = upload(admin(), Entry { log: log_with_leak(per_second: 100, at: 5.0) })
@@ -589,8 +418,6 @@ test "a coarse sensor that reads level at the top keeps its apogee" {
   })
 }
 
-fn digest(sheet: Str) -> Text { codec.hex(sha256.sha256(sheet)) }
-
 test "the usual log's sheet is as it has been, byte for byte" {
   with_server(() => {
     reply = upload(admin(), Entry { log: usual_log() })
@@ -600,8 +427,6 @@ test "the usual log's sheet is as it has been, byte for byte" {
       == "d606e9fd931b8281318de08770bc85c66080e48da923bc7792b0f50d32ab5990"
   })
 }
-
-// ## A slow log's first readings
 
 fn expect_unclear_pad(entry: Entry) {
   message = expect_refusal(entry, "unclear_pad")
@@ -641,10 +466,6 @@ test "a faster log of pressures may start at liftoff" {
   with_server(() => { expect has_apogee(upload(admin(), Entry { log }), meters) })
 }
 
-fn entry_in(unit: Str, log: Str) -> Entry {
-  Entry { log, layout: columns("1", "2") + [("reading_unit", unit)] }
-}
-
 // At sea level, 100 Pa is 8.3 m.
 test "heights disagree if the pressures that they stand for do" {
   with_server(() => {
@@ -660,8 +481,6 @@ test "a wrong pressure or height on the pad is reported ahead of readings that d
   )
   with_server(() => { _ = expect_refusal(entry_in(unit, log), code) })
 }
-
-// ## Heights that start at 0
 
 test "a log of heights that starts at liftoff keeps its own heights" {
   (per_second, first) = each((10, [0.0, 0.5, 2.0, 4.5]), (1, [0.0, 50.0, 145.0, 230.0]))
@@ -692,8 +511,6 @@ test "a first height of 0 doesn't excuse heights from sea level" {
   log = log_in_meters(time => if time == -60.0 { 0.0 } else { usual_flight(time) + 1_190.0 })
   with_server(() => { _ = expect_refusal(entry_in("m", log), "wrong_pad_height") })
 }
-
-// ## A logger that restarts
 
 fn expect_restart(entry: Entry, line: Int) {
   message = expect_refusal(entry, "clock_restarted")
@@ -747,18 +564,6 @@ test "a later run that never passes the flight's last time is skipped" {
   })
 }
 
-// ## An altimeter's own file
-
-fn columns(time: Str, reading: Str) -> List<(Text, Text)> {
-  [("time_column", time), ("reading_column", reading)]
-}
-
-fn sheet_text(uploaded: Reply) -> Text {
-  reply = admin().get("/flights/{uploaded.int_at("id")}/sheet")
-  expect reply.status() == 200
-  reply.body
-}
-
 test "columns can be chosen by title or by number" {
   (longest, rows) = ("é".repeat(100), usual_log().trim_prefix(header))
   with_server(() => {
@@ -805,14 +610,6 @@ test "if no table is found, the message gives both columns as they were typed" {
   })
 }
 
-fn entry_in_hpa(reading_column: Str = "Druck", reading_unit: Str = "HPA") -> Entry {
-  Entry {
-    log: simulated.log_in_hpa(),
-    layout: columns("zeit (ms)", reading_column)
-      + [("time_unit", "ms"), ("reading_unit", reading_unit)],
-  }
-}
-
 test "a log in hPa and milliseconds, below a summary, gets the usual log's sheet" {
   expect entry_in_hpa().log.lines()[4] == "-60000;21,5;1013,25;"
   with_server(() => {
@@ -831,14 +628,6 @@ test "a log in hPa is refused for a restart, the wrong unit or the wrong title" 
     message = expect_refusal(entry_in_hpa(reading_column: "Pressure"), "no_header")
     expect message.contains("zeit (ms)") and message.contains("Pressure")
   })
-}
-
-fn entry_in_feet(added: Int = 0) -> Entry {
-  Entry {
-    log: simulated.log_in_feet(added),
-    elevation_m: "1190",
-    layout: columns("T", "Alt") + [("reading_unit", "ft")],
-  }
 }
 
 test "a log in feet keeps its own heights as the raw altitudes" {
@@ -887,20 +676,6 @@ test "a log with no titles is read by its columns' numbers" {
   })
 }
 
-const layout_fields: List<Text> = ["time_column", "time_unit", "reading_column", "reading_unit"]
-const default_layout: List<Text> = ["time_s", "s", "pressure_pa", "Pa"]
-
-fn layout_of(values: [Text]) -> List<(Text, Text)> {
-  List.filled_by(4, i => (layout_fields[i], values[i]))
-}
-
-fn expect_layout(uploaded: Reply, values: [Text]) {
-  expect layout_fields.map(field => uploaded.json_at(field))
-    == values.map(value => json.quote(value))
-  expect admin().get("/flights/{uploaded.int_at("id")}").body == uploaded.body
-  expect admin().get("/flights").json_at("items.0") == uploaded.body
-}
-
 test "a flight shows its columns as they were typed, and its units as they're spelled" {
   with_server(() => {
     expect_layout(upload(admin(), entry_in_hpa()), ["zeit (ms)", "ms", "Druck", "hPa"])
@@ -934,8 +709,6 @@ test "a flight that was saved before there were columns and units shows the defa
     expect sheet_of(admin(), flight).map(row => row.raw_altitude_m) == [0.0, 7.0]
   })
 }
-
-// ## Times in hundredths
 
 // The usual log with its times in microseconds, and this many added to each.
 fn shifted_entry(added: Int) -> Entry {
@@ -1101,12 +874,6 @@ test "in a long sheet, just the rows that would share a hundredth keep their own
   })
 }
 
-// ## Searching
-
-fn ids_in(page: Reply) -> List<Int> {
-  List.filled_by(page.int_at("items.size"), i => page.int_at("items.{i}.id"))
-}
-
 test "members search the whole club's flights by motor class, site and date" {
   with_server(() => {
     (ann, bo) = (add_member("ann"), add_member("bo"))
@@ -1143,10 +910,6 @@ test "members search the whole club's flights by motor class, site and date" {
 
     expect anonymous().get("/flights").status() == 401
   })
-}
-
-fn flights_at(site: Str) -> List<Int> {
-  ids_in(admin().get("/flights?site={site.percent_encode()}"))
 }
 
 test "a search takes the four Turkish i's for one letter, and other accents still count" {
@@ -1235,8 +998,6 @@ test "an older flight at İzmir is found, and keeps its early apogee and its she
   })
 }
 
-// ## Sharing
-
 test "a flight can be deleted by its flier or by staff, and by nobody else" {
   with_server(() => {
     (ann, bo) = (add_member("ann"), add_member("bo"))
@@ -1316,8 +1077,6 @@ test "no route lets a stranger see a flight, or a member change another's" {
     :shared("GET /flights/:id/sheet"),
   ])
 }
-
-// ## The page
 
 test "a browser sees flights only while it holds a good token" {
   with_server(() => {
