@@ -12,7 +12,6 @@ import ./access { Flights }
 import ./apogee { Meters }
 import ./flight_log { Seconds, Skipped }
 import ./layout { Layout }
-import ./names
 
 pub fn add_routes(edit router: http.Router<Text>) {
   router.read("GET /flights/:id", find)
@@ -54,7 +53,7 @@ pub data Flight {
 pub Flight is Row
 pub Flight is Json { writes_null = true }
 
-// A flight with the column that only searches use.
+// A flight with the column that only searches use, which is its site's `names.key`.
 pub data FlightRow { flight: Flight, site_key: Text? }
 pub FlightRow is Row
 
@@ -83,6 +82,3 @@ pub fn parse_motor_class(text: Str) -> Text {
   known = if motor_classes.has(class) { some(class) } else { none }
   error.check_field("motor_class", known, "must be 1/8A, 1/4A, 1/2A or a letter from A to T")
 }
-
-// Two spellings with the same key are the same site.
-pub fn site_key(site: Str) -> Text { names.key(site) }

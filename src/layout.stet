@@ -46,29 +46,26 @@ pub data Layout {
 pub Layout is Json
 pub Layout is sql.Row
 
-// Titles are given by their keys, and positions count from 0.
+// Titles are given by their `names.key`, and positions count from 0.
 pub type Choice = titles(time: Text, reading: Text) | positions(time: Size, reading: Size)
 
 pub fn Layout.choice(self) -> Choice {
   if position(@time_column) is some(time) and position(@reading_column) is some(reading) {
     :positions(time, reading)
   } else {
-    :titles(title_key(@time_column), title_key(@reading_column))
+    :titles(names.key(@time_column), names.key(@reading_column))
   }
 }
 
 // Whether they're two different titles, or two different numbers.
 pub fn Layout.has_two_columns(self) -> Bool {
   match (position(@time_column), position(@reading_column)) {
-    (none, none) => title_key(@time_column) != title_key(@reading_column)
+    (none, none) => names.key(@time_column) != names.key(@reading_column)
     // Numbers that are too large for a Size have the same position, so this goes by their digits.
     (some(_), some(_)) =>
       @time_column.trim_start_chars("0") != @reading_column.trim_start_chars("0")
     else => false
   }
 }
-
-// Two spellings with the same key are the same title.
-pub fn title_key(title: Str) -> Text { names.key(title) }
 
 fn position(column: Column) -> Size? { Size.of(try column.parse_size_clamped() - 1) }

@@ -2,6 +2,7 @@
 import csv { Separator }
 import ./flight_log
 import ./layout { Choice }
+import ./names
 
 // Splitting a row into cells can take 45 times its size.
 const max_row_bytes = 1 << 20
@@ -100,7 +101,7 @@ fn columns_at(separator: Separator, row: [u8], choice: Choice) -> Columns? {
 
   // A header has both titles, and the first of each counts.
   claim if choice is :titles(time, reading) {
-    titles = given.map(cell => layout.title_key(cell))
+    titles = given.map(cell => names.key(cell))
     if result is some(columns) {
       titles.get(columns.time) == time
         and titles.get(columns.reading) == reading
@@ -125,7 +126,7 @@ fn columns_at(separator: Separator, row: [u8], choice: Choice) -> Columns? {
   cells = cells_of(row, separator)
   match choice {
     :titles(time, reading) => {
-      keys = cells.map(cell => layout.title_key(cell))
+      keys = cells.map(cell => names.key(cell))
       Columns {
         separator,
         time: try keys.find(time),

@@ -13,7 +13,7 @@ import server/test_db
 import server/two_worlds
 import ./apogee { Meters, Point }
 import ./flight_log { Seconds }
-import ./layout { title_key }
+import ./names
 import ./reconstruction
 import ./scenes/helpers {
   Entry, SheetRow, add_member, admin, columns, default_layout, digest, entry_in, entry_in_feet,
@@ -929,49 +929,15 @@ test "a title matches in Turkish capitals, and other accents still count" {
   })
 }
 
-// Each list is one letter, in every case, and with its accent typed in more than one way.
-const letters: List<List<Text>> = [
-  ["i", "I", "İ", "ı", "I\u{307}", "i\u{307}"],
-  ["í", "Í", "I\u{301}", "İ\u{301}", "ı\u{301}"],
-  ["į", "Į", "İ\u{328}", "ı\u{328}"],
-  ["z", "Z"],
-  ["ż", "Ż", "z\u{307}"],
-  ["ğ", "Ğ", "G\u{306}"],
-]
-
-// Every word of two letters, in each of its spellings, with a number that's the same for those.
-fn spelled_words() -> List<(Int, Text)> {
-  var words = List<(Int, Text)>()
-  for i, firsts in letters {
-    for j, seconds in letters {
-      for first in firsts {
-        for second in seconds { words.push((i * letters.size + j, first + second)) }
-      }
-    }
-  }
-
-  words
-}
-
-test "two titles or sites are the same just if their letters are, however they're typed" {
-  is_title = each(true, false)
-  keyed = spelled_words().map(((word, spelling)) => {
-    (word, if is_title { title_key(spelling) } else { flights.site_key(spelling) })
-  })
-
-  for (word, key) in keyed {
-    expect keyed.all(((other, other_key)) => (other == word) == (other_key == key))
-  }
-}
-
 // Their keys were made by `unicode.name_key` alone.
 test "older flights are searched by the keys that their sites would get today" {
-  sites = spelled_words().map(((_, spelling)) => spelling) + ["Black Rock", "Straße 5", "서울"]
+  sites =
+    names.spelled_words().map(((_, spelling)) => spelling) + ["Black Rock", "Straße 5", "서울"]
   older = insert_flights(sites.map(site => OlderFlight { site, site_key: unicode.name_key(site) }))
   test_db.run(main, database.Migrations.steps[..6], inserts: [older], () => {
     with db.Pool = db.new_pool(), db.Db = test_db.of_scene() {
       expect db.all<Text>("select site_key from flight order by id")
-        == sites.map(site => flights.site_key(site))
+        == sites.map(site => names.key(site))
     }
   })
 }

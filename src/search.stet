@@ -8,6 +8,7 @@ import server/owned
 import server/verbs { Verbs }
 import ./access
 import ./flights { Flight }
+import ./names
 
 pub fn add_routes(edit router: http.Router<Text>) { router.read("GET /flights", find_flights) }
 
@@ -38,7 +39,7 @@ fn Search.filter(self) -> Filter {
   }
 
   if @site is some(site) {
-    terms.push(filters.compare("site_key", :contains, :text(flights.site_key(site))))
+    terms.push(filters.compare("site_key", :contains, :text(names.key(site))))
   }
 
   if @date is some(day) { terms.push(filters.compare("flown_on", :equal, :date(day))) }

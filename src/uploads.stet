@@ -17,6 +17,7 @@ import ./flight_log { Refusal, Skipped }
 import ./flights { Flight }
 import ./reconstruction { Elevation, Reconstruction, Tuning, UnclearPad, WrongPadPressure }
 import ./layout { Column, Layout, ReadingUnit, TimeUnit }
+import ./names
 
 pub const limits = http.Options {
   max_body: 32 << 20,
@@ -279,7 +280,7 @@ pub fn save(flier: SignedIn<Text>, edit tx: Tx, upload: Upload) -> Flight {
     id,
     motor_class: launch.motor_class,
     site: launch.site,
-    site_key: launch.site.map(site => flights.site_key(site)),
+    site_key: launch.site.map(site => names.key(site)),
     elevation_m: launch.elevation,
     flown_on: launch.flown_on,
     findings: Findings.of(flight, tuning),
