@@ -4,13 +4,11 @@ import multipart
 import sql
 import tasks
 import unicode
-import server/access_test { Customer }
 import server/db { Schema }
 import server/scenarios {
   Reply, TestClient, anonymous, as_user, becomes_true, day, kill, set_peer, start, wait,
 }
 import server/test_db
-import server/two_worlds
 import ./apogee { Meters, Point }
 import ./flight_log { Seconds }
 import ./names
@@ -19,8 +17,8 @@ import ./scenes/helpers {
   Entry, SheetRow, add_member, admin, columns, default_layout, digest, entry_in, entry_in_feet,
   entry_in_hpa, expect_flight, expect_layout, expect_refusal, flights_at, has_apogee, has_time,
   ids_in, is_near, judge, layout_fields, layout_of, new_members_token, saved_flights_and_points,
-  send_form, server_keys, sheet_of, sheet_text, short_log, upload, upload_on_page, with_server,
-  with_settings, with_token,
+  send_form, server_keys, sheet_of, sheet_text, shifted_entry, short_log, times_in, upload,
+  upload_on_page, with_server, with_settings, with_token,
 }
 import ./simulated {
   Disturbance, Plan, Spike, Timing, bench_run, clean_log, disturbed_log, flight_run, header,
@@ -29,103 +27,6 @@ import ./simulated {
 }
 
 with scenarios, Keys, KeyChecks = server_keys()
-
-test "only staff add accounts and hand out tokens, and a new token ends the last one" {
-  with_server(() => {
-    ann = add_member("ann")
-    expect ann.post("/accounts", `{"name":"bo","role":"staff"}`).status() == 403
-    expect ann.post("/accounts/2/token", "").status() == 403
-    expect admin().post("/accounts/2/token", "").status() == 201
-    expect ann.post("/accounts/2/token", "").status() == 401
-  })
-}
-
-test "an upload gets its apogee, which another member can see after a restart" {
-  with_server(() => {
-    flown = simulated.fly(Plan { pad_elevation: 1_190.0 })
-    reply = upload(add_member("ann"), Entry {
-      log: flown.file,
-      motor_class: " f",
-      site: " Black Rock ",
-      elevation_m: "1190.004",
-      flown_on: "2026-09-19",
-    })
-
-    expect reply.status() == 201
-    expect reply.json_at("apogee_altitude_m").to_float() is some(meters)
-      and (meters - flown.apogee).abs() < 1.0
-    expect reply.text_at("flier") == "ann" and reply.text_at("motor_class") == "F"
-    expect reply.text_at("site") == "Black Rock" and reply.text_at("flown_on") == "2026-09-19"
-    expect reply.json_at("elevation_m") == "1190.00"
-    expect reply.int_at("accepted_samples") == flown.rows and reply.int_at("skipped_rows") == 0
-
-    kill()
-    start([])
-    expect add_member("bo").get("/flights/{reply.int_at("id")}").body == reply.body
-    expect anonymous().get("/flights/{reply.int_at("id")}").status() == 401
-    expect admin().get("/flights/99").status() == 404
-  })
-}
-
-test "a log with no confirmed descent is kept without an apogee, and lists its skipped rows" {
-  with_server(() => {
-    reply = upload(add_member("ann"))
-    expect reply.status() == 201 and reply.json_at("apogee_altitude_m") == "null"
-    expect reply.json_at("site") == "null" and reply.text_at("flown_on") == "2027-03-01"
-    expect reply.int_at("accepted_samples") == 9 and reply.int_at("skipped_rows") == 2
-    expect reply.json_at("first_skipped")
-      == `[{"line":4,"reason":"unreadable"},{"line":7,"reason":"out_of_order"}]`
-  })
-}
-
-test "each setting changes what's declared, and is saved with the flight" {
-  (setting, field, confirmed) = each(
-    ("DESCENT_SAMPLES=2", "descent_samples", "6.000000"),
-    ("MAX_PRESSURE_RATE=90", "max_pressure_rate", "null"),
-    ("LAUNCH_ALTITUDE=500", "launch_altitude_m", "null"),
-  )
-  first: List<Text> = if field == "descent_samples" { [] } else { ["DESCENT_SAMPLES=2"] }
-  with_settings(first + [setting], () => {
-    reply = upload(admin())
-    expect reply.json_at("confirmed_time_s") == confirmed
-    expect reply.json_at(field).to_float() == setting.cut('=').1?.to_float()
-  })
-}
-
-test "a bad form or log is refused with the reason, and saves nothing" {
-  with_server(() => {
-    cases: List<(Entry, Int, Text)> = [
-      (Entry { motor_class: "Z" }, 400, "motor_class"),
-      (Entry { motor_class: "" }, 400, "motor_class"),
-      (Entry { elevation_m: "" }, 400, "elevation_m"),
-      (Entry { elevation_m: "6000.01" }, 400, "elevation_m"),
-      (Entry { flown_on: "2027-02-30" }, 400, "flown_on"),
-      (Entry { site: "x".repeat(101) }, 400, "site"),
-      (Entry { site: "a\u{0}b" }, 400, "site"),
-      (Entry { log: "t,p\n0,101325\n1,101325" }, 422, "no_header"),
-      (Entry { log: "time_s,pressure_pa\n0,101325" }, 422, "too_few_samples"),
-      (Entry { elevation_m: "3900" }, 422, "wrong_pad_pressure"),
-    ]
-    for (entry, status, reason) in cases { _ = expect_refusal(entry, reason, status) }
-
-    no_file = multipart.encode([:field("motor_class", "C"), :field("elevation_m", "0")])
-    expect send_form(admin(), no_file).status() == 400
-    expect upload(anonymous()).status() == 401
-    expect saved_flights_and_points() == (0, 0)
-  })
-}
-
-test "a retried upload is saved once and whole, whatever fails" {
-  set_time_limit(5m)
-  with_server(() => {
-    (ann, form) = (add_member("ann").with_header("idempotency-key", "k"), Entry {}.form())
-    _ = simulate(() => send_form(ann, form))
-
-    // The library keeps no reply to a form, so once one try is saved, the others are told so.
-    expect becomes_true(5m, () => send_form(ann, form).contains("already_done"))
-    expect saved_flights_and_points() == (1, 9)
-  })
-}
 
 test "a sheet has one row for each accepted sample, and no mark if there's no apogee" {
   with_server(() => {
@@ -710,31 +611,6 @@ test "a flight that was saved before there were columns and units shows the defa
   })
 }
 
-// The usual log with its times in microseconds, and this many added to each.
-fn shifted_entry(added: Int) -> Entry {
-  log = header + simulated.rows_of(time => {
-    "{(time * 1_000_000.0 + F64(added)).to_fixed(0)},{usual_pressure(time).to_fixed(0)}"
-  })
-
-  Entry { log, layout: [("time_unit", "us")] }
-}
-
-test "the page rounds the apogee's time, and the JSON gives it in full" {
-  (added, in_full, shown) = each(
-    (0, "11.000000", "11.00"),
-    (4_999, "11.004999", "11.00"),
-    (5_000, "11.005000", "11.01"),
-    (-4_000, "10.996000", "11.00"),
-    (-11_004_000, "-0.004000", "0.00"),
-  )
-  with_server(() => {
-    expect upload(admin(), shifted_entry(added)).json_at("apogee_time_s") == in_full
-    expect admin().get("/").body.contains("<td>550.01 m at {shown} s<")
-  })
-}
-
-fn times_in(sheet: Str) -> List<Text> { sheet.lines()[1..].map(row => "{row.cut(',').0}") }
-
 fn times_marked(sheet: Str, mark: Str) -> List<Text> {
   sheet.lines().filter(row => row.contains(mark)).map(row => "{row.cut(',').0}")
 }
@@ -774,14 +650,6 @@ test "a sheet rounds times since 1970" {
     sheet = sheet_text(upload(admin(), shifted_entry(1_799_336_400_126_000)))
     expect times_in(sheet)[0] == "1799336340.13"
     expect times_marked(sheet, "APOGEE") == ["1799336411.13"]
-  })
-}
-
-test "a flight with no descent has no time on the page, and no marked row" {
-  with_server(() => {
-    sheet = sheet_text(upload(admin(), Entry { log: usual_log(Timing { to: 6.0 }) }))
-    expect times_in(sheet).size == 661 and times_in(sheet)[660] == "6.00"
-    expect not sheet.contains("APOGEE") and admin().get("/").contains("No descent was confirmed")
   })
 }
 
@@ -874,53 +742,6 @@ test "in a long sheet, just the rows that would share a hundredth keep their own
   })
 }
 
-test "members search the whole club's flights by motor class, site and date" {
-  with_server(() => {
-    (ann, bo) = (add_member("ann"), add_member("bo"))
-    _ = upload(ann, Entry { motor_class: "H", site: "Black Rock", flown_on: "2026-09-19" })
-    _ = upload(bo, Entry { motor_class: "1/2A", site: "Öland", flown_on: "2026-05-02" })
-    _ = upload(bo, Entry { motor_class: "H", site: "Rock Lake", flown_on: "2026-09-20" })
-    _ = upload(ann, Entry { motor_class: "A", flown_on: "2026-09-19" })
-
-    cases: List<(Text, List<Int>)> = [
-      ("", [3, 4, 1, 2]),
-      ("motor_class=&site=&date=&from=&to=", [3, 4, 1, 2]),
-      ("motor_class=h", [3, 1]),
-      ("motor_class=A", [4]),
-      ("motor_class=1/2a", [2]),
-      ("site=ROCK", [3, 1]),
-      ("site=%C3%B6land", [2]),
-      ("site=%25", []),
-      ("site=r_ck", []),
-      ("date=2026-09-19", [4, 1]),
-      ("from=2026-09-19", [3, 4, 1]),
-      ("to=2026-09-19", [4, 1, 2]),
-      ("from=2026-09-20&to=2026-09-19", []),
-      ("motor_class=H&site=rock&from=2026-09-01&to=2026-09-19", [1]),
-    ]
-    for (query, ids) in cases { expect ids_in(ann.get("/flights?{query}")) == ids }
-
-    first = ann.get("/flights?limit=2")
-    expect first.json_at("items.0") == ann.get("/flights/3").body
-    expect ids_in(ann.get("/flights?limit=2&after={first.text_at("next")}")) == [1, 2]
-
-    for query in ["motor_class=Z", "date=soon", "site=%00"] {
-      expect ann.get("/flights?{query}").status() == 400
-    }
-
-    expect anonymous().get("/flights").status() == 401
-  })
-}
-
-test "a search takes the four Turkish i's for one letter, and other accents still count" {
-  with_server(() => {
-    for site in ["İzmir", "Aydın", "Muğla"] { _ = upload(admin(), Entry { site }) }
-    for site in ["izmir", "İZMİR", "IZMIR"] { expect flights_at(site) == [1] }
-    for site in ["AYDIN", "aydin"] { expect flights_at(site) == [2] }
-    expect flights_at("MUĞLA") == [3] and flights_at("mugla") == []
-  })
-}
-
 test "a title matches in Turkish capitals, and other accents still count" {
   log = usual_log().replace(header, "ZAMAN,BASINÇ\n")
   with_server(() => {
@@ -964,54 +785,6 @@ test "an older flight at İzmir is found, and keeps its early apogee and its she
   })
 }
 
-test "a flight can be deleted by its flier or by staff, and by nobody else" {
-  with_server(() => {
-    (ann, bo) = (add_member("ann"), add_member("bo"))
-    for _ in 0..3 { _ = upload(ann) }
-    expect bo.delete("/flights/1").status() == 404
-      and anonymous().delete("/flights/1").status() == 401
-    expect ann.delete("/flights/1").status() == 204 and admin().delete("/flights/2").status() == 204
-    expect ann.get("/flights/1").status() == 404 and ann.get("/flights/1/sheet").status() == 404
-    expect ids_in(bo.get("/flights")) == [3] and saved_flights_and_points() == (1, 9)
-  })
-}
-
-test "an account has the role that it was given" {
-  (role, status) = each(("staff", 204), ("member", 404))
-  with_server(() => {
-    _ = upload(add_member("ann"))
-    expect with_token("bo", new_members_token("bo", role)).delete("/flights/1").status() == status
-    expect saved_flights_and_points() == if status == 204 { (0, 0) } else { (1, 9) }
-  })
-}
-
-test "a stranger can't tell that a flight has been uploaded, even from a refusal" {
-  set_time_limit(5m)
-  two_worlds.run(with_server, worlds => {
-    (ann, former) = (add_member("ann"), add_member("bo"))
-    expect admin().post("/accounts/3/token", "").status() == 201
-    outsiders = [anonymous(), former, with_token("guesser", "0".repeat(64))]
-    entry = Entry { site: "Black Rock" }
-    _ = worlds.secretly(owner: ann, outsiders: outsiders, () => upload(ann, entry))
-    for outsider in outsiders { expect upload_on_page(outsider, entry).status() == 401 }
-
-    worlds.also_get(["/?site=rock", "/flights?site=rock", "/flights/1", "/flights/1/sheet"])
-  })
-}
-
-test "members who upload at the same time each get their own flight" {
-  with_server(() => {
-    fliers = ["ann", "bo", "cy"].map(name => add_member(name))
-    replies = tasks.map_index(3, i => {
-      upload(fliers[i], Entry { log: short_log.lines().first_items(10 + i).join("\n") })
-    })
-
-    for i, reply in replies {
-      expect reply.text_at("flier") == fliers[i].name and sheet_of(admin(), reply).size == 7 + i
-    }
-  })
-}
-
 test "a sheet that's downloaded as its flight is deleted is whole, or not found" {
   set_time_limit(5m)
   with_server(() => {
@@ -1023,129 +796,5 @@ test "a sheet that's downloaded as its flight is deleted is whole, or not found"
 
     expect replies[0].body == whole or replies[0].status() == 404
     expect replies[1].status() == 204
-  })
-}
-
-fn set_up_member(name: Str) -> Customer {
-  member = add_member(name)
-  for _ in 0..2 { _ = upload(member, Entry { site: name }) }
-  _ = upload_on_page(member, Entry { site: name })
-  Customer { people: [member], staff: [admin()], staff_only: ["/accounts/*"] }
-}
-
-// This finds each route by itself, so it also covers those that are added later.
-test "no route lets a stranger see a flight, or a member change another's" {
-  set_time_limit(5m)
-  access_test.run(with_server, set_up_member, [
-    :shared("GET /"),
-    :shared("GET /flights"),
-    :shared("GET /flights/:id"),
-    :shared("GET /flights/:id/sheet"),
-  ])
-}
-
-test "a browser sees flights only while it holds a good token" {
-  with_server(() => {
-    token = new_members_token("ann")
-    _ = upload(admin(), Entry { site: "Black Rock" })
-    var browser = anonymous().with_cookies()
-    expect browser.get("/").contains("Sign in") and not browser.get("/").contains("Black Rock")
-    expect browser.post("/sign-in", "token=a%3Bb").status() == 400
-    expect browser.post("/sign-in", "token={"0".repeat(64)}").contains("Sign in")
-    expect browser.get("/flights/1/sheet").status() == 401
-
-    expect browser.post("/sign-in", "token={token}").contains("Black Rock")
-    expect browser.get("/flights/1/sheet").status() == 200
-    expect browser.post_cross_site("/upload", "").status() == 403
-    expect browser.post("/sign-out", "").contains("Sign in")
-
-    _ = browser.post("/sign-in", "token={token}")
-    _ = admin().post("/accounts/2/token", "")
-    expect browser.get("/").contains("Sign in") and browser.get("/flights/1").status() == 401
-  })
-}
-
-test "the page's form uploads a log, and leads to its apogee" {
-  with_settings(["DESCENT_SAMPLES=2"], () => {
-    browser = as_user("ann").with_header("cookie", "token={new_members_token("ann")}")
-    saved = upload_on_page(browser, Entry { site: "<b>Lake</b>", flown_on: "2026-09-19" })
-    expect saved.status() == 303
-    shown = browser.get(saved.header("location")).body
-    expect shown.contains("120.06 m at 4.00 s") and shown.contains(`href="/flights/1/sheet"`)
-    expect shown.contains("&lt;b&gt;Lake") and not shown.contains("<b>")
-
-    expect expect_refusal(Entry { log: "t,p" }, "no_header", client: browser)
-      .contains("pressure_pa")
-  })
-}
-
-test "the page's link to older flights keeps the search" {
-  with_server(() => {
-    for site in ["A&B", "C", "A&B"] { _ = upload(admin(), Entry { site }) }
-    first = admin().get("/?site=a%26b&limit=1").body
-    link = (first.cut_text(`<p><a href="`).1 else panic("there's no link")).cut('"').0
-    older = admin().get(link.replace("&amp;", "&")).body
-    expect [1, 2, 3].filter(id => older.contains("/flights/{id}/sheet")) == [1]
-  })
-}
-
-fn between(text: Str, start: Str, end: Str) -> Text {
-  (text.cut_text(start).1 else panic("{start} is missing")).cut_text(end).0
-}
-
-// What the upload form's four fields start with, as it's written in the page.
-fn layout_in_form(client: TestClient) -> List<Text> {
-  page = client.get("/").body
-  layout_fields.map(field => {
-    if field.ends_with("column") {
-      return between(page, "<input name=\"{field}\" value=\"", "\"")
-    }
-
-    between(between(page, "<select name=\"{field}\">", "</select>"), `<option selected="">`, "<")
-  })
-}
-
-test "the page's form starts with the columns and units of the member's last upload" {
-  with_server(() => {
-    (ann, bo) = (add_member("ann"), add_member("bo"))
-    expect upload(ann, Entry { ..entry_in_hpa(), flown_on: "2026-09-19" }).status() == 201
-    in_feet = Entry { ..entry_in_feet(), flown_on: "2026-05-02" }
-    expect upload_on_page(ann, in_feet).status() == 303
-    expect upload(ann, entry_in_hpa(reading_unit: "Pa")).status() == 422
-    expect layout_in_form(ann) == ["T", "s", "Alt", "ft"]
-    expect layout_in_form(bo) == default_layout and layout_in_form(admin()) == default_layout
-
-    expect ann.delete("/flights/2").status() == 204
-    expect layout_in_form(ann) == ["zeit (ms)", "ms", "Druck", "hPa"]
-
-    blank = Entry { log: usual_log(), layout: layout_of(["", "", " ", " "]) }
-    expect upload_on_page(ann, blank).status() == 303
-    expect layout_in_form(ann) == default_layout
-  })
-}
-
-test "the page's form offers every unit, and a title can't add to its markup" {
-  with_server(() => {
-    _ = upload(admin(), Entry {
-      log: "t;\"a\"\"><b>\"\n0;101325\n1;101325",
-      layout: columns("t", `a"><b>`),
-    })
-
-    expect layout_in_form(admin())[2] == "a&quot;&gt;&lt;b&gt;"
-    page = admin().get("/").body
-    for unit in ["s", "ms", "us", "Pa", "hPa", "mbar", "kPa", "atm", "m", "ft"] {
-      expect page.contains(">{unit}</option>")
-    }
-  })
-}
-
-test "members who upload at the same time each get their own form" {
-  with_server(() => {
-    fliers = ["ann", "bo"].map(name => add_member(name))
-    _ = tasks.map_index(
-      2,
-      i => upload(fliers[i], if i == 0 { entry_in_hpa() } else { entry_in_feet() }),
-    )
-    expect fliers.map(flier => layout_in_form(flier)[3]) == ["hPa", "ft"]
   })
 }

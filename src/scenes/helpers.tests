@@ -97,6 +97,15 @@ pub fn entry_in_feet(added: Int = 0) -> Entry {
   }
 }
 
+// The usual log with its times in microseconds, and this many added to each.
+pub fn shifted_entry(added: Int) -> Entry {
+  log = simulated.header + simulated.rows_of(time => {
+    "{(time * 1_000_000.0 + F64(added)).to_fixed(0)},{simulated.usual_pressure(time).to_fixed(0)}"
+  })
+
+  Entry { log, layout: [("time_unit", "us")] }
+}
+
 pub fn Entry.form(self) -> multipart.EncodedForm {
   var parts: List<multipart.Part> = [
     :field("motor_class", @motor_class),
@@ -222,6 +231,8 @@ pub fn sheet_text(uploaded: Reply) -> Text {
   expect reply.status() == 200
   reply.body
 }
+
+pub fn times_in(sheet: Str) -> List<Text> { sheet.lines()[1..].map(row => "{row.cut(',').0}") }
 
 pub fn digest(sheet: Str) -> Text { codec.hex(sha256.sha256(sheet)) }
 
