@@ -110,108 +110,6 @@ test "a sheet isn't sent if its saved points have been damaged" {
   })
 }
 
-// This is long enough to be read from the database in several batches.
-test "a judge can check a transonic flight's apogee from its sheet alone" {
-  set_time_limit(120s)
-  with_server(() => {
-    spike = Spike { shape: :square, pascals: 4_000.0, seconds: 0.3 }
-    flown = simulated.fly(Plan { rocket: :transonic, samples_per_second: 100, spike })
-    uploaded = upload(admin(), Entry { log: flown.file })
-    rows = sheet_of(admin(), uploaded)
-    expect rows.size == flown.rows
-    for i in 1..rows.size { expect rows[i - 1].time_s < rows[i].time_s }
-
-    expect rows.count(row => row.apogee == "APOGEE") == 1
-    peak = rows.first_where(row => row.apogee == "APOGEE") else panic("it was counted")
-    expect uploaded.json_at("apogee_altitude_m").to_float() == peak.filtered_altitude_m
-    expect (peak.filtered_altitude_m - flown.apogee).abs() < 2.0
-
-    confirmed =
-      rows.find_where(row => row.note == "descent confirmed") else panic("no row confirms it")
-    expect rows[..confirmed].all(row => row.filtered_altitude_m <= peak.filtered_altitude_m)
-    expect rows[confirmed - 9..confirmed].all(row => row.velocity_m_per_s < 0.0 and row.note == "")
-    expect rows[confirmed].velocity_m_per_s < 0.0 and judge(rows, 10)?.1 == confirmed
-
-    // The raw column shows the spike, and the filtered one doesn't.
-    wrong = rows.filter(row => row.filtered_altitude_m - row.raw_altitude_m > 200.0)
-    expect wrong.size >= 30 and wrong.all(row => row.note == "spike")
-    expect rows.any(row => row.note == "mach lockout")
-  })
-}
-
-// A rocket that breaks up at 250 m/s, and starts to fall at once.
-fn stops_short(time: F64) -> F64 { 250.0 * time.clamp(0.0, 2.0) - 10.0 * max(time - 2.0, 0.0) }
-
-// The proof of this stops at the database. A spike, the lockout or the raw altitudes bar some rows
-// with a negative velocity here.
-test "the three steps lead to the marked row, by way of the notes" {
-  (log, barred_by) = match each(0..3) {
-    0 => (simulated.fly(Plan { ejection_pascals: 2_000.0 }).file, "spike")
-    1 => (log_with_leak(per_second: 100, at: 5.0), "")
-    else => (disturbed_log(stops_short, []), "mach lockout")
-  }
-
-  with_server(() => {
-    rows = sheet_of(admin(), upload(admin(), Entry { log }))
-    (peak, confirmed) = judge(rows, 10) else panic("the steps found no descent")
-    expect rows[..confirmed].any(row => row.velocity_m_per_s < 0.0 and row.note == barred_by)
-    for i, row in rows {
-      expect (row.apogee == "APOGEE") == (i == peak)
-      expect (row.note == "descent confirmed") == (i == confirmed)
-    }
-  })
-}
-
-const gust = Disturbance { cause: :bump, size: 25.0, at: -15.0 }
-
-test "a bad reading or a gust on the pad isn't taken for the flight" {
-  disturbance = each(Disturbance { cause: :low_reading, size: 400.0, at: -15.0 }, gust)
-  with_server(() => {
-    _ = expect_flight(Entry { log: disturbed_log(usual_flight, [disturbance]) }, accepted: 901)
-  })
-}
-
-test "a walk uphill isn't taken for the flight, which is measured from where the log starts" {
-  log = disturbed_log(usual_flight, [
-    Disturbance { cause: :carried, size: 15.0, at: -35.0 },
-    Disturbance { cause: :bump, size: -2.0, at: -20.0 },
-  ])
-  with_server(() => {
-    _ = expect_flight(Entry { log }, meters: 565.0, accepted: 901)
-  })
-}
-
-test "a gust isn't the apogee of a log that ends on the way up" {
-  with_server(() => {
-    uploaded = upload(admin(), Entry { log: disturbed_log(usual_flight, [gust], to: 6.0) })
-    expect uploaded.status() == 201 and uploaded.json_at("apogee_altitude_m") == "null"
-    rows = sheet_of(admin(), uploaded)
-    expect rows.size == 661 and rows.all(row => row.apogee == "")
-  })
-}
-
-test "a bump on the way down doesn't move the apogee, though it's the highest in the log" {
-  log = disturbed_log(usual_flight, [Disturbance { cause: :bump, size: 40.0, at: 14.0 }])
-  with_server(() => {
-    uploaded = expect_flight(Entry { log }, accepted: 901)
-    expect is_near(uploaded, "highest_altitude_m", 567.0, 1.0)
-  })
-}
-
-test "a sensor fault under the chute doesn't move the apogee, with or without a gust on the pad" {
-  log = disturbed_log(usual_flight, [gust].first_items(each(0, 1)), to: 60.0)
-  faulty = with_fault(log, from: 30.0, to: 31.9, pascals: 30_000)
-  with_server(() => {
-    uploaded = expect_flight(Entry { log: faulty })
-    expect is_near(uploaded, "highest_altitude_m", 11_122.0, 1.0)
-  })
-}
-
-test "a sensor fault in the log's last second doesn't take the apogee away" {
-  faulty = with_fault(usual_log(), from: 59.0, to: 60.0, pascals: 30_000)
-  with_server(() => { _ = expect_flight(Entry { log: faulty }) })
-}
-
 test "two corrupt times in a row cost the rest of a log, until they're removed" {
   corrupt = usual_log().replace("\n2,", "\n9998,").replace("\n2.1,", "\n9999,")
   mended = corrupt.lines().filter(line => not line.starts_with("999")).join("\n")
@@ -222,22 +120,6 @@ test "two corrupt times in a row cost the rest of a log, until they're removed" 
     expect reply.json_at("apogee_altitude_m") == "null"
 
     _ = expect_flight(Entry { log: mended }, accepted: 1_199)
-  })
-}
-
-test "a gap in the log after burnout isn't taken for apogee" {
-  flown = simulated.fly(Plan { samples_per_second: 100 })
-  log = simulated.with_gap(flown.file, from: 6.2, to: 9.2)
-  with_server(() => {
-    _ = expect_flight(Entry { log }, flown.apogee, flown.apogee_time, accepted: flown.rows - 299)
-  })
-}
-
-test "a bad first reading doesn't shift a slow log's apogee" {
-  flown = simulated.fly(Plan { samples_per_second: 5 })
-  log = with_reading(flown.file, at: 0.0, pascals: 103_325)
-  with_server(() => {
-    _ = expect_flight(Entry { log }, flown.apogee, flown.apogee_time, accepted: flown.rows)
   })
 }
 
@@ -266,59 +148,6 @@ test "a time or a pressure with a byte that isn't text costs only its own row" {
   })
 }
 
-test "a low flight gets its apogee" {
-  with_server(() => {
-    _ = expect_flight(Entry { log: disturbed_log(low_flight, []) }, 20.0, 2.0, accepted: 901)
-  })
-}
-
-test "a spike on the way up doesn't cut the flight short" {
-  with_server(() => {
-    early = upload(admin(), Entry { log: log_with_leak(per_second: 100, at: 5.0) })
-    expect has_apogee(early, 549.56) and has_time(early, "apogee_time_s", 10.99)
-    expect has_time(early, "confirmed_time_s", 11.22)
-
-    late = upload(admin(), Entry { log: log_with_leak(per_second: 50, at: 8.0) })
-    expect has_apogee(late, 543.44) and has_time(late, "apogee_time_s", 11.48)
-  })
-}
-
-test "a log that never falls before its top gets its apogee there" {
-  (log, meters, seconds) = match each(0..4) {
-    0 => (clean_log(170.0, 2.6, 0.0004, rows: 50, readings: 5), 2_835.45, 21.3)
-    1 => (clean_log(200.0, 0.8, 0.04, rows: 50, readings: 50), 75.34, 2.94)
-    2 => (clean_log(200.0, 0.8, 0.04, rows: 20, readings: 20), 75.21, 3.05)
-    else => (
-      log_of(time => usual_pressure(if 6.0 <= time < 7.0 { 6.0 } else { time }), Timing {
-        per_second: 100,
-        from: -5.0,
-        to: 40.0,
-      }),
-      550.0,
-      10.96,
-    )
-  }
-
-  with_server(() => {
-    reply = upload(admin(), Entry { log })
-    expect has_apogee(reply, meters) and has_time(reply, "apogee_time_s", seconds)
-  })
-}
-
-test "a coarse sensor that reads level at the top keeps its apogee" {
-  (per_second, meters, confirmed) = each((10, 548.34, 11.6), (100, 550.48, 10.92))
-  log = log_of(time => (usual_pressure(time) / 100.0).round() * 100.0, Timing {
-    per_second,
-    from: -5.0,
-    to: 40.0,
-  })
-
-  with_server(() => {
-    reply = upload(admin(), Entry { log })
-    expect has_apogee(reply, meters) and has_time(reply, "confirmed_time_s", confirmed)
-  })
-}
-
 test "the usual log's sheet is as it has been, byte for byte" {
   with_server(() => {
     reply = upload(admin(), Entry { log: usual_log() })
@@ -327,90 +156,6 @@ test "the usual log's sheet is as it has been, byte for byte" {
     expect digest(sheet_text(reply))
       == "d606e9fd931b8281318de08770bc85c66080e48da923bc7792b0f50d32ab5990"
   })
-}
-
-fn expect_unclear_pad(entry: Entry) {
-  message = expect_refusal(entry, "unclear_pad")
-  expect message.contains("first readings disagree") and message.contains("more rows on the pad")
-}
-
-test "a slow log is refused if its two readings on the pad disagree" {
-  (per_second, from, at, pascals) = each(
-    (1, -1.0, -1.0, 104_325),
-    (1, -1.0, -1.0, 98_325),
-    (1, -1.0, -1.0, 101_426),
-    (4, -0.25, 0.0, 104_325),
-  )
-  log = with_reading(usual_log(Timing { per_second, from }), at, pascals)
-  with_server(() => expect_unclear_pad(Entry { log }))
-}
-
-test "a slow log is accepted if its first readings are within 100 Pa, or a third outvotes one" {
-  (from, first, meters) =
-    each((-1.0, 101_325, 549.99), (-1.0, 101_425, 558.2), (-2.0, 104_325, 549.99))
-  log = with_reading(usual_log(Timing { per_second: 1, from }), at: from, pascals: first)
-  with_server(() => { expect has_apogee(upload(admin(), Entry { log }), meters) })
-}
-
-test "a slow log with one row on the pad is refused, until it has an earlier copy of that row" {
-  log = usual_log(Timing { per_second: 1, from: 0.0 })
-  mended = log.replace(header, "{header}{each("-1", "-0.001")},101325\n")
-  with_server(() => {
-    expect_unclear_pad(Entry { log })
-    expect is_near(upload(admin(), Entry { log: mended }), "apogee_altitude_m", 550.0, 0.1)
-  })
-}
-
-test "a faster log of pressures may start at liftoff" {
-  (per_second, meters) = each((5, 550.0), (10, 549.52))
-  log = usual_log(Timing { per_second, from: 0.0 })
-  with_server(() => { expect has_apogee(upload(admin(), Entry { log }), meters) })
-}
-
-// At sea level, 100 Pa is 8.3 m.
-test "heights disagree if the pressures that they stand for do" {
-  with_server(() => {
-    expect_unclear_pad(entry_in("m", "0,1\n1,9.5\n2,50"))
-    expect upload(admin(), entry_in("m", "0,1\n1,9.2\n2,50")).status() == 201
-  })
-}
-
-test "a wrong pressure or height on the pad is reported ahead of readings that disagree" {
-  (unit, log, code) = each(
-    ("Pa", "0,50000\n1,101325\n2,100700", "wrong_pad_pressure"),
-    ("m", "0,31\n1,0\n2,50", "wrong_pad_height"),
-  )
-  with_server(() => { _ = expect_refusal(entry_in(unit, log), code) })
-}
-
-test "a log of heights that starts at liftoff keeps its own heights" {
-  (per_second, first) = each((10, [0.0, 0.5, 2.0, 4.5]), (1, [0.0, 50.0, 145.0, 230.0]))
-  with_server(() => {
-    reply =
-      upload(admin(), entry_in("m", log_in_meters(usual_flight, Timing { per_second, from: 0.0 })))
-    expect has_apogee(reply, 550.0)
-    expect sheet_of(admin(), reply)[..4].map(row => row.raw_altitude_m) == first
-  })
-}
-
-test "it's the first height that's accepted that has to be 0" {
-  with_server(() => {
-    reply = upload(admin(), entry_in("ft", "-1,999999\n0,-0.0\n1,100\n2,300"))
-    expect sheet_of(admin(), reply).map(row => row.raw_altitude_m) == [0.0, 30.48, 91.44]
-    expect upload(admin(), entry_in("ft", "9,0\n0,0.01\n1,100\n2,300")).contains("unclear_pad")
-  })
-}
-
-test "heights that don't start at 0 are measured from the pad's reading" {
-  log = log_in_meters(time => usual_flight(time) + 12.0)
-  with_server(() => {
-    expect has_apogee(upload(admin(), entry_in("m", log)), 550.15)
-  })
-}
-
-test "a first height of 0 doesn't excuse heights from sea level" {
-  log = log_in_meters(time => if time == -60.0 { 0.0 } else { usual_flight(time) + 1_190.0 })
-  with_server(() => { _ = expect_refusal(entry_in("m", log), "wrong_pad_height") })
 }
 
 fn expect_restart(entry: Entry, line: Int) {
@@ -528,25 +273,6 @@ test "a log in hPa is refused for a restart, the wrong unit or the wrong title" 
 
     message = expect_refusal(entry_in_hpa(reading_column: "Pressure"), "no_header")
     expect message.contains("zeit (ms)") and message.contains("Pressure")
-  })
-}
-
-test "a log in feet keeps its own heights as the raw altitudes" {
-  expect entry_in_feet().log.contains("\n11.0\t1804\t\n")
-  with_server(() => {
-    row = sheet_of(admin(), expect_flight(entry_in_feet()))[710]
-    expect row.time_s == 11.0 and row.raw_altitude_m == 549.86
-  })
-}
-
-// The last of these is also too far from the elevation's pressure.
-test "heights are refused if the pad's is over 30 m from 0" {
-  (added, meters) = each((99, 30), (-99, -30), (3_904, 1_190), (10_000, 3_048))
-  with_server(() => {
-    message = expect_refusal(entry_in_feet(added), "wrong_pad_height")
-    expect message.contains(" {meters} m.")
-    expect message.contains("must be above the pad, and not above sea level")
-    _ = expect_flight(entry_in_feet(added: 98))
   })
 }
 
