@@ -1,6 +1,5 @@
 import csv
 import keys { FakeKeys }
-import multipart
 import sql
 import tasks
 import unicode
@@ -110,44 +109,6 @@ test "a sheet isn't sent if its saved points have been damaged" {
   })
 }
 
-test "two corrupt times in a row cost the rest of a log, until they're removed" {
-  corrupt = usual_log().replace("\n2,", "\n9998,").replace("\n2.1,", "\n9999,")
-  mended = corrupt.lines().filter(line => not line.starts_with("999")).join("\n")
-  with_server(() => {
-    reply = upload(admin(), Entry { log: corrupt })
-    expect reply.int_at("accepted_samples") == 622 and reply.int_at("skipped_rows") == 579
-    expect reply.json_at("first_skipped.0") == `{"line":624,"reason":"out_of_order"}`
-    expect reply.json_at("apogee_altitude_m") == "null"
-
-    _ = expect_flight(Entry { log: mended }, accepted: 1_199)
-  })
-}
-
-test "one corrupt time costs only its own row, in a log that repeats its times" {
-  log = usual_log(Timing { to: 30.0 }).replace("\n2.1,", "\n9999,99520\n2.0,99520\n2.1,")
-  with_server(() => { _ = expect_flight(Entry { log }, accepted: 901, skipped: 2) })
-}
-
-test "a time or a pressure with a byte that isn't text costs only its own row" {
-  // The byte takes the place of a 3 in the pressure, or of the last 0 in the time.
-  (start, end) = each(("-30.0,101", "25"), ("-30.", ",101325"))
-  (earlier, later) = usual_log().cut_text("\n-30,101325\n")
-  log = concat([earlier, "\n{start}", [0xb0], "{end}\n", later else panic("the row is there")])
-  form = multipart.encode([
-    :field("motor_class", "C"),
-    :field("elevation_m", "0"),
-    :file("log", "flight.csv", "text/csv", log),
-  ])
-
-  with_server(() => {
-    reply = send_form(admin(), form)
-    expect reply.int_at("accepted_samples") == 1_200
-    expect reply.json_at("first_skipped") == `[{"line":302,"reason":"unreadable"}]`
-    expect is_near(reply, "apogee_altitude_m", 550.0, 1.0)
-    expect is_near(reply, "apogee_time_s", 11.0, 0.2)
-  })
-}
-
 test "the usual log's sheet is as it has been, byte for byte" {
   with_server(() => {
     reply = upload(admin(), Entry { log: usual_log() })
@@ -155,174 +116,6 @@ test "the usual log's sheet is as it has been, byte for byte" {
     expect has_time(reply, "confirmed_time_s", 11.9)
     expect digest(sheet_text(reply))
       == "d606e9fd931b8281318de08770bc85c66080e48da923bc7792b0f50d32ab5990"
-  })
-}
-
-fn expect_restart(entry: Entry, line: Int) {
-  message = expect_refusal(entry, "clock_restarted")
-  expect message.contains("clock restarts at line {line}.")
-  expect message.contains("Keep only the run with your flight, and upload the log again.")
-}
-
-test "a run on the bench and then a flight is refused, until the first is removed" {
-  (bench, flight) = (bench_run(height: 0.0, to: 60.0), flight_run(liftoff: 20.0, to: 90.0))
-  with_server(() => {
-    expect_restart(Entry { log: "{header}{bench}{flight}" }, line: 603)
-    _ = expect_flight(Entry { log: "{header}{flight}" }, seconds: 31.0, accepted: 901)
-  })
-}
-
-test "the page's form shows where the clock restarted, after a second header" {
-  (bench, flight) = (bench_run(height: 120.0, to: 60.0), flight_run(liftoff: 300.0, to: 370.0))
-  entry = Entry { log: "{header}{bench}{header}{flight}" }
-  with_server(() => expect_restart(entry, line: 604))
-}
-
-test "ten rows that go back in time are a restart" {
-  log = with_time(usual_log(), from: 20.0, to: 20.9, time: 0.0)
-  with_server(() => expect_restart(Entry { log }, line: 802))
-}
-
-test "a restart is reported ahead of the pad's pressure" {
-  log = with_time(usual_log(), from: 20.0, to: 20.9, time: 0.0)
-  with_server(() => expect_restart(Entry { log, elevation_m: "3900" }, line: 802))
-}
-
-test "nine rows that go back in time aren't a restart, even twice over" {
-  once = with_time(usual_log(), from: 20.0, to: 20.8, time: 0.0)
-  log = with_time(once, from: 21.0, to: 21.8, time: 0.0)
-  with_server(() => {
-    _ = expect_flight(Entry { log }, accepted: 1_183, skipped: 18)
-  })
-}
-
-test "rows that repeat their time aren't a restart" {
-  log = header + usual_log().lines()[1..].map(row => "{row}\n".repeat(12)).join("")
-  with_server(() => {
-    _ = expect_flight(Entry { log }, accepted: 1_201, skipped: 13_211)
-  })
-}
-
-test "a later run that never passes the flight's last time is skipped" {
-  log = usual_log() + bench_run(height: 0.0, to: 30.0)
-  with_server(() => {
-    _ = expect_flight(Entry { log }, accepted: 1_201, skipped: 301)
-  })
-}
-
-test "columns can be chosen by title or by number" {
-  (longest, rows) = ("é".repeat(100), usual_log().trim_prefix(header))
-  with_server(() => {
-    usual = sheet_text(upload(admin(), Entry { log: usual_log() }))
-    for layout in [columns(" -1 ", longest), columns("1", " 02 ")] {
-      expect sheet_text(upload(admin(), Entry { log: "-1,{longest}\n{rows}", layout })) == usual
-    }
-  })
-}
-
-test "a bad column or unit is refused by its field's name" {
-  cases: List<(List<(Text, Text)>, Text)> = [
-    (columns("0", "2"), "time_column"),
-    (columns("x".repeat(101), "0"), "time_column"),
-    (columns("a\nb", ""), "time_column"),
-    (columns("1", "00"), "reading_column"),
-    (columns("", "a\u{0}b"), "reading_column"),
-    ([("reading_column", "TIME_S")], "reading_column"),
-    (columns("Höhe", " HÖHE"), "reading_column"),
-    (columns("2", "02"), "reading_column"),
-    ([("time_column", "1")], "reading_column"),
-    (columns("T", "2"), "reading_column"),
-    ([("time_unit", "min")], "time_unit"),
-    ([("reading_unit", "psi")], "reading_unit"),
-  ]
-  with_server(() => {
-    for (layout, field) in cases {
-      _ = expect_refusal(Entry { log: usual_log(), layout }, field, status: 400)
-    }
-  })
-}
-
-test "if no table is found, the message gives both columns as they were typed" {
-  (time, reading) = each(
-    (`<b>"Zeit"`, `{wanted} \ Höhe`),
-    ("1", "30"),
-    ("99999999999999999998", "99999999999999999999"),
-  )
-  entry = Entry { layout: columns(time, reading) }
-  with_server(() => {
-    message = expect_refusal(entry, "no_header")
-    expect message.contains(time) and message.contains(reading)
-    expect not upload_on_page(admin(), entry).body.contains("<b>")
-  })
-}
-
-test "a log in hPa and milliseconds, below a summary, gets the usual log's sheet" {
-  expect entry_in_hpa().log.lines()[4] == "-60000;21,5;1013,25;"
-  with_server(() => {
-    (own, usual) = (expect_flight(entry_in_hpa()), expect_flight(Entry { log: usual_log() }))
-    expect sheet_text(own) == sheet_text(usual)
-  })
-}
-
-test "a log in hPa is refused for a restart, the wrong unit or the wrong title" {
-  var restarted = entry_in_hpa()
-  for time in 20_000..21_000 by 100 { restarted.log = restarted.log.replace("\n{time};", "\n0;") }
-  with_server(() => {
-    expect_restart(restarted, line: 805)
-    _ = expect_refusal(entry_in_hpa(reading_unit: "Pa"), "wrong_pad_pressure")
-
-    message = expect_refusal(entry_in_hpa(reading_column: "Pressure"), "no_header")
-    expect message.contains("zeit (ms)") and message.contains("Pressure")
-  })
-}
-
-test "a bad height is skipped or noted, as its pressure would be" {
-  var entry = entry_in_feet()
-  entry.log = entry.log
-    .replace("\n-30.0\t0\t", "\n-30.0\t999999\t")
-    .replace("\n5.0\t1214\t", "\n5.0\t214\t")
-    .replace("\n40.0\t869\t", "\n40.0\t-99999\t")
-  skipped = `[{"line":302,"reason":"out_of_range"},{"line":1002,"reason":"out_of_range"}]`
-  with_server(() => {
-    reply = expect_flight(entry, accepted: 1_199, skipped: 2)
-    expect reply.json_at("first_skipped") == skipped
-    expect sheet_of(admin(), reply).first_where(row => row.time_s == 5.0)?.note == "spike"
-  })
-}
-
-test "a log with no titles is read by its columns' numbers" {
-  entry = Entry {
-    log: simulated.untitled_log_in_feet(),
-    elevation_m: "1190",
-    layout: columns("1", "2") + [("reading_unit", "ft")],
-  }
-
-  with_server(() => {
-    reply = expect_flight(entry, accepted: 1_200, skipped: 1)
-    expect reply.json_at("first_skipped") == `[{"line":903,"reason":"unreadable"}]`
-  })
-}
-
-test "a flight shows its columns as they were typed, and its units as they're spelled" {
-  with_server(() => {
-    expect_layout(upload(admin(), entry_in_hpa()), ["zeit (ms)", "ms", "Druck", "hPa"])
-    expect_layout(upload(admin(), Entry { log: usual_log() }), default_layout)
-    for (unit, pad) in [
-      ("Pa", "101325"),
-      ("mbar", "1013"),
-      ("kPa", "101"),
-      ("atm", "1"),
-      ("m", "0"),
-      ("ft", "0"),
-    ] {
-      layout = layout_of([" 01 ", " US ", "2", " {unit.upper_ascii()} "])
-      expect_layout(upload(admin(), Entry { log: "0,{pad}\n1,{pad}", layout }), [
-        "01",
-        "us",
-        "2",
-        unit,
-      ])
-    }
   })
 }
 
@@ -465,14 +258,6 @@ test "in a long sheet, just the rows that would share a hundredth keep their own
 
   with_server(() => {
     expect times_in(sheet_text(upload(admin(), Entry { log }))) == expected
-  })
-}
-
-test "a title matches in Turkish capitals, and other accents still count" {
-  log = usual_log().replace(header, "ZAMAN,BASINÇ\n")
-  with_server(() => {
-    expect has_apogee(upload(admin(), Entry { log, layout: columns("zaman", "basınç") }), 550.01)
-    _ = expect_refusal(Entry { log, layout: columns("zaman", "basınc") }, "no_header")
   })
 }
 

@@ -173,6 +173,12 @@ pub fn expect_refusal(
   message
 }
 
+pub fn expect_restart(entry: Entry, line: Int) {
+  message = expect_refusal(entry, "clock_restarted")
+  expect message.contains("clock restarts at line {line}.")
+  expect message.contains("Keep only the run with your flight, and upload the log again.")
+}
+
 // ## Reading a flight
 
 pub fn is_near(reply: Reply, field: Str, expected: F64, tolerance: F64) -> Bool {
