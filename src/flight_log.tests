@@ -235,6 +235,21 @@ test "a header that splits at tabs and at commas is split at commas, if rows hav
   expect read("time_s\t,\tpressure_pa\n0\t\t90000\n1\t\t90000").whole_seconds() == [0, 1]
 }
 
+// An s and a long s are the same letter.
+test "default titles in plain ASCII beat another spelling, if a row has numbers under them" {
+  titles = "time_\u{17f},time_s,pressure_pa\n"
+  expect read("{titles}0,5,90000\n1,6,90000").whole_seconds() == [5, 6]
+  expect read("{titles}0,,90000\n1,,90000").whole_seconds() == [0, 1]
+}
+
+test "a header is only read plainly on the first line, between commas, and for the default titles" {
+  file = "time_\u{17f},time_s,pressure_pa\n0,5,90000\n1,6,90000"
+  expect read("# a\n\n{file}", in_columns("TIME_S", "Pressure_Pa")).whole_seconds() == [5, 6]
+  expect read("summary\n{file}").whole_seconds() == [0, 1]
+  expect read(file.replace(",", ";")).whole_seconds() == [0, 1]
+  expect read(file.replace("pressure_pa", "p"), in_columns("time_s", "p")).whole_seconds() == [0, 1]
+}
+
 test "a tab at either end of a row marks an empty cell" {
   log = read("a\ttime_s\tpressure_pa\tb\r\n\t0\t90000\t\r\n\t\t\t\n\t1\t90000\r\n\t2\t90000\tx\r\n")
   expect log.whole_seconds() == [0, 2] and log.skipped_lines() == [4]

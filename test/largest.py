@@ -62,6 +62,14 @@ def check_refusals():
         assert (status, reply.get("code")) == expected, reply
 
 
+def check_size_of_whole_upload():
+    """The form's other parts count toward the 32 MiB."""
+    log = "time_s,pressure_pa\n" + "".join(map(row_after_long_wait, range(-6000, 6001, 10))).replace(",\n", "\n")
+    status, flight = upload(log.ljust(MAX_BODY - 1000, "\n"))
+    assert status == 201 and abs(flight["apogee_altitude_m"] - 550.01) <= 0.02, flight
+    assert upload(log.ljust(MAX_BODY, "\n"))[0] == 413
+
+
 def check_longest_restart():
     """Every row but the first two and the last goes back in time."""
     behind = "".join(map(row, range(MAX_ROWS - 3)))
@@ -73,4 +81,5 @@ with server():
     check_largest_flight()
     check_downloads_in_turn_and_together()
     check_refusals()
+    check_size_of_whole_upload()
     check_longest_restart()

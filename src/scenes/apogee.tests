@@ -182,3 +182,39 @@ test "a sensor fault in the log's last second doesn't take the apogee away" {
   faulty = with_fault(usual_log(), from: 59.0, to: 60.0, pascals: 30_000)
   with_server(() => { _ = expect_flight(Entry { log: faulty }) })
 }
+
+// ## The limits that README.md gives
+
+test "a log that doesn't hold the whole flight gives a low apogee" {
+  (log, meters, seconds) = match each(0..3) {
+    0 => (simulated.with_gap(usual_log(), from: 5.0, to: 25.0), 414.99, 25.0)
+    1 => (log_of(time => max(usual_pressure(time), 97_000.0)), 370.7, 5.2)
+    else => (usual_log(Timing { from: 3.0 }), 313.75, 11.0)
+  }
+
+  with_server(() => {
+    reply = upload(admin(), Entry { log })
+    expect has_apogee(reply, meters) and has_time(reply, "apogee_time_s", seconds)
+    expect reply.int_at("skipped_rows") == 0 and is_near(reply, "highest_altitude_m", meters, 0.02)
+  })
+}
+
+test "one bad reading that's under the rate limit can be the apogee" {
+  log = log_of(time => usual_pressure(time) - if time == 9.0 { 2_000.0 } else { 0.0 }, Timing {
+    per_second: 2,
+  })
+
+  with_server(() => {
+    reply = upload(admin(), Entry { log })
+    expect has_apogee(reply, 689.2) and has_time(reply, "apogee_time_s", 9.0)
+  })
+}
+
+test "a log that ends before its raw altitude falls can get no apogee" {
+  log = simulated.with_gap(log_with_leak(per_second: 100, at: 5.0), from: 8.0, to: 60.0)
+  with_server(() => {
+    reply = upload(admin(), Entry { log })
+    expect reply.status() == 201 and reply.json_at("apogee_altitude_m") == "null"
+    expect is_near(reply, "highest_altitude_m", 496.35, 0.02)
+  })
+}

@@ -1,11 +1,12 @@
 // Reading an altimeter's own file, by the columns and units that a flier gives.
+import json
 import keys
 import server/scenarios
 import ../simulated { header, usual_log }
 import ./helpers {
   Entry, admin, columns, default_layout, entry_in_hpa, expect_flight, expect_layout, expect_refusal,
-  expect_restart, has_apogee, layout_of, server_keys, sheet_text, upload, upload_on_page,
-  with_server,
+  expect_restart, has_apogee, layout_of, server_keys, sheet_text, upload, upload_bytes,
+  upload_on_page, with_server,
 }
 
 with scenarios, Keys, KeyChecks = server_keys()
@@ -107,6 +108,37 @@ test "if no table is found, the message gives both columns as they were typed" {
     message = expect_refusal(entry, "no_header")
     expect message.contains(time) and message.contains(reading)
     expect not upload_on_page(admin(), entry).body.contains("<b>")
+  })
+}
+
+test "the message for a missing table is exact, and the server's log has neither title" {
+  (time, reading, wanted) = each(
+    ("Zeit", "Höhe", `both of the titles "Zeit" and "Höhe"`),
+    ("3", "04", "a number in both of the columns 3 and 04"),
+  )
+  entry = Entry { log: usual_log(), layout: columns(time, reading) }
+  message = "None of the log's first 1,000 lines has {wanted}."
+  with_server(() => {
+    since = scenarios.checkpoint()
+    expect expect_refusal(entry, "no_header") == message
+    expect upload(admin(), entry).body
+      == json.object().text("error", message).text("code", "no_header").finish()
+    expect since.was_logged("POST /flights")
+    expect ["Zeit", "Höhe", wanted].all(typed => not since.was_logged(typed))
+  })
+}
+
+test "a log isn't read if it's in UTF-16, or its lines end in a carriage return alone" {
+  log = usual_log()
+  file = match each(0..3) {
+    0 => concat([[0xff, 0xfe], log.bytes.flat_map(byte => [byte, 0])])
+    1 => concat([[0xfe, 0xff], log.bytes.flat_map(byte => [0, byte])])
+    else => log.bytes.replace("\n", "\r")
+  }
+
+  with_server(() => {
+    reply = upload_bytes(file)
+    expect reply.status() == 422 and reply.text_at("code") == "no_header"
   })
 }
 

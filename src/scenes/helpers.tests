@@ -130,6 +130,17 @@ pub fn upload_on_page(client: TestClient, entry: Entry) -> Reply {
   send_form(client, entry.form(), "/upload")
 }
 
+// This is for a log that isn't UTF-8, which an Entry can't hold.
+pub fn upload_bytes(log: [u8]) -> Reply {
+  form = multipart.encode([
+    :field("motor_class", "C"),
+    :field("elevation_m", "0"),
+    :file("log", "flight.csv", "text/csv", log),
+  ])
+
+  send_form(admin(), form)
+}
+
 // Uploads a log, and checks its apogee and its rows in the reply and in the sheet. The defaults are
 // those of the usual log.
 pub fn expect_flight(

@@ -48,6 +48,18 @@ test "a slow log is accepted if its first readings are within 100 Pa, or a third
   with_server(() => { expect has_apogee(upload(admin(), Entry { log }), meters) })
 }
 
+test "a bad reading within 25 Pa of the third is taken for the pad, and one further off is refused" {
+  log = usual_log(Timing { per_second: 1, from: -1.0 })
+  expect log.contains("\n1,100726\n")
+  with_server(() => {
+    expect has_apogee(
+      upload(admin(), Entry { log: with_reading(log, at: 0.0, pascals: 100_751) }),
+      502.64,
+    )
+    expect_unclear_pad(Entry { log: with_reading(log, at: 0.0, pascals: 100_752) })
+  })
+}
+
 test "a slow log with one row on the pad is refused, until it has an earlier copy of that row" {
   log = usual_log(Timing { per_second: 1, from: 0.0 })
   mended = log.replace(header, "{header}{each("-1", "-0.001")},101325\n")

@@ -4,13 +4,23 @@ import multipart
 import server/scenarios
 import ../simulated { Timing, bench_run, flight_run, header, usual_log, with_time }
 import ./helpers {
-  Entry, admin, entry_in_feet, expect_flight, expect_restart, is_near, send_form, server_keys,
-  sheet_of, upload, with_server,
+  Entry, admin, entry_in_feet, expect_flight, expect_restart, has_apogee, is_near, server_keys,
+  sheet_of, upload, upload_bytes, with_server,
 }
 
 with scenarios, Keys, KeyChecks = server_keys()
 
 // ## Skipped rows
+
+test "every skipped row is counted, and the first 20 are listed" {
+  lines = usual_log().lines().map(line => "{line}\n")
+  log = lines[..101].join("") + "junk\n".repeat(25) + lines[101..].join("")
+  listed = List.filled_by(20, i => "\{\"line\":{102 + i},\"reason\":\"unreadable\"}")
+  with_server(() => {
+    reply = expect_flight(Entry { log }, skipped: 25)
+    expect has_apogee(reply, 550.01) and reply.json_at("first_skipped") == "[{listed.join(",")}]"
+  })
+}
 
 test "one corrupt time costs only its own row, in a log that repeats its times" {
   log = usual_log(Timing { to: 30.0 }).replace("\n2.1,", "\n9999,99520\n2.0,99520\n2.1,")
@@ -35,14 +45,8 @@ test "a time or a pressure with a byte that isn't text costs only its own row" {
   (start, end) = each(("-30.0,101", "25"), ("-30.", ",101325"))
   (earlier, later) = usual_log().cut_text("\n-30,101325\n")
   log = concat([earlier, "\n{start}", [0xb0], "{end}\n", later else panic("the row is there")])
-  form = multipart.encode([
-    :field("motor_class", "C"),
-    :field("elevation_m", "0"),
-    :file("log", "flight.csv", "text/csv", log),
-  ])
-
   with_server(() => {
-    reply = send_form(admin(), form)
+    reply = upload_bytes(log)
     expect reply.int_at("accepted_samples") == 1_200
     expect reply.json_at("first_skipped") == `[{"line":302,"reason":"unreadable"}]`
     expect is_near(reply, "apogee_altitude_m", 550.0, 1.0)
