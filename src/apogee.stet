@@ -1,9 +1,8 @@
 // Declares apogee. It goes by the rounded numbers that the spreadsheet shows, so that a contest
 // judge can check the result from that alone.
 import sql
-import ./flight_log { Seconds }
+import ./flight_log { Meters, Seconds }
 
-pub type Meters = Decimal(2)
 pub type MetersPerSecond = Decimal(2)
 
 // What's known of the rocket at one sample. Altitudes are above the pad.

@@ -1,7 +1,6 @@
 // What's saved about a flight's reconstruction, besides its points.
 import sql
-import ./apogee { Meters }
-import ./flight_log { Seconds }
+import ./flight_log { Meters, Seconds }
 import ./reconstruction { Reconstruction, Tuning }
 
 // Each field is a column of the flight's row.

@@ -4,7 +4,6 @@ import json { Json }
 import ./atmosphere
 import ./layout { Layout, ReadingUnit, TimeUnit }
 import ./log_table { Columns, Table }
-import ./reconstruction { Elevation }
 
 // The range allows times since 1970, as well as since power-on or launch.
 pub type Seconds = Decimal(6)
@@ -13,6 +12,11 @@ pub type Time = Seconds where -10_000_000_000 <= it <= 10_000_000_000
 // From about 80 km up to below the Dead Sea. A sensor that drops out reads 0.
 pub type Pascals = Decimal(3)
 pub type Pressure = Pascals where 1 <= it <= 120_000
+
+pub type Meters = Decimal(2)
+
+// Of a launch site, above sea level.
+pub type Elevation = Meters where -500 <= it <= 6_000
 
 type Atmospheres = Decimal(18)
 const one_atmosphere: Pascals = 101_325

@@ -9,8 +9,7 @@ import server/http { MaybeStaff, SignedIn }
 import server/row_ids { Id }
 import server/verbs { Verbs }
 import ./access { Flights }
-import ./apogee { Meters }
-import ./flight_log { Seconds, Skipped }
+import ./flight_log { Meters, Seconds, Skipped }
 import ./layout { Layout }
 
 pub fn add_routes(edit router: http.Router<Text>) {

@@ -10,8 +10,8 @@ import server/http
 import server/owned
 import ./access { Role }
 import ./accounts
-import ./apogee { Meters }
 import ./database
+import ./flight_log { Meters }
 import ./flights
 import ./pages
 import ./reconstruction { Tuning }

@@ -1,12 +1,9 @@
 // Turns a log's pressures into a flight: altitudes, velocities and an apogee.
-import ./apogee { Apogee, DescentSamples, Meters, MetersPerSecond, Point }
+import ./apogee { Apogee, DescentSamples, MetersPerSecond, Point }
 import ./atmosphere
-import ./flight_log { FlightLog, Pascals, Pressure, Sample, Seconds }
+import ./flight_log { Elevation, FlightLog, Meters, Pascals, Pressure, Sample, Seconds }
 import ./kalman
 import ./spikes { RateLimit }
-
-// Of a launch site, above sea level.
-pub type Elevation = Meters where -500 <= it <= 6_000
 
 pub data Tuning {
   descent_samples: DescentSamples = 10,

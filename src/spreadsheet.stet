@@ -8,10 +8,10 @@ import server/http { SignedIn }
 import server/sheets
 import server/verbs { Verbs }
 import ./access
-import ./apogee { Meters, MetersPerSecond, Point }
+import ./apogee { MetersPerSecond, Point }
 import ./findings { Findings }
-import ./flight_log { FlightLog, Seconds }
-import ./reconstruction { Elevation, Reconstruction, Tuning }
+import ./flight_log { Elevation, FlightLog, Meters, Seconds }
+import ./reconstruction { Reconstruction, Tuning }
 import ./shown_time
 import ./spikes
 

@@ -11,11 +11,11 @@ import server/http { Created, SignedIn }
 import server/row
 import server/verbs { Verbs }
 import ./access { Flights, Points }
-import ./apogee { Meters, Point }
+import ./apogee { Point }
 import ./findings { Findings }
-import ./flight_log { Refusal, Skipped }
+import ./flight_log { Elevation, Meters, Refusal, Skipped }
 import ./flights { Flight }
-import ./reconstruction { Elevation, Reconstruction, Tuning, UnclearPad, WrongPadPressure }
+import ./reconstruction { Reconstruction, Tuning, UnclearPad, WrongPadPressure }
 import ./layout { Column, Layout, ReadingUnit, TimeUnit }
 import ./names
 

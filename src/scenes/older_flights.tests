@@ -5,9 +5,9 @@ import unicode
 import server/db { Schema }
 import server/scenarios
 import server/test_db
-import ../apogee { Meters, Point }
+import ../apogee { Point }
 import ../database
-import ../flight_log { Seconds }
+import ../flight_log { Meters, Seconds }
 import ../main
 import ../names
 import ../reconstruction
