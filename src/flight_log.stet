@@ -203,7 +203,10 @@ pub fn read(
     keeps_sample_in_place(given, at, given.size)
   }
 
-  accept_in_order(readings, skipped, layout.reading_unit.is_height)
+  samples = accept_in_order(readings, edit skipped)
+  if samples.size < 2 { fail Refusal.too_few_samples }
+  skipped.sort_by_int(row => row.line)
+  FlightLog { samples, skipped, is_of_heights: layout.reading_unit.is_height }
 }
 
 type Parsed = sample(Sample) | skip(SkipReason)
@@ -281,23 +284,16 @@ fn rounded<D: Decimal>(number: F64) -> D {
 }
 
 // Rows aren't sorted, since that would shuffle two flights together if the clock had restarted.
-fn accept_in_order(
-  readings: [Reading],
-  take skipped: List<Skipped>,
-  is_of_heights: Bool,
-) -> FlightLog {
+fn accept_in_order(readings: [Reading], edit skipped: List<Skipped>) -> List<Sample> {
   spec given = readings.map(reading => reading.sample)
   claim if restarts_before(given, given.size) {
     fails :clock_restarted(_)
-  } else if kept(given, given.size).size < 2 {
-    fails :too_few_samples
   } else {
-    succeeds and result.samples == kept(given, given.size)
+    succeeds and result == kept(given, given.size) and is_in_time_order(result)
   }
 
   claim if succeeds {
-    result.samples.size + result.skipped.size == readings.size + (old skipped).size
-      and result.is_of_heights == is_of_heights
+    result.size + skipped.size == readings.size + (old skipped).size
   }
 
   var samples = List<Sample>()
@@ -331,9 +327,7 @@ fn accept_in_order(
     }
   }
 
-  if samples.size < 2 { fail Refusal.too_few_samples }
-  skipped.sort_by_int(row => row.line)
-  FlightLog { samples, skipped, is_of_heights }
+  samples
 }
 
 // A time that jumps ahead of the next row's is refused too, if the next row would fit without it.
