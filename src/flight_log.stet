@@ -43,7 +43,16 @@ pub spec fn is_in_time_order(samples: [Sample]) -> Bool {
   }
 }
 
-pub type Refusal = no_header | too_many_rows | too_few_samples | clock_restarted(line: Int)
+// Why a log is refused. If several apply, the first of them is given. `read` finds the first four,
+// and `pad.find` the rest.
+pub type Refusal =
+  | no_header
+  | too_many_rows
+  | clock_restarted(line: Int)
+  | too_few_samples
+  | wrong_pad_height(meters: Int)  // The heights may be from sea level.
+  | wrong_pad_pressure(measured: Int, expected: Int)  // The log is probably in other units.
+  | unclear_pad  // The first two readings disagree, and no third shows which is the pad's.
 
 // That's over 80 minutes at 100 samples a second.
 pub const max_rows = 500_000

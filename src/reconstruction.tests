@@ -1,3 +1,4 @@
+import ./flight_log { Pascals, Seconds }
 import ./layout { Layout }
 import ./simulated {
   Cause, Disturbance, Flown, Plan, Rocket, Shape, Spike, Timing, disturbed_log, usual_flight,
@@ -228,7 +229,7 @@ test "a slow log that starts at liftoff is measured from there, but may need tha
   var file = simulated.fly(plan).file
   [first, second, ..] = flight_log.read(file).samples else panic("a log has two samples")
   if first.pressure - second.pressure > 100 {
-    expect from_text(file) fails UnclearPad {}
+    expect from_text(file) fails :unclear_pad
     file = file.replace("pressure_pa\n", "pressure_pa\n-1,{first.pressure}\n")
   }
 
@@ -242,7 +243,7 @@ test "the pad is unclear only if the first two readings are apart, and the third
     "100899.999\n1,100925",
     "101101\n1,101126.001",
   ] {
-    expect from_text("{start}{rest}") fails UnclearPad {}
+    expect from_text("{start}{rest}") fails :unclear_pad
   }
 
   for rest in [
@@ -258,10 +259,7 @@ test "the pad is unclear only if the first two readings are apart, and the third
 }
 
 test "a log in hectopascals is refused" {
-  expect from_text("time_s,pressure_pa\n0,1013\n1,1012") fails WrongPadPressure {
-    measured: 1_013,
-    expected: 101_325,
-  }
+  expect from_text("time_s,pressure_pa\n0,1013\n1,1012") fails :wrong_pad_pressure(1_013, 101_325)
 }
 
 test "any log that starts on the pad can be filtered" (
@@ -298,7 +296,6 @@ fn expect_own_heights(heights: [F64], elevation: Elevation, in_feet: Bool, per_s
     in_feet,
     per_second,
   )
-  check_pad_height(log, elevation)
   points = reconstruct(log, elevation, Tuning {}).points
   expect points.size == heights.size
   for i, point in points { expect (F64(point.raw_altitude) - heights[i]).abs() <= 0.02 }
@@ -316,7 +313,7 @@ test "a raw altitude is the log's own height, if the pad's is 0" (
   expect_own_heights([0.0, 0.0, 0.0] + in_meters(heights), elevation, in_feet)
 }
 
-// The first readings are low enough for `check_pad_height`, and they're otherwise unrelated.
+// The first readings are within 30 m of 0, and they're otherwise unrelated.
 type NearPad = Int where -29_999 <= it <= 29_999
 
 test "a raw altitude is the log's own height, if the first is 0, whatever comes next" (
@@ -343,11 +340,10 @@ test "the pad may read 30 m from 0, and no more" (elevation: Elevation) {
   for sign in [1, -1] {
     (limit, over) = (F64(sign) * 30.0, F64(sign) * 30.001)
     log = of_heights([900.0, limit, limit, 900.0], elevation)
-    check_pad_height(log, elevation)
     expect reconstruct(log, elevation, Tuning {}).points[1].raw_altitude == 0
-    expect check_pad_height(
+    expect pad.find(
       of_heights([0.0, over, over, 0.0], elevation),
       elevation,
-    ) fails WrongPadHeight { meters } and meters == sign * 30
+    ) fails :wrong_pad_height(meters) and meters == sign * 30
   }
 }

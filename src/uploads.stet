@@ -15,7 +15,7 @@ import ./apogee { Point }
 import ./findings { Findings }
 import ./flight_log { Elevation, Meters, Refusal, Skipped }
 import ./flights { Flight }
-import ./reconstruction { Reconstruction, Tuning, UnclearPad, WrongPadPressure }
+import ./reconstruction { Reconstruction, Tuning }
 import ./layout { Column, Layout, ReadingUnit, TimeUnit }
 import ./names
 
@@ -72,63 +72,51 @@ pub fn prepare(
   layout = read_layout(form.fields)
   file = error.check_field("log", form.file("log"), "must be an altimeter's log file")
   tuning = settings.Given<Tuning>.get()
-  request.compute(() => Frozen.of(analyze(file.content, launch, layout, tuning)))
+  request.compute(() => Frozen.of(analyze(file.content, launch, layout, tuning) catch refusal {
+    fail explain(refusal, layout)
+  }))
 }
 
 fn analyze(file: [u8], launch: Launch, layout: Layout, tuning: Tuning) -> Upload {
   // No log is refused for any other reason, and its reconstruction isn't altered.
   claim if flight_log.read(file, layout, launch.elevation) returns log
-      and (not layout.reading_unit.is_height
-        or reconstruction.check_pad_height(log, launch.elevation) returns _)
       and reconstruction.reconstruct(log, launch.elevation, tuning) returns flight {
     succeeds and result == Upload { launch, layout, tuning, flight, skipped: log.skipped }
   } else {
     fails
   }
 
-  log = flight_log.read(file, layout, launch.elevation) catch refusal {
-    fail explain(refusal, layout)
-  }
-
-  if layout.reading_unit.is_height {
-    reconstruction.check_pad_height(log, launch.elevation) catch wrong {
-      fail error.new(
-        422,
-        "The log's height on the pad is {wrong.meters} m. Heights must be above the pad, and not above sea level.",
-        code: "wrong_pad_height",
-      )
-    }
-  }
-
-  flight = reconstruction.reconstruct(log, launch.elevation, tuning) catch refusal {
-    fail match refusal {
-      WrongPadPressure(wrong) => error.new(
-        422,
-        "The log starts at {wrong.measured} Pa, but a pad at that elevation is near {wrong.expected} Pa.",
-        code: "wrong_pad_pressure",
-      )
-      UnclearPad(_) => error.new(
-        422,
-        "The log's first readings disagree, so it doesn't show where the pad is. Upload a log with more rows on the pad.",
-        code: "unclear_pad",
-      )
-    }
-  }
-
+  log = flight_log.read(file, layout, launch.elevation)
+  flight = reconstruction.reconstruct(log, launch.elevation, tuning)
   Upload { launch, layout, tuning, flight, skipped: log.skipped }
 }
 
 fn explain(refusal: Refusal, layout: Layout) -> error.Error {
   match refusal {
     :no_header => no_header(layout)
-    :too_few_samples =>
-      error.new(422, "The log has fewer than two usable rows.", code: "too_few_samples")
     :too_many_rows =>
       error.new(413, "The log has over {flight_log.max_rows} rows.", code: "too_many_rows")
     :clock_restarted(line) => error.new(
       422,
       "The log's clock restarts at line {line}. Keep only the run with your flight, and upload the log again.",
       code: "clock_restarted",
+    )
+    :too_few_samples =>
+      error.new(422, "The log has fewer than two usable rows.", code: "too_few_samples")
+    :wrong_pad_height(meters) => error.new(
+      422,
+      "The log's height on the pad is {meters} m. Heights must be above the pad, and not above sea level.",
+      code: "wrong_pad_height",
+    )
+    :wrong_pad_pressure(measured, expected) => error.new(
+      422,
+      "The log starts at {measured} Pa, but a pad at that elevation is near {expected} Pa.",
+      code: "wrong_pad_pressure",
+    )
+    :unclear_pad => error.new(
+      422,
+      "The log's first readings disagree, so it doesn't show where the pad is. Upload a log with more rows on the pad.",
+      code: "unclear_pad",
     )
   }
 }
