@@ -1,6 +1,5 @@
 // The page for a browser, with forms to sign in, upload a log and search. It has no scripts.
 import error
-import json
 import markup
 import server/db { Page, Tx }
 import server/http { Anyone, SignedIn }
@@ -8,6 +7,7 @@ import server/page
 import server/rate
 import server/verbs { Verbs }
 import ./access
+import ./error_messages
 import ./flights { Flight }
 import ./layout { Layout, ReadingUnit, TimeUnit }
 import ./search { Paging, Search }
@@ -23,17 +23,14 @@ pub fn add_routes(edit router: http.Router<Text>) {
 
 // A failure is a page on the routes above, and JSON on the others.
 pub fn show_error(request: http.Request, failure: error.Error) -> http.Response {
-  missing = uploads.missing_columns(failure)
   if request.path is not "/" | "/sign-in" | "/sign-out" | "/upload" {
-    message = missing else return http.json_errors(request, failure)
-    body = json.object().text("error", message).text("code", failure.client_code())
-    return http.json(failure.status, body.finish())
+    return error_messages.json_reply(request, failure)
   }
 
   if failure.status == 401 { return framed(401, sign_in_form) }
   framed(
     failure.status,
-    "<p role='alert'>{missing else failure.public_message()}</p><p><a href='/'>Back to the flights</a></p>",
+    "<p role='alert'>{error_messages.for_client(failure)}</p><p><a href='/'>Back to the flights</a></p>",
   )
 }
 

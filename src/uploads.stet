@@ -12,12 +12,13 @@ import server/row
 import server/verbs { Verbs }
 import ./access { Flights, Points }
 import ./apogee { Point }
+import ./error_messages
 import ./findings { Findings }
 import ./flight_log { Elevation, Meters, Refusal, Skipped }
 import ./flights { Flight }
-import ./reconstruction { Reconstruction, Tuning }
 import ./layout { Column, Layout, ReadingUnit, TimeUnit }
 import ./names
+import ./reconstruction { Reconstruction, Tuning }
 
 pub const limits = http.Options {
   max_body: 32 << 20,
@@ -93,7 +94,8 @@ fn analyze(file: [u8], launch: Launch, layout: Layout, tuning: Tuning) -> Upload
 
 fn explain(refusal: Refusal, layout: Layout) -> error.Error {
   match refusal {
-    :no_header => no_header(layout)
+    :no_header =>
+      error_messages.with_unlogged(error.new(422, code: "no_header"), no_header_message(layout))
     :too_many_rows =>
       error.new(413, "The log has over {flight_log.max_rows} rows.", code: "too_many_rows")
     :clock_restarted(line) => error.new(
@@ -121,27 +123,14 @@ fn explain(refusal: Refusal, layout: Layout) -> error.Error {
   }
 }
 
-// An error's own message is logged, so it can't have what the flier typed. `missing_columns` adds
-// that to the reply.
-fn no_header(layout: Layout) -> error.Error {
+fn no_header_message(layout: Layout) -> Text {
   (time, reading) = (layout.time_column, layout.reading_column)
   wanted = match layout.choice() {
     :titles(_, _) => "both of the titles \"{time}\" and \"{reading}\""
     :positions(_, _) => "a number in both of the columns {time} and {reading}"
   }
 
-  error.with_sentence(
-    error.new(422, code: "no_header"),
-    `None of the log's first 1,000 lines has {wanted}.`,
-    [("wanted", wanted)],
-  )
-}
-
-// Returns the message for the flier, if their log's table wasn't found.
-pub fn missing_columns(failure: error.Error) -> Text? {
-  (sentence, values) = try failure.sentence()
-  [("wanted", wanted)] = values else return none
-  sentence.replace(`{wanted}`, wanted)
+  "None of the log's first 1,000 lines has {wanted}."
 }
 
 fn read_launch(fields: multipart.Fields, today: Date) -> Launch {

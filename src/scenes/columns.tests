@@ -100,6 +100,7 @@ test "a bad column or unit is refused by its field's name" {
 test "if no table is found, the message gives both columns as they were typed" {
   (time, reading) = each(
     (`<b>"Zeit"`, `{wanted} \ Höhe`),
+    ("Zeit", `{message}`),
     ("1", "30"),
     ("99999999999999999998", "99999999999999999999"),
   )
