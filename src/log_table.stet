@@ -1,7 +1,7 @@
 // Finds the table in an altimeter's file, and splits its rows into cells.
 import csv { Separator }
 import ./flight_log
-import ./layout { Choice }
+import ./layout { Choice, Layout }
 import ./names
 
 // Splitting a row into cells can take 45 times its size.
@@ -9,6 +9,8 @@ const max_row_bytes = 1 << 20
 
 // The table has to begin within this many rows.
 const rows_searched = 1_000
+
+const default_titles = Layout {}.choice()
 
 const byte_order_mark: Str = "\u{feff}"
 
@@ -48,40 +50,23 @@ pub fn first_rows(file: [u8], most: Int) -> List<Row> {
 }
 
 pub fn find(file: [u8], choice: Choice) -> Table? {
-  // A log that begins with the usual header keeps that table, if any row has numbers under it.
-  spec lines = rows_in(file)
-  claim if choice is :titles("time_s", "pressure_pa")
-      and lines.size > 0
-      and usual_header_on(lines[0]) is some(columns)
-      and any i in 0..min(lines.size, 500_001) { has_numbers(cells_of(lines[i], ','), columns) } {
-    result == Table { columns, start: 1 }
-  } else {
-    result == first_table(file, choice)
-  }
-
-  found = first_table(file, choice)
-  if choice is not :titles("time_s", "pressure_pa") { return found }
-  usual = usual_table(file) else return found
-
-  // A header such as "time_s\t,\tpressure_pa" also splits at tabs, but its rows may not. Such a log
-  // has always been accepted, and has to keep its flight.
-  if found != usual and has_data(file, usual.columns) { usual } else { found }
-}
-
-fn first_table(file: [u8], choice: Choice) -> Table? {
   // It's at the first line that will do, among the first 1,000. A header isn't one of its rows.
   spec lines = rows_in(file)
   claim if result is some(Table { columns, start }) {
     at = if choice is :titles(_, _) { start - 1 } else { start }
     0 <= at < min(lines.size, 1_000)
-      and columns_on(lines[at], choice) == columns
-      and every i in 0..at { columns_on(lines[i], choice) is none }
+      and preferred_columns(file, lines[at], choice, is_first: at == 0) == columns
+      and every i in 0..at {
+        preferred_columns(file, lines[i], choice, is_first: i == 0) is none
+      }
   } else {
-    every i in 0..min(lines.size, 1_000) { columns_on(lines[i], choice) is none }
+    every i in 0..min(lines.size, 1_000) {
+      preferred_columns(file, lines[i], choice, is_first: i == 0) is none
+    }
   }
 
   for i, row in first_rows(file, rows_searched) {
-    if columns_on(row.text, choice) is some(columns) {
+    if preferred_columns(file, row.text, choice, is_first: i == 0) is some(columns) {
       return Table { columns, start: if choice is :titles(_, _) { i + 1 } else { i } }
     }
   }
@@ -89,11 +74,50 @@ fn first_table(file: [u8], choice: Choice) -> Table? {
   none
 }
 
+// A line may fit in several ways. If it's the first, and has the default titles in plain ASCII
+// between commas, that way wins, so long as a row has numbers in both of those columns. So it beats
+// both another separator, as in "time_s\t,\tpressure_pa", and another spelling, as in
+// "time_ſ,time_s,pressure_pa".
+fn preferred_columns(file: [u8], row: [u8], choice: Choice, is_first: Bool) -> Columns? {
+  spec lines = rows_in(file)
+  claim if is_first
+      and choice is :titles("time_s", "pressure_pa")
+      and columns_at(',', row, choice, :plain_ascii) is some(columns)
+      and any i in 0..min(lines.size, 500_001) { has_numbers(cells_of(lines[i], ','), columns) } {
+    result == columns
+  } else {
+    result == columns_on(row, choice)
+  }
+
+  general = columns_on(row, choice)
+  if not is_first or choice != default_titles { return general }
+
+  // The rows are only searched if it makes a difference, since that can take as long as reading
+  // them.
+  plain = columns_at(',', row, choice, :plain_ascii) else return general
+  if general == plain or has_data(file, plain) { plain } else { general }
+}
+
 fn columns_on(row: [u8], choice: Choice) -> Columns? {
   columns_at('\t', row, choice) else columns_at(';', row, choice) else columns_at(',', row, choice)
 }
 
-fn columns_at(separator: Separator, row: [u8], choice: Choice) -> Columns? {
+// Which cells count as a title.
+type Spelling = any_alphabet | plain_ascii
+
+fn Spelling.key(self, cell: Str) -> Text {
+  match self {
+    :any_alphabet => names.key(cell)
+    :plain_ascii => cell.trim().lower_ascii()
+  }
+}
+
+fn columns_at(
+  separator: Separator,
+  row: [u8],
+  choice: Choice,
+  spelling: Spelling = :any_alphabet,
+) -> Columns? {
   spec given = cells_of(row, separator)
   claim if result is some(columns) {
     columns.separator == separator and columns.count == given.size
@@ -101,7 +125,12 @@ fn columns_at(separator: Separator, row: [u8], choice: Choice) -> Columns? {
 
   // A header has both titles, and the first of each counts.
   claim if choice is :titles(time, reading) {
-    titles = given.map(cell => names.key(cell))
+    titles = given.map(cell => if spelling is :plain_ascii {
+      cell.trim().lower_ascii()
+    } else {
+      names.key(cell)
+    })
+
     if result is some(columns) {
       titles.get(columns.time) == time
         and titles.get(columns.reading) == reading
@@ -126,7 +155,7 @@ fn columns_at(separator: Separator, row: [u8], choice: Choice) -> Columns? {
   cells = cells_of(row, separator)
   match choice {
     :titles(time, reading) => {
-      keys = cells.map(cell => names.key(cell))
+      keys = cells.map(cell => spelling.key(cell))
       Columns {
         separator,
         time: try keys.find(time),
@@ -139,25 +168,6 @@ fn columns_at(separator: Separator, row: [u8], choice: Choice) -> Columns? {
       if has_numbers(cells, columns) { columns } else { none }
     }
   }
-}
-
-// The usual log's first row names time_s and pressure_pa, in ASCII and between commas.
-fn usual_table(file: [u8]) -> Table? {
-  rows = first_rows(file, 1)
-  Table { columns: try usual_header_on((try rows.first()).text), start: 1 }
-}
-
-fn usual_header_on(row: [u8]) -> Columns? {
-  spec titles = cells_of(row, ',').map(cell => cell.trim().lower_ascii())
-  claim (result is not none) == (titles.has("time_s") and titles.has("pressure_pa"))
-  claim if result is some(Columns { time, reading, count, .. }) {
-    count == titles.size and titles.get(time) == "time_s" and titles.get(reading) == "pressure_pa"
-  }
-
-  names = cells_of(row, ',').map(cell => cell.trim().lower_ascii())
-  time = try names.find("time_s")
-  reading = try names.find("pressure_pa")
-  Columns { separator: ',', time, reading, count: names.size }
 }
 
 fn has_data(file: [u8], columns: Columns) -> Bool {
