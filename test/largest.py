@@ -60,6 +60,7 @@ def check_refusals():
     ]:
         status, reply = upload(log)
         assert (status, reply.get("code")) == expected, reply
+        assert status != 413 or reply["error"] == "The log has over 500000 rows.", reply
 
 
 def check_size_of_whole_upload():

@@ -86,6 +86,15 @@ test "a bad form or log is refused with the reason, and saves nothing" {
   })
 }
 
+test "a log that's too short, or has the wrong pressure on the pad, is told so" {
+  with_server(() => {
+    expect expect_refusal(Entry { log: "time_s,pressure_pa\n0,101325" }, "too_few_samples")
+      == "The log has fewer than two usable rows."
+    expect expect_refusal(Entry { log: "time_s,pressure_pa\n0,1013\n1,1013" }, "wrong_pad_pressure")
+      == "The log starts at 1013 Pa, but a pad at that elevation is near 101325 Pa."
+  })
+}
+
 test "a retried upload is saved once and whole, whatever fails" {
   set_time_limit(5m)
   with_server(() => {
